@@ -1,0 +1,48 @@
+// The entries of the catalog.
+import unicode
+
+// `words` has the words of the description. They and the tags are in lower case, and each is listed
+// once.
+pub data App { key id: Text, name: Text, description: Text, tags: List<Text>, words: List<Text> }
+
+pub fn App.new(id: Str, name: Str, description: Str, tags: [Text]) -> App {
+  App {
+    id,
+    name,
+    description,
+    tags: distinct(tags.map(tag => tidy_tag(tag)).filter(tag => not tag.is_empty())),
+    words: distinct(words_of(description)),
+  }
+}
+
+// People write the same tag as "Offline", " offline" and "#offline".
+pub fn tidy_tag(typed: Str) -> Text {
+  trimmed = unicode.trim(typed)
+  unicode.lower(unicode.trim(trimmed.strip_prefix("#") else trimmed))
+}
+
+// A word is a run of letters and digits, so "turn-based" is two words.
+pub fn words_of(text: Str) -> List<Text> {
+  unicode
+    .split_where(text, c => not unicode.is_word_char(c))
+    .filter(word => not word.is_empty())
+    .map(word => unicode.lower(word))
+}
+
+fn distinct(texts: [Text]) -> List<Text> {
+  var seen = Set<Text>(), kept = List<Text>()
+  for text in texts {
+    if not seen.has(text) { kept.push(text) }
+    seen.add(text)
+  }
+
+  kept
+}
+
+test "tags and words are kept once each, whatever their case" {
+  app = App("a", "A", "Turn-based CHESS, and more chess. Échecs!", [
+    "Game", " #game ", "", "sci fi",
+  ])
+  expect app.tags == ["game", "sci fi"]
+  expect app.words == ["turn", "based", "chess", "and", "more", "échecs"]
+}
