@@ -1,8 +1,9 @@
 // Helpers for tests. A sketch is a small value that a test can generate, and that stands for an app
 // or a category. There are only four tags, so that conditions often overlap.
 import ./apps { App }
-import ./conditions { Condition, Term }
-import ./tree { Id, Tree, root }
+import ./categories { Id, root }
+import ./conditions { Condition }
+import ./tree { Tree }
 
 pub type Letter = a | b | c | d
 pub data AppSketch { a: Bool, b: Bool, c: Bool, d: Bool }

@@ -1,44 +1,22 @@
-// The categories, and how an app descends through them.
+// The tree of categories, and how an app descends through them.
 import json { Json }
 import ./apps { App }
+import ./categories { Category, Id, has_every_parent, is_in_order, join, keep, lists, root }
 import ./conditions { Condition }
-
-pub type Id = Int
-
-// The whole catalog. It isn't a category, but it's the parent of those at the top, and the home of
-// the apps that none of them accepts.
-pub const root: Id = 0
-
-pub data Category { key id: Id, parent: Id, name: Text, condition: Condition }
-pub Category is Json
 
 // Siblings are tried in the list's order. A parent always comes before its children, which rules
 // out cycles, and lets an app descend in one pass over the list.
 pub type Tree { pub readonly categories: List<Category> = [], pub readonly next_id: Id = 1 }
   claim @next_id > root
   claim every category in @categories { root < category.id < @next_id }
-  claim has_unique_ids(@categories), "has two categories with the same id"
-  claim has_parents_first(@categories), "has a category that doesn't come after its parent"
+  claim is_in_order(@categories), "repeats an id, or has a category before its parent"
+  claim has_every_parent(@categories), "has a category whose parent is missing"
 
 pub Tree is Json
 
-pub fn has_unique_ids(categories: [Category]) -> Bool {
-  every later in 0..categories.size {
-    every earlier in 0..later { categories[earlier].id != categories[later].id }
-  }
-}
-
-pub fn has_parents_first(categories: [Category]) -> Bool {
-  every at, category in categories {
-    category.parent == root or any earlier in 0..at { categories[earlier].id == category.parent }
-  }
-}
-
 pub fn Tree.new() -> Tree { Tree {} }
 
-pub fn Tree.has(self, id: Id) -> Bool {
-  id == root or @categories.any(category => category.id == id)
-}
+pub fn Tree.has(self, id: Id) -> Bool { lists(@categories, id) }
 
 pub fn Tree.get(self, id: Id) -> read Category? {
   @categories.first_where(category => category.id == id)
@@ -117,4 +95,113 @@ pub fn Tree.add(edit self, parent: Id, name: Str, take condition: Condition) {
 
   @categories.push(Category { id: @next_id, parent, name, condition })
   @next_id += 1
+}
+
+// A category's id, and those of everything under it.
+pub fn Tree.branch(self, top: Id) -> Set<Id> {
+  claim result.has(top)
+  claim every category in @categories {
+    result.has(category.id) == (category.id == top or result.has(category.parent))
+  }
+
+  claim every category in @categories {
+    if category.id == top { not result.has(category.parent) }
+  }
+
+  claim every id in result { id == top or id != root and @has(id) }
+
+  var ids = Set.of([top])
+  for at, category in @categories {
+    invariant ids.has(top)
+    invariant every id in ids {
+      id == top or any done in 0..at { @categories[done].id == id }
+    }
+
+    invariant every waiting in @categories[at..] {
+      if waiting.id == top {
+        every id in ids { id == top }
+      }
+    }
+
+    invariant every done in @categories[..at] {
+      if done.id == top { not ids.has(done.parent) }
+    }
+
+    invariant every done in @categories[..at] {
+      ids.has(done.id) == (done.id == top or ids.has(done.parent))
+    }
+
+    if ids.has(category.parent) { ids.add(category.id) }
+  }
+
+  ids
+}
+
+pub fn Tree.redefine(edit self, id: Id, name: Str, take condition: Condition) {
+  claim every other: Id { @has(other) == (old self).has(other) }
+
+  at = @categories.find_where(category => category.id == id) else return
+  @categories[at] = Category { ..@categories[at], name, condition }
+}
+
+// Removes a category with everything under it.
+pub fn Tree.remove(edit self, id: Id) {
+  require id != root
+  spec gone = (old self).branch(id)
+  claim every other: Id {
+    @has(other) == ((old self).has(other) and not gone.has(other))
+  }
+
+  removed = @branch(id)
+  @categories = keep(@categories, category => not removed.has(category.id))
+}
+
+// Among the children of `parent`, just before the child `before`, or else last.
+pub data Place { parent: Id, before: Id? = none }
+
+// A category can't go inside itself, or beside one that has another parent.
+pub fn Tree.can_move(self, id: Id, place: Place) -> Bool {
+  is_beside_a_child = match place.before {
+    some(next) => next != id and @categories.any(it => it.id == next and it.parent == place.parent)
+    none => true
+  }
+
+  id != root
+    and @has(id)
+    and @has(place.parent)
+    and is_beside_a_child
+    and not @branch(id).has(place.parent)
+}
+
+// Moves a category with everything under it.
+pub fn Tree.move(edit self, id: Id, place: Place) {
+  require @can_move(id, place)
+  claim every other in old @categories { other.id == id or @categories.has(other) }
+  claim every other: Id { @has(other) == (old self).has(other) }
+
+  moving = @branch(id)
+  gap = @categories.find_where(category => category.id == place.before) else @categories.size
+  ahead = keep(@categories[..gap], category => not moving.has(category.id))
+  behind = keep(@categories[gap..], category => not moving.has(category.id))
+  top = Category { ..@get(id) else panic("can_move found it"), parent: place.parent }
+  under = keep(@categories, category => moving.has(category.parent))
+  spec new_top = top
+  prove every other in behind { other.id != place.parent }
+  prove every other in @categories {
+    other.id == id or ahead.has(other) or under.has(other) or behind.has(other)
+  }
+
+  moved = join(join(ahead, [top]), join(under, behind))
+  prove moved.has(new_top) and new_top.id == id
+  prove every other in ahead { moved.has(other) }
+  prove every other in under { moved.has(other) }
+  prove every other in behind { moved.has(other) }
+  prove every other in @categories { other.id == id or moved.has(other) }
+  prove every other in moved { identical(other, new_top) or @categories.has(other) }
+  prove every other: Id { lists(moved, other) == lists(@categories, other) }
+  prove every other in moved {
+    other.parent != other.id and lists(@categories, other.parent)
+  }
+
+  @categories = moved
 }

@@ -28,3 +28,44 @@ test "a tree with a cycle, an orphan or a repeated id can't be read" {
   expect json.try_decode<Tree>(saved.replace(`"parent":1`, `"parent":7`)) is none
   expect json.try_decode<Tree>(saved.replace(`"id":2`, `"id":1`)) is none
 }
+
+fn child_ids(within: Tree, parent: Id) -> List<Id> {
+  within.children(parent).map(child => child.id)
+}
+
+test "removing a category removes what's under it" {
+  var changed = copy shop
+  changed.remove(3)
+  expect changed.categories.map(category => category.name) == ["game", "music", "card"]
+}
+
+test "a category can't move into its own branch, or beside another parent's child" {
+  expect shop.can_move(1, Place { parent: 2 })
+  expect not shop.can_move(1, Place { parent: 1 })
+  expect not shop.can_move(1, Place { parent: 5 })
+  expect not shop.can_move(2, Place { parent: root, before: 3 })
+  expect not shop.can_move(2, Place { parent: root, before: 2 })
+  expect not shop.can_move(root, Place { parent: 2 })
+}
+
+test "a move lands at its place, and leaves all other siblings in order" (
+  categories: [CategorySketch],
+  moves: [(u8, u8, u8)],
+) {
+  var built = tree_from(categories)
+  for (picked, into, gap) in moves {
+    (id, parent) = (Int(picked) % built.next_id, Int(into) % built.next_id)
+    var siblings = child_ids(built, parent).filter(other => other != id)
+    at = Int(gap) % (siblings.size + 1)
+    place = Place { parent, before: siblings.get(at) }
+    if not built.can_move(id, place) { continue }
+
+    before = copy built
+    built.move(id, place)
+    siblings.insert(at, id)
+    for other in 0..built.next_id {
+      unmoved = child_ids(before, other).filter(child => child != id)
+      expect child_ids(built, other) == if other == parent { siblings } else { unmoved }
+    }
+  }
+}
