@@ -15,6 +15,15 @@ pub fn App.new(id: Str, name: Str, description: Str, tags: [Text]) -> App {
   }
 }
 
+// The position of the first of these tags that the app has.
+pub fn App.first_tag_among(self, tags: [Text]) -> Size? { tags.find_where(tag => @tags.has(tag)) }
+
+// What a category for this tag is called at first, such as "Turn based" for turn-based.
+pub fn name_for_tag(tag: Str) -> Text {
+  initial = unicode.first_graphemes(tag, 1)
+  unicode.upper(initial) + tag[initial.size..].replace("-", " ")
+}
+
 // People write the same tag as "Offline", " offline" and "#offline".
 pub fn tidy_tag(typed: Str) -> Text {
   trimmed = unicode.trim(typed)

@@ -22,6 +22,7 @@ pub type Change =
   | redefine(id: Id, name: Text, condition: Condition)
   | move(id: Id, place: Place)
   | remove(id: Id)
+  | split(id: Id, tags: List<Text>)
   | pin(app_id: Text, shelf: Id)
   | unpin(app_id: Text)
   | set_shelf_limit(ShelfLimit)
@@ -50,7 +51,7 @@ pub fn Outline.pins_within(self, top: Id) -> List<Text> {
 
 pub fn Outline.allows(self, change: Change) -> Bool {
   match change {
-    :add(id, _, _) | :pin(_, id) => @tree.has(id)
+    :add(id, _, _) | :split(id, _) | :pin(_, id) => @tree.has(id)
     :redefine(id, _, _) => id != root and @tree.has(id)
     :move(id, place) => @tree.can_move(id, place)
     // Removing a pinned app's home would move the app, so it has to be unpinned first.
@@ -94,6 +95,7 @@ pub fn Outline.after(self, change: Change) -> Outline? {
     :redefine(id, name, condition) => next.tree.redefine(id, name, condition)
     :move(id, place) => next.tree.move(id, place)
     :remove(id) => next.tree.remove(id)
+    :split(id, tags) => next.tree.split(id, tags)
     :pin(app_id, shelf) => next.pins[app_id] = shelf
     :unpin(app_id) => _ = next.pins.swap_remove(app_id)
     :set_shelf_limit(limit) => next.shelf_limit = limit

@@ -1,6 +1,6 @@
 // The tree of categories, and how an app descends through them.
 import json { Json }
-import ./apps { App }
+import ./apps { App, name_for_tag }
 import ./categories { Category, Id, has_every_parent, is_in_order, join, keep, lists, root }
 import ./conditions { Condition }
 
@@ -95,6 +95,40 @@ pub fn Tree.add(edit self, parent: Id, name: Str, take condition: Condition) {
 
   @categories.push(Category { id: @next_id, parent, name, condition })
   @next_id += 1
+}
+
+// Adds a last child for each tag. Their ids run on from `next_id`.
+pub fn Tree.split(edit self, parent: Id, tags: [Text]) {
+  require @has(parent)
+  claim every other: Id {
+    if (old self).has(other) { @has(other) }
+  }
+
+  claim every app: App {
+    @destination(app) == after_split((old self).destination(app), app, parent, tags, old @next_id)
+  }
+
+  for at, tag in tags {
+    invariant @next_id == old @next_id + at
+    invariant every other: Id {
+      if (old self).has(other) { @has(other) }
+    }
+
+    invariant every app: App {
+      @destination(app)
+        == after_split((old self).destination(app), app, parent, tags[..at], old @next_id)
+    }
+
+    @add(parent, name_for_tag(tag), Condition.tagged(tag))
+  }
+}
+
+pub spec fn after_split(before: Id, app: App, parent: Id, tags: [Text], first_id: Id) -> Int {
+  if before == parent and app.first_tag_among(tags) is some(part) {
+    first_id + part
+  } else {
+    before
+  }
 }
 
 // A category's id, and those of everything under it.
