@@ -1,7 +1,7 @@
 import ../rules/findings { findings, intakes }
 import ../rules/shelving { Shelving }
 import ../rules/suggestions { suggest }
-import ./apps { sample_apps }
+import ./sample_apps { sample_apps }
 
 test "the sample shows each kind of problem, and each crowded shelf can be split to fit" {
   (outline, apps) = (sample_outline(), sample_apps())

@@ -1,0 +1,44 @@
+// How the page names and colors a shelf.
+import ./categories { Id, root }
+import ./tree { Tree }
+
+// A shelf's name as an app's home. The apps that stay at the root are the unsorted ones.
+pub fn shelf_name(tree: Tree, shelf: Id) -> Text { tree.get(shelf)?.name else "Unsorted" }
+
+// A shelf's name together with everything under it.
+pub fn branch_name(tree: Tree, top: Id) -> Text { tree.get(top)?.name else "All apps" }
+
+// The categories from the top of the outline down to this one. It's empty for the root.
+pub fn lineage(tree: Tree, shelf: Id) -> List<Id> {
+  var ids = List<Id>(), here = shelf
+  while tree.get(here) is some(category) {
+    ids.push(here)
+    here = category.parent
+  }
+
+  ids.reversed()
+}
+
+// Such as "Games › Puzzles", which tells apart two categories of the same name.
+pub fn full_name(tree: Tree, shelf: Id) -> Text {
+  if shelf == root { return shelf_name(tree, root) }
+  lineage(tree, shelf).map(id => shelf_name(tree, id)).join(" › ")
+}
+
+// Every shelf in the order that an outline is read, with each category's children right after it.
+pub fn reading_order(tree: Tree) -> List<Id> {
+  var ordered = List<Id>(), waiting: List<Id> = [root]
+  while waiting.pop() is some(id) {
+    ordered.push(id)
+    waiting.append(tree.children(id).map(child => child.id).reversed())
+  }
+
+  ordered
+}
+
+// All the shelves of a top category share a hue, which comes from its id so that reordering doesn't
+// change it. Steps of the golden angle keep neighbors apart. The root has no hue.
+pub fn hue_of(tree: Tree, shelf: Id) -> Int? {
+  top = try lineage(tree, shelf).first()
+  (top % 360 * 137 + 130) % 360
+}

@@ -1,0 +1,62 @@
+// A catalog for page tests, small enough to sort by hand:
+//
+//   Games   #game      Tetrix
+//     Board #board     Go Stones, Kingside, Queenside
+//     Chess “chess”    Mate in Two
+//   Audio   #audio     Tuner, Earshot
+//   Podcasts #podcast  (none, since Audio takes Earshot)
+//   Unsorted           Drizzle, Pantry
+import json
+import test_tabs { BrowserTab, css, open_blank_tab }
+import ./rules/conditions { Condition }
+import ./rules/outline { Change, Outline }
+import ./rules/tree { Tree }
+import ./state/catalog { Entry }
+
+fn entry(name: Str, description: Str, tags: Str) -> Entry {
+  Entry { id: name, name, description, tags: tags.words().map(tag => "{tag}") }
+}
+
+const entries: List<Entry> = [
+  entry("Drizzle", "Rain radar", "weather"),
+  entry("Earshot", "Queue episodes", "audio podcast"),
+  entry("Go Stones", "Play go", "game board"),
+  entry("Kingside", "Play chess", "game board ads"),
+  entry("Mate in Two", "Chess problems", "game puzzle"),
+  entry("Pantry", "Plan meals", "cooking"),
+  entry("Queenside", "Chess by post", "game board"),
+  entry("Tetrix", "Falling blocks", "game puzzle"),
+  entry("Tuner", "Radio stations", "audio"),
+]
+
+const categories: List<Change> = [
+  :add(0, "Games", Condition.tagged("game")),
+  :add(1, "Board", Condition.tagged("board")),
+  :add(1, "Chess", Condition { all_of: [:word("chess")] }),
+  :add(0, "Audio", Condition.tagged("audio")),
+  :add(0, "Podcasts", Condition.tagged("podcast")),
+]
+
+pub fn shop_outline(changes: List<Change> = []) -> Outline {
+  var built = Outline(Tree())
+  for change in categories + changes { built = built.after(change) else panic("it's refused") }
+  built
+}
+
+pub fn open_shop(changes: List<Change> = []) -> BrowserTab {
+  tab = open_blank_tab()
+  tab.store(:local, "apps", json.encode(entries))
+  tab.visit("/")
+  tab.store(:unsent, "outline", json.encode(shop_outline(changes)))
+  tab.reload()
+  tab
+}
+
+// Each row of the outline, as its name and its count.
+pub fn outline_rows(tab: BrowserTab) -> Text {
+  counts = tab.texts(css(".outline-row .count"))
+  names = tab.texts(css(".outline-row .name"))
+  List.filled_by(names.size, at => "{names[at]} {counts[at]}").join(", ")
+}
+
+pub const shop_rows = "All apps 9, Games 5, Board 3, Chess 1, Audio 2, Podcasts 0"

@@ -1,0 +1,10 @@
+// What the person is looking at.
+import ../rules/categories { Id }
+import ./catalog
+
+var chosen_shelf: Id? = none
+
+// What was chosen may since have been removed, by Undo or by another tab.
+pub live shelf: Id? = if @chosen_shelf is some(id) and catalog.tree.has(id) { id } else { none }
+
+pub fn show_shelf(id: Id) { @chosen_shelf = id }
