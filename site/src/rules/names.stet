@@ -37,8 +37,8 @@ pub fn reading_order(tree: Tree) -> List<Id> {
 }
 
 // All the shelves of a top category share a hue, which comes from its id so that reordering doesn't
-// change it. Steps of the golden angle keep neighbors apart. The root has no hue.
+// change it. Wide steps round the circle keep neighbors apart. The root has no hue.
 pub fn hue_of(tree: Tree, shelf: Id) -> Int? {
   top = try lineage(tree, shelf).first()
-  (top % 360 * 137 + 130) % 360
+  (top % 360 * 146 + 115) % 360
 }
