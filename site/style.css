@@ -15,7 +15,7 @@
 
 .pane { display: flex; flex-direction: column; height: 100%; min-width: 0; min-height: 0 }
 .pane > header { display: flex; flex: none; align-items: center; gap: 8px; height: 48px; padding: 0 12px 0 16px }
-.pane > header h2 { flex: 1; margin: 0; font-size: 1.15rem }
+.pane > header h2 { flex: 1; margin: 0; overflow: hidden; font: 600 1.25rem var(--font-heading); text-overflow: ellipsis; white-space: nowrap }
 
 .top-bar {
   display: flex;
@@ -35,3 +35,21 @@
 .problem.starved { color: var(--destructive) }
 .problem.crowded { color: var(--warning) }
 .problem.unmatched { color: var(--muted-foreground) }
+
+.terms { display: flex; flex-wrap: wrap; align-items: center; gap: 4px 6px }
+.term { padding: 1px 8px; border-radius: 99px; background: var(--accent); overflow-wrap: anywhere }
+
+.bar { display: flex; gap: 2px; height: 10px; overflow: hidden; border-radius: 5px }
+.bar span { flex-basis: 0; min-width: 2px; background: var(--chart-1) }
+.bar .stolen { background: repeating-linear-gradient(135deg, var(--destructive) 0 2px, var(--destructive-soft) 2px 5px) }
+
+.lines { display: grid; gap: 6px; margin: 0; padding: 0; list-style: none }
+.lines li { display: flex; align-items: center; justify-content: space-between; gap: 8px }
+
+/* The pane on the right */
+
+.panel { background: var(--sidebar) }
+.panel-body { display: grid; flex: 1; align-content: start; grid-template-columns: minmax(0, 1fr); gap: 14px; min-height: 0; padding: 2px 16px 20px; overflow-y: auto }
+.panel-body p { margin: 0 }
+.panel-body > section { display: grid; grid-template-columns: minmax(0, 1fr); gap: 8px; padding-top: 14px; border-top: 1px solid var(--border) }
+.panel-body h3 { display: flex; align-items: center; gap: 6px; margin: 0; font-size: 1rem }

@@ -1,11 +1,13 @@
 import extra/panes { Pane, Panes }
 import widgets/tooltips
+import ./views/details { Details }
 import ./views/outline_pane { OutlinePane }
 import ./views/shelves { Shelves }
 
 const layout = [
   Pane { label: "Outline", size: 300, least: 220 },
   Pane { label: "Shelves", least: 280 },
+  Pane { label: "Details", size: 340, least: 280 },
 ]
 
 view Page() {
@@ -14,7 +16,11 @@ view Page() {
     <main>
       <Panes panes={layout}>
         view pane(index) {
-          if index == 0 { <OutlinePane/> } else { <section class="pane"><Shelves/></section> }
+          match index {
+            0 => <OutlinePane/>
+            1 => <section class="pane"><Shelves/></section>
+            else => <Details/>
+          }
         }
       </Panes>
     </main>

@@ -60,3 +60,6 @@ pub fn outline_rows(tab: BrowserTab) -> Text {
 }
 
 pub const shop_rows = "All apps 9, Games 5, Board 3, Chess 1, Audio 2, Podcasts 0"
+
+// A row of the outline, by its category's id. They count from 1, in the order above.
+pub fn row(id: Int) -> Text { css(`[data-shelf="` + "{id}" + `"]`) }

@@ -71,3 +71,15 @@ pub fn findings(outline: Outline, shelving: Shelving, intakes: Map<Id, Intake>) 
 pub fn move_above(category: Category, thief: Id) -> Change {
   :move(category.id, Place { parent: category.parent, before: thief })
 }
+
+// The later siblings that a category takes apps from, and how many from each.
+pub fn victims_of(thief: Id, intakes: Map<Id, Intake>) -> List<(Id, Int)> {
+  var victims = List<(Id, Int)>()
+  for victim, intake in intakes {
+    if intake.thefts.first_where(it => it.thief == thief) is some(theft) {
+      victims.push((victim, theft.count))
+    }
+  }
+
+  victims
+}

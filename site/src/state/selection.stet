@@ -8,3 +8,5 @@ var chosen_shelf: Id? = none
 pub live shelf: Id? = if @chosen_shelf is some(id) and catalog.tree.has(id) { id } else { none }
 
 pub fn show_shelf(id: Id) { @chosen_shelf = id }
+
+pub fn show_findings() { @chosen_shelf = none }

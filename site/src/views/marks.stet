@@ -2,8 +2,9 @@
 import icons { Icon }
 import ../rules/categories { Id }
 import ../rules/findings { Problem }
-import ../rules/names { hue_of }
+import ../rules/names { hue_of, shelf_name }
 import ../state/catalog
+import ../state/selection
 
 // A dot in the color of a shelf's branch.
 pub view Swatch(shelf: Id) {
@@ -39,4 +40,30 @@ pub view ProblemIcons(shelf: Id) {
   for finding in catalog.problems.filter(it => it.shelf == shelf) key finding.problem {
     <ProblemIcon problem={finding.problem}/>
   }
+}
+
+// Such as "1 app" or "3,000 apps".
+pub fn apps_text(count: Int) -> Text {
+  if count == 1 { "1 app" } else { "{count.with_commas()} apps" }
+}
+
+// A shelf's name, which opens its details.
+pub view ShelfLink(shelf: Id) {
+  <button class="link" on.click={selection.show_shelf(shelf)}>
+    {shelf_name(catalog.tree, shelf)}
+  </button>
+}
+
+// The pane on the right. `actions` go in its header.
+pub view Panel(title: Str, actions: view(), children: view()) {
+  <section class="pane panel" aria-label={title}>
+    <header><h2>{title}</h2> actions()</header>
+    <div class="panel-body">children()</div>
+  </section>
+}
+
+pub view CloseButton(on.close) {
+  <button class="icon ghost small" aria-label="Close" data-tip="Close" on.click={on.close()}>
+    <Icon name={icons.x}/>
+  </button>
 }

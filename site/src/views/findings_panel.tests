@@ -1,0 +1,39 @@
+import test_tabs { css }
+import ../rules/conditions { Condition }
+import ../shop { open_shop, row }
+
+with test_tabs
+
+test "each finding gives its figures" {
+  tab = open_shop([:set_shelf_limit(2), :add(4, "Fax", Condition.tagged("fax"))])
+  expect tab.texts(css(".finding strong"))
+    == ["Chess is starved", "Podcasts is starved", "Board is crowded", "Fax matches nothing"]
+  expect tab.texts(css(".finding small")) == [
+    "Gets 1 of the 3 apps that it accepts. The rest go to Board.",
+    "Gets 0 of the 1 app that it accepts. The rest go to Audio.",
+    "Holds 3 apps, which is 1 over the limit.",
+    "No app that reaches it meets its condition.",
+  ]
+}
+
+test "an outline with nothing wrong says so" {
+  tab = open_shop([:remove(3), :remove(5)])
+  expect tab.is_visible("Nothing is starved, crowded or empty.") and tab.count(css(".finding")) == 0
+}
+
+test "a starved category names its thief, and the thief names its victim" {
+  tab = open_shop()
+  tab.click(css(".finding", showing: "Chess"))
+  expect tab.texts(css(".losses p")) == ["It accepts 3 apps, and gets 1."]
+  expect tab.texts(css(".losses li > span")) == ["Board takes 2"]
+  tab.click(css(".losses .link"))
+  expect tab.texts(css(".takings li")) == ["2 apps that Chess also accepts"]
+  tab.click("Close")
+  expect tab.texts(css(".panel h2")) == ["Findings"]
+}
+
+test "a parent's own apps are counted apart from those below it" {
+  tab = open_shop()
+  tab.click(row(1))
+  expect tab.texts(css(".counts dd")) == ["1", "4"]
+}

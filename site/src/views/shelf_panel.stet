@@ -1,0 +1,76 @@
+// The details of one category, or of the root.
+import ../rules/categories { Category, Id, root }
+import ../rules/conditions { Term }
+import ../rules/names { branch_name, full_name }
+import ../state/catalog
+import ../state/selection
+import ./marks { CloseButton, Panel }
+import ./thefts { Losses, Takings }
+
+pub view ShelfPanel(shelf: Id) {
+  <Panel title={branch_name(catalog.tree, shelf)}>
+    view actions() { <CloseButton on.close={selection.show_findings()}/> }
+    if catalog.tree.get(shelf) is some(category) {
+      <Asks category={category}/>
+      <Counts shelf={shelf}/>
+      <Losses category={category}/>
+      <Takings thief={shelf}/>
+    } else {
+      <p class="muted">
+        "Every app starts here, and stays unsorted if no top category accepts it."
+      </p>
+      <Counts shelf={shelf}/>
+    }
+  </Panel>
+}
+
+view Asks(category: Category) {
+  condition = category.condition
+  source = if category.parent == root {
+    ""
+  } else {
+    " in {full_name(catalog.tree, category.parent)}"
+  }
+
+  <div class="asks">
+    if condition.is_empty() {
+      <p class="muted">"Accepts any app{source} that no earlier category takes."</p>
+    } else {
+      <p class="muted">"Accepts apps{source} that have"</p>
+      <Terms
+        quantity={if condition.all_of.size > 1 { "all of" } else { "" }}
+        terms={condition.all_of}
+      />
+      <Terms quantity="any of" terms={condition.any_of}/>
+      <Terms quantity="none of" terms={condition.none_of}/>
+    }
+  </div>
+}
+
+view Terms(quantity: Str, terms: [Term]) {
+  if terms.is_empty() { return }
+  <p class="terms">
+    if not quantity.is_empty() { <span class="muted">{quantity}</span> }
+    for at, term in terms key at { <span class="term">{term.label()}</span> }
+  </p>
+}
+
+view Counts(shelf: Id) {
+  live branch = catalog.tree.branch(shelf)
+  live own = catalog.shelving.count(shelf)
+
+  <dl class="counts">
+    <div>
+      <dd>{@own.with_commas()}</dd>
+      <dt>
+        if shelf == root { "unsorted" } else { "on this shelf" }
+      </dt>
+    </div>
+    if @branch.size > 1 {
+      <div>
+        <dd>{(catalog.shelving.count_within(@branch) - @own).with_commas()}</dd>
+        <dt>"in categories below"</dt>
+      </div>
+    }
+  </dl>
+}
