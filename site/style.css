@@ -24,7 +24,9 @@
   padding: 8px 12px 8px 16px;
   border-bottom: 1px solid var(--border);
 }
-.top-bar h1 { margin: 0; font-size: 1.3rem; white-space: nowrap }
+.top-bar h1 { margin: 0 auto 0 0; font-size: 1.3rem; white-space: nowrap }
+
+.toasts { --toasts-inset: auto 0 1rem 0; margin-inline: auto; width: fit-content }
 
 /* Marks that several parts share */
 
@@ -35,6 +37,12 @@
 .problem.starved { color: var(--destructive) }
 .problem.crowded { color: var(--warning) }
 .problem.unmatched { color: var(--muted-foreground) }
+
+.gain { color: var(--success) }
+.loss { color: var(--destructive) }
+.delta { flex: none; padding: 0 5px; border-radius: 99px; font-size: 12px; font-weight: 700; line-height: 18px }
+.delta.gain { background: var(--success-soft) }
+.delta.loss { background: var(--destructive-soft) }
 
 .terms { display: flex; flex-wrap: wrap; align-items: center; gap: 4px 6px }
 .term { padding: 1px 8px; border-radius: 99px; background: var(--accent); overflow-wrap: anywhere }
@@ -53,3 +61,8 @@
 .panel-body p { margin: 0 }
 .panel-body > section { display: grid; grid-template-columns: minmax(0, 1fr); gap: 8px; padding-top: 14px; border-top: 1px solid var(--border) }
 .panel-body h3 { display: flex; align-items: center; gap: 6px; margin: 0; font-size: 1rem }
+.panel > footer { display: flex; justify-content: end; gap: 8px; padding: 10px 16px; border-top: 1px solid var(--border) }
+
+.counts { display: flex; gap: 24px; margin: 0 }
+.counts dd { margin: 0; font: 600 1.7rem/1.1 var(--font-heading) }
+.counts dt { color: var(--muted-foreground); font-size: 0.9em; font-weight: 400 }

@@ -1,8 +1,10 @@
 import extra/panes { Pane, Panes }
+import widgets/toasts
 import widgets/tooltips
 import ./views/details { Details }
 import ./views/outline_pane { OutlinePane }
 import ./views/shelves { Shelves }
+import ./views/top_bar { TopBar }
 
 const layout = [
   Pane { label: "Outline", size: 300, least: 220 },
@@ -12,7 +14,7 @@ const layout = [
 
 view Page() {
   <div class="app">
-    <header class="top-bar"><h1>"Categories That Fill Themselves"</h1></header>
+    <TopBar/>
     <main>
       <Panes panes={layout}>
         view pane(index) {
@@ -24,6 +26,7 @@ view Page() {
         }
       </Panes>
     </main>
+    <toasts.ToastList/>
     <tooltips.Tooltips/>
   </div>
 }

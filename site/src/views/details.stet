@@ -1,10 +1,14 @@
 // The pane on the right, which shows whatever the person is busy with.
+import ../state/changes
 import ../state/selection
 import ./findings_panel { FindingsPanel }
+import ./move_panel { MovePanel }
 import ./shelf_panel { ShelfPanel }
 
 pub view Details() {
-  if selection.shelf is some(shelf) {
+  if changes.proposal is some(:move(id, place)) {
+    <MovePanel id={id} place={place}/>
+  } else if selection.shelf is some(shelf) {
     <ShelfPanel key={shelf} shelf={shelf}/>
   } else {
     <FindingsPanel/>

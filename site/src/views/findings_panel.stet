@@ -31,7 +31,7 @@ pub view FindingsPanel() {
   </Panel>
 }
 
-pub fn headline(finding: Finding) -> Text {
+fn headline(finding: Finding) -> Text {
   name = shelf_name(catalog.tree, finding.shelf)
   match finding.problem {
     :starved => "{name} is starved"
@@ -44,7 +44,7 @@ fn evidence(finding: Finding) -> Text {
   match finding.problem {
     :starved => {
       intake = catalog.intakes[finding.shelf]
-      thieves = intake.thefts.map(theft => shelf_name(catalog.tree, theft.thief)).join(", ")
+      thieves = intake.thefts.map(theft => shelf_name(catalog.tree, theft.thief)).join(" and ")
       "Gets {intake.received.with_commas()} of the {apps_text(intake.wanted())} that it accepts. The rest go to {thieves}."
     }
     :crowded => {

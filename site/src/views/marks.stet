@@ -2,13 +2,14 @@
 import icons { Icon }
 import ../rules/categories { Id }
 import ../rules/findings { Problem }
-import ../rules/names { hue_of, shelf_name }
+import ../rules/names { shelf_name }
 import ../state/catalog
+import ../state/changes
 import ../state/selection
 
 // A dot in the color of a shelf's branch.
 pub view Swatch(shelf: Id) {
-  hue = hue_of(catalog.tree, shelf)
+  hue = changes.hue(shelf)
 
   <span class="swatch" class.gray={hue is none} style.--hue={hue else 0}></span>
 }
@@ -55,10 +56,11 @@ pub view ShelfLink(shelf: Id) {
 }
 
 // The pane on the right. `actions` go in its header.
-pub view Panel(title: Str, actions: view(), children: view()) {
+pub view Panel(title: Str, actions: view(), children: view(), footer: view()) {
   <section class="pane panel" aria-label={title}>
     <header><h2>{title}</h2> actions()</header>
     <div class="panel-body">children()</div>
+    footer()
   </section>
 }
 
@@ -66,4 +68,12 @@ pub view CloseButton(on.close) {
   <button class="icon ghost small" aria-label="Close" data-tip="Close" on.click={on.close()}>
     <Icon name={icons.x}/>
   </button>
+}
+
+// How much a preview would change a count by.
+pub view Delta(amount: Int) {
+  if amount > 0 { <span class="delta gain">"+{amount.with_commas()}"</span> }
+  if amount < 0 {
+    <span class="delta loss">"−{amount.abs().with_commas()}"</span>
+  }
 }

@@ -5,8 +5,9 @@ import ../rules/categories { Id, root }
 import ../rules/names { branch_name }
 import ../rules/tree { Tree }
 import ../state/catalog
+import ../state/changes
 import ../state/selection
-import ./marks { ProblemIcons, Swatch }
+import ./marks { Delta, ProblemIcons, Swatch }
 
 fn rows_of(tree: Tree) -> trees.Tree {
   trees.from_records(
@@ -48,6 +49,9 @@ view RowText(id: Id) {
     <span class="name">{branch_name(catalog.tree, id)}</span>
     <span class="condition">{catalog.tree.get(id)?.condition.summary() else ""}</span>
     <ProblemIcons shelf={id}/>
+    if changes.preview is some(preview) {
+      <Delta amount={preview.after.count_within(preview.outline.tree.branch(id)) - @total}/>
+    }
     <span class="count">{@total.with_commas()}</span>
   </span>
 }

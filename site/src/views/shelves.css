@@ -24,7 +24,7 @@
 .plank.gray { --edge: oklch(52% 0 0) }
 .plank:hover { background: var(--secondary) }
 .plank[aria-pressed="true"] { background: var(--edge); color: white }
-.plank[aria-pressed="true"] span { color: inherit }
+.plank[aria-pressed="true"] .count { color: inherit }
 
 .name { flex: 1; overflow: hidden; text-align: start; text-overflow: ellipsis; white-space: nowrap }
 .count { color: var(--muted-foreground); font-variant-numeric: tabular-nums }

@@ -1,10 +1,12 @@
 // The whole catalog as a picture: a plank for each shelf, with a dot on it for each app.
 import browser
 import ../rules/bookcase { Bookcase, Plank }
-import ../rules/names { full_name, hue_of, reading_order, shelf_name }
+import ../rules/names { full_name, reading_order, shelf_name }
 import ../state/catalog
+import ../state/changes
 import ../state/selection
 import ./dots { Dots, Flock, Scene }
+import ./marks { Delta }
 
 pub view Shelves() {
   var width = 0.0
@@ -21,7 +23,12 @@ pub view Shelves() {
 }
 
 view Picture(width: F64) {
-  live layout = Bookcase(reading_order(catalog.tree), catalog.shelving, catalog.shelving, width)
+  live layout = Bookcase(
+    reading_order(changes.tree_with_additions),
+    catalog.shelving,
+    changes.next_shelving,
+    width,
+  )
   live scene = Scene {
     width,
     height: @layout.height,
@@ -37,25 +44,41 @@ view Picture(width: F64) {
   </div>
 }
 
+// A dot has the color of its branch, and a pinned app's is square. In a preview, those that
+// wouldn't move fade, unless none would.
 fn flocks() -> List<Flock> {
-  hues = Map.of(reading_order(catalog.tree), shelf => (shelf, hue_of(catalog.tree, shelf)))
-  var members = Map<(Int?, Bool), List<Size>>()
-  for position, home in catalog.shelving.homes {
-    members.get_or_insert((hues[home], catalog.outline.is_pinned(catalog.apps[position])), [])
-      .push(position)
+  hues = Map.of(reading_order(changes.tree_with_additions), shelf => (shelf, changes.hue(shelf)))
+  has_movers = changes.preview is some(preview) and not preview.movers.is_empty()
+  var members = Map<Look, List<Size>>()
+  for position, home in changes.next_shelving.homes {
+    look = Look {
+      hue: hues[home],
+      is_faint: has_movers and home == catalog.shelving.homes[position],
+      is_square: catalog.outline.is_pinned(catalog.apps[position]),
+    }
+
+    members.get_or_insert(look, []).push(position)
   }
 
-  members.map(((hue, is_square), held) => Flock { color: color_of(hue), is_square, members: held })
+  members.map((look, held) => Flock {
+    color: look.color(),
+    is_square: look.is_square,
+    members: held,
+  })
 }
 
-fn color_of(hue: Int?) -> Text {
-  if hue is some(degrees) { "oklch(66% 0.13 {degrees})" } else { "oklch(66% 0 0)" }
+data Look { hue: Int?, is_faint: Bool, is_square: Bool }
+
+fn Look.color(self) -> Text {
+  chroma_and_hue = if @hue is some(degrees) { "0.13 {degrees}" } else { "0 0" }
+  "oklch(66% {chroma_and_hue} / {if @is_faint { 25 } else { 100 }}%)"
 }
 
 view Label(plank: Plank, pitch: F64) {
   live shelf = plank.shelf
   live count = catalog.shelving.count(@shelf)
-  live hue = hue_of(catalog.tree, @shelf)
+  live delta = changes.next_shelving.count(@shelf) - @count
+  live hue = changes.hue(@shelf)
   live limit = catalog.outline.shelf_limit
 
   if @count > @limit {
@@ -74,10 +97,14 @@ view Label(plank: Plank, pitch: F64) {
     style.top="{plank.base}px"
     style.width="{plank.width}px"
     aria-pressed={selection.shelf == @shelf}
-    data-tip={full_name(catalog.tree, @shelf)}
+    data-tip={full_name(changes.tree_with_additions, @shelf)}
     on.click={selection.show_shelf(@shelf)}
   >
-    <span class="name">{shelf_name(catalog.tree, @shelf)}</span>
-    <span class="count" class.over={@count > @limit}>{@count.with_commas()}</span>
+    <span class="name">{shelf_name(changes.tree_with_additions, @shelf)}</span>
+    if @delta == 0 {
+      <span class="count" class.over={@count > @limit}>{@count.with_commas()}</span>
+    } else {
+      <Delta amount={@delta}/>
+    }
   </button>
 }

@@ -1,7 +1,10 @@
 // The apps that a category loses to earlier siblings, and those that it takes from later ones.
+import icons { Icon }
 import ../rules/categories { Category, Id }
-import ../rules/findings { is_starved, victims_of }
+import ../rules/findings { is_starved, move_above, victims_of }
+import ../rules/names { shelf_name }
 import ../state/catalog
+import ../state/changes
 import ./marks { ProblemIcon, ShelfLink, apps_text }
 
 pub view Losses(category: Category) {
@@ -22,7 +25,16 @@ pub view Losses(category: Category) {
     </div>
     <ul class="lines">
       for theft in intake.thefts {
-        <li><span><ShelfLink shelf={theft.thief}/>" takes {theft.count.with_commas()}"</span></li>
+        <li>
+          <span><ShelfLink shelf={theft.thief}/>" takes {theft.count.with_commas()}"</span>
+          <button
+            class="small"
+            aria-label="Move above {shelf_name(catalog.tree, theft.thief)}"
+            on.click={changes.propose(move_above(category, theft.thief))}
+          >
+            <Icon name={icons.arrow_up_to_line}/>"Move above"
+          </button>
+        </li>
       }
     </ul>
   </section>
