@@ -1,6 +1,9 @@
 import extra/panes { Pane, Panes }
+import widgets/shortcuts
 import widgets/toasts
 import widgets/tooltips
+import ./state/changes
+import ./state/selection
 import ./views/details { Details }
 import ./views/outline_pane { OutlinePane }
 import ./views/shelves { Shelves }
@@ -12,8 +15,29 @@ const layout = [
   Pane { label: "Details", size: 340, least: 280 },
 ]
 
+type Command = undo | redo | back
+
+const commands = [
+  shortcuts.Command { id: Command.undo, label: "Undo", keys: "mod+z" },
+  shortcuts.Command { id: Command.redo, label: "Redo", keys: "mod+shift+z" },
+  shortcuts.Command { id: Command.back, label: "Cancel, or go back", keys: "escape" },
+]
+
+fn run(command: Command) {
+  match command {
+    :undo => changes.undo()
+    :redo => changes.redo()
+    :back => if changes.is_considering { changes.dismiss() } else { selection.show_findings() }
+  }
+}
+
 view Page() {
-  <div class="app">
+  var listener = shortcuts.Listener()
+
+  <div
+    class="app"
+    on.keydown={if @listener.press(event, commands) is some(command) { run(command) }}
+  >
     <TopBar/>
     <main>
       <Panes panes={layout}>

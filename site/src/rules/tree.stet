@@ -193,6 +193,12 @@ pub fn Tree.remove(edit self, id: Id) {
 // Among the children of `parent`, just before the child `before`, or else last.
 pub data Place { parent: Id, before: Id? = none }
 
+pub fn Tree.place_of(self, id: Id) -> Place? {
+  parent = (try @get(id)).parent
+  siblings = @children(parent).map(child => child.id)
+  Place { parent, before: siblings.get((try siblings.find(id)) + 1) }
+}
+
 // A category can't go inside itself, or beside one that has another parent.
 pub fn Tree.can_move(self, id: Id, place: Place) -> Bool {
   is_beside_a_child = match place.before {

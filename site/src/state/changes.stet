@@ -4,13 +4,26 @@ import ../rules/categories { Id }
 import ../rules/names { hue_of }
 import ../rules/outline { Change }
 import ../rules/previews { Preview }
+import ../rules/tree { Place }
 import ./catalog
 
 // A move that's waiting for a yes or a no.
 pub var proposal: Change? = none
 
+// A category that's being dragged, and where it would land if it were let go now.
+pub data Drag { id: Id, place: Place? = none }
+pub var drag: Drag? = none
+
+pub live is_considering = @proposal is not none or @drag is not none
+
+pub live change: Change? = if @drag is some(held) {
+  held.place.map(place => Change.move(held.id, place))
+} else {
+  @proposal
+}
+
 // It's none if there's nothing to preview, or if the outline no longer allows the change.
-pub live preview: Preview? = preview_of(@proposal)
+pub live preview: Preview? = preview_of(@change)
 
 pub live next_shelving = @preview?.after else catalog.shelving
 
@@ -23,18 +36,35 @@ pub live tree_with_additions = if @preview is some(it)
   catalog.tree
 }
 
-fn preview_of(change: Change?) -> Preview? {
-  Preview(catalog.outline, try catalog.outline.after(try change), catalog.apps)
+fn preview_of(considered: read Change?) -> Preview? {
+  Preview(catalog.outline, try catalog.outline.after(try considered), catalog.apps)
 }
 
 pub fn hue(shelf: Id) -> Int? { hue_of(@tree_with_additions, shelf) }
 
 pub fn propose(change: Change) { @proposal = change }
 
-pub fn dismiss() { @proposal = none }
+pub fn dismiss() {
+  @proposal = none
+  @drag = none
+}
 
 pub fn accept_proposal() {
   if @proposal is some(change) { _ = carry_out(copy change) }
+}
+
+pub fn lift(id: Id) {
+  dismiss()
+  @drag = Drag { id }
+}
+
+pub fn aim(place: Place?) {
+  if @drag is some(held) and held.place != place { @drag = Drag { id: held.id, place } }
+}
+
+pub fn drop() {
+  held = replace(edit @drag, none) else return
+  if held.place is some(place) { _ = carry_out(:move(held.id, place)) }
 }
 
 // Makes a change, and says how many apps it moved. Returns false if it was refused.

@@ -2,11 +2,13 @@
 import ../state/changes
 import ../state/selection
 import ./findings_panel { FindingsPanel }
-import ./move_panel { MovePanel }
+import ./move_panel { DragPanel, MovePanel }
 import ./shelf_panel { ShelfPanel }
 
 pub view Details() {
-  if changes.proposal is some(:move(id, place)) {
+  if changes.drag is some(held) {
+    <DragPanel held={held}/>
+  } else if changes.proposal is some(:move(id, place)) {
     <MovePanel id={id} place={place}/>
   } else if selection.shelf is some(shelf) {
     <ShelfPanel key={shelf} shelf={shelf}/>

@@ -1,23 +1,19 @@
-// The outline, as a tree with a count on each row.
+// The outline, as a tree with a count on each row. Its rows can be dragged, or moved by the keys.
+import browser
+import page
+import extra/sortable/dragging
 import extra/tree_view
+import extra/viewers/outline { Side }
 import extra/viewers/trees
 import ../rules/categories { Id, root }
 import ../rules/names { branch_name }
-import ../rules/tree { Tree }
+import ../rules/tree { Place }
 import ../state/catalog
 import ../state/changes
 import ../state/selection
 import ./marks { Delta, ProblemIcons, Swatch }
-
-fn rows_of(tree: Tree) -> trees.Tree {
-  trees.from_records(
-    [root] + tree.categories.map(category => category.id),
-    id => trees.Item { id: "{id}", label: branch_name(tree, id), starts_open: true },
-    id => tree.get(id).map(category => "{category.parent}"),
-  )
-}
-
-fn id_of(row_id: Str) -> Id { row_id.to_int() else panic("a row's id is a category's") }
+import ./move_panel { DragCard, Direction, step }
+import ./rows { id_of, place_of, rows_of }
 
 pub view OutlinePane() {
   live content = rows_of(catalog.tree)
@@ -29,16 +25,112 @@ pub view OutlinePane() {
     on.select: selection.show_shelf(id_of(value)),
   )
 
-  <section class="outline pane" aria-label="Outline">
+  live drag = dragging.drag<Id>(
+    on.lift: lift(value),
+    on.follow: aim(),
+    on.drop: changes.drop(),
+    on.cancel: changes.dismiss(),
+  )
+
+  fn lift(id: Id) {
+    @drag.capture_in(scroller())
+    changes.lift(id)
+  }
+
+  fn aim() {
+    if changes.drag is some(held) {
+      changes.aim(place_under(@drag.pointer, @rows.shown, held.id))
+    }
+  }
+
+  task scroll_while_dragging {
+    run while changes.drag is not none
+
+    var last_frame = await Window.next_frame()
+    loop {
+      now = await Window.next_frame()
+      @drag.scroll_near_edges(scroller(), now - last_frame)
+      last_frame = now
+      aim()
+    }
+  }
+
+  // This hears a key before the tree does, which would take Enter as a choice of row.
+  fn move_by_key(event: KeyboardEvent) {
+    if event.key == "Enter" and changes.proposal is some(:move(_, _)) {
+      event.stop_propagation()
+      return changes.accept_proposal()
+    }
+
+    if not (event.alt_key and event.shift_key) { return }
+    direction = Direction.all.first_where(it => it.key == event.key) else return
+    current = @rows.shown.nodes[@rows.shown.current].value.id
+    event.prevent_default()
+    event.stop_propagation()
+    step(id_of(current), direction)
+  }
+
+  <section
+    class="outline pane"
+    aria-label="Outline"
+    on.mount={element.on_keydown(key => move_by_key(key), capture: true)}
+  >
     <header><h2>"Outline"</h2></header>
-    <tree_view.Rows tree={@rows} label="Categories" class="outline-rows">
+    <tree_view.Rows
+      tree={@rows}
+      label="Categories"
+      class="outline-rows"
+      on.touchmove={if @drag.is_lifted { event.prevent_default() }}
+    >
       view row(it) {
-        <tree_view.TreeRow tree={@rows} row={it} class="outline-row" data-shelf={it.id}>
-          <RowText id={id_of(it.id)}/>
+        id = id_of(it.id)
+        <tree_view.TreeRow
+          tree={@rows}
+          row={it}
+          class="outline-row"
+          data-shelf={it.id}
+          data-move={part_in_move(id)}
+          on.pointerdown={if id != root { @drag.begin(id, event.handle) }}
+        >
+          <RowText id={id}/>
         </tree_view.TreeRow>
       }
     </tree_view.Rows>
+    if changes.drag is some(held) {
+      <DragCard held={held} x={@drag.pointer.x} y={@drag.pointer.y}/>
+    }
   </section>
+}
+
+fn scroller() -> HTMLElement { document.element("div.outline-rows") }
+
+// The top and bottom thirds of a row are beside it, and its middle is inside it. It's none outside
+// the rows, and wherever the category can't go or already is.
+fn place_under(pointer: dragging.Point, shown: trees.Tree, moving: Id) -> Place? {
+  if not covers(try page.rect(".outline-rows"), pointer) { return none }
+  from = try trees.find(shown, "{moving}")
+  for target in shown.rows {
+    box = page.rect("[data-shelf='{shown.nodes[target].value.id}']") else continue
+    if not box.y <= pointer.y < box.y + box.height { continue }
+    depth = (pointer.y - box.y) / box.height
+    side: Side = if depth < 0.33 { :above } else if depth < 0.67 { :inside } else { :below }
+    return place_of(try trees.move_to(shown, from, try shown.place_at(from, target, side)))
+  }
+
+  none
+}
+
+fn covers(box: page.Rect, point: dragging.Point) -> Bool {
+  box.x <= point.x < box.x + box.width and box.y <= point.y < box.y + box.height
+}
+
+// How a row is marked while a move is considered.
+fn part_in_move(id: Id) -> Str? {
+  if changes.drag?.id == id { return "moving" }
+  some(:move(moving, place)) = changes.change else return none
+  if id == moving { return "moving" }
+  if id == place.before { return "next" }
+  if id == place.parent and place.before is none { "parent" } else { none }
 }
 
 view RowText(id: Id) {

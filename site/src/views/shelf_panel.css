@@ -1,1 +1,2 @@
 .asks { display: grid; gap: 6px }
+.tools { display: flex; flex-wrap: wrap; gap: 6px }

@@ -1,8 +1,10 @@
 // The details of one category, or of the root.
+import icons { Icon }
 import ../rules/categories { Category, Id, root }
 import ../rules/conditions { Term }
 import ../rules/names { branch_name, full_name }
 import ../state/catalog
+import ../state/changes
 import ../state/selection
 import ./marks { CloseButton, Panel }
 import ./thefts { Losses, Takings }
@@ -12,6 +14,7 @@ pub view ShelfPanel(shelf: Id) {
     view actions() { <CloseButton on.close={selection.show_findings()}/> }
     if catalog.tree.get(shelf) is some(category) {
       <Asks category={category}/>
+      <Tools category={category}/>
       <Counts shelf={shelf}/>
       <Losses category={category}/>
       <Takings thief={shelf}/>
@@ -53,6 +56,19 @@ view Terms(quantity: Str, terms: [Term]) {
     if not quantity.is_empty() { <span class="muted">{quantity}</span> }
     for at, term in terms key at { <span class="term">{term.label()}</span> }
   </p>
+}
+
+view Tools(category: Category) {
+  id = category.id
+
+  <div class="tools">
+    <button
+      class="small"
+      on.click={if catalog.tree.place_of(id) is some(place) { changes.propose(:move(id, place)) }}
+    >
+      <Icon name={icons.move}/>"Move"
+    </button>
+  </div>
 }
 
 view Counts(shelf: Id) {
