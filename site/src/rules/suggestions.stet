@@ -17,14 +17,18 @@ const beam_width = 4
 data Attempt { tags: List<Text> = [], left: List<Size>, error: F64 = 0.0 }
 
 // The best ways to split a shelf without the `skipped` tags. Those that bring every shelf within
-// the limit come first, and then the most even.
+// the limit come first, and then the most even. One that isn't half as even as the best is left
+// out.
 pub fn suggest(outline: Outline, apps: [App], shelf: Id, skipped: [Text] = []) -> List<Split> {
   claim every split in result { split == Split(outline, apps, shelf, split.tags) }
 
   residents = apps.filter(app => outline.home_of(app) == shelf)
+
+  // A tag that every app here has would only set the pinned ones apart.
+  shared = (residents.first()?.tags else []).filter(tag => residents.all(app => app.tags.has(tag)))
   movable = residents
     .filter(app => not outline.is_pinned(app))
-    .map(app => app.tags.filter(tag => not skipped.has(tag)))
+    .map(app => app.tags.filter(tag => not skipped.has(tag) and not shared.has(tag)))
 
   var found = List<Split>()
   for tag_count in 1..=most_new_shelves {
@@ -33,6 +37,8 @@ pub fn suggest(outline: Outline, apps: [App], shelf: Id, skipped: [Text] = []) -
   }
 
   found.sort_by(split => (split.largest() > outline.shelf_limit, -split.evenness()))
+  best = found.first()?.evenness() else 0
+  found.retain(split => 2 * split.evenness() >= best)
   found.truncate(most_suggestions)
   found
 }

@@ -14,12 +14,15 @@ pub var proposal: Change? = none
 pub data Drag { id: Id, place: Place? = none }
 pub var drag: Drag? = none
 
+// A suggestion that the pointer or the focus is on.
+var glimpsed: Change? = none
+
 pub live is_considering = @proposal is not none or @drag is not none
 
 pub live change: Change? = if @drag is some(held) {
   held.place.map(place => Change.move(held.id, place))
 } else {
-  @proposal
+  @proposal else @glimpsed
 }
 
 // It's none if there's nothing to preview, or if the outline no longer allows the change.
@@ -44,9 +47,12 @@ pub fn hue(shelf: Id) -> Int? { hue_of(@tree_with_additions, shelf) }
 
 pub fn propose(change: Change) { @proposal = change }
 
+pub fn glimpse(suggested: Change?) { @glimpsed = suggested }
+
 pub fn dismiss() {
   @proposal = none
   @drag = none
+  @glimpsed = none
 }
 
 pub fn accept_proposal() {

@@ -25,3 +25,6 @@
   background: var(--success-soft);
   color: var(--success);
 }
+
+.limit-field { display: flex; align-items: center; justify-content: space-between; gap: 12px }
+.limit-field input { width: 5.5rem; text-align: end }

@@ -28,7 +28,21 @@ pub view FindingsPanel() {
         </li>
       }
     </ul>
+    <LimitField/>
   </Panel>
+}
+
+view LimitField() {
+  live limit = catalog.outline.shelf_limit
+
+  <label class="limit-field">
+    <span>"Most apps on one shelf"</span>
+    <input
+      inputmode="numeric"
+      value={@limit}
+      on.change={_ = catalog.apply(:set_shelf_limit(value))}
+    />
+  </label>
 }
 
 fn headline(finding: Finding) -> Text {

@@ -37,3 +37,12 @@ test "a parent's own apps are counted apart from those below it" {
   tab.click(row(1))
   expect tab.texts(css(".counts dd")) == ["1", "4"]
 }
+
+test "the limit decides what's crowded, and has to be a number from 1 up" {
+  tab = open_shop([:remove(3), :remove(5)])
+  for (typed, crowded) in [("1", 4), ("0", 4), ("lots", 4), ("2", 1), ("3", 0)] {
+    tab.type("Most apps on one shelf", typed)
+    tab.press("enter")
+    expect tab.count(css(".finding")) == crowded
+  }
+}

@@ -7,6 +7,7 @@ import ../state/catalog
 import ../state/changes
 import ../state/selection
 import ./marks { CloseButton, Panel }
+import ./split_offers { SplitOffers }
 import ./thefts { Losses, Takings }
 
 pub view ShelfPanel(shelf: Id) {
@@ -17,13 +18,14 @@ pub view ShelfPanel(shelf: Id) {
       <Tools category={category}/>
       <Counts shelf={shelf}/>
       <Losses category={category}/>
-      <Takings thief={shelf}/>
     } else {
       <p class="muted">
         "Every app starts here, and stays unsorted if no top category accepts it."
       </p>
       <Counts shelf={shelf}/>
     }
+    <SplitOffers shelf={shelf}/>
+    <Takings thief={shelf}/>
   </Panel>
 }
 
