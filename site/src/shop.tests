@@ -63,3 +63,8 @@ pub const shop_rows = "All apps 9, Games 5, Board 3, Chess 1, Audio 2, Podcasts 
 
 // A row of the outline, by its category's id. They count from 1, in the order above.
 pub fn row(id: Int) -> Text { css(`[data-shelf="` + "{id}" + `"]`) }
+
+pub fn open_app(tab: BrowserTab, name: Str) {
+  tab.type("Explain an app", name)
+  tab.press("enter")
+}

@@ -38,6 +38,23 @@ pub fn words_of(text: Str) -> List<Text> {
     .map(word => unicode.lower(word))
 }
 
+// The positions of up to `most` apps whose names contain every word that was typed.
+pub fn search(apps: [App], typed: Str, most: Size) -> List<Size> {
+  wanted = unicode.lower(unicode.trim(typed))
+  if wanted.is_empty() { return [] }
+  var found = List<(Bool, Size)>()
+  for position, app in apps {
+    name = unicode.lower(app.name)
+    if wanted.words().all(word => name.contains(word)) {
+      found.push((not name.starts_with(wanted), position))
+    }
+  }
+
+  found.sort()
+  found.truncate(most)
+  found.map(((_, position)) => position)
+}
+
 fn distinct(texts: [Text]) -> List<Text> {
   var seen = Set<Text>(), kept = List<Text>()
   for text in texts {
@@ -54,4 +71,10 @@ test "tags and words are kept once each, whatever their case" {
   ])
   expect app.tags == ["game", "sci fi"]
   expect app.words == ["turn", "based", "chess", "and", "more", "échecs"]
+}
+
+test "a search puts the names that begin with the text first" {
+  listed = ["Pocket Chess", "Chess Clock", "Go"].map(name => App(name, name, "", []))
+  expect search(listed, " CHE", 5) == [1, 0] and search(listed, "che", 1) == [1]
+  expect search(listed, "chess pocket", 5) == [0] and search(listed, " ", 5).is_empty()
 }

@@ -1,6 +1,7 @@
 // The pane on the right, which shows whatever the person is busy with.
 import ../state/changes
 import ../state/selection
+import ./app_panel { AppPanel }
 import ./findings_panel { FindingsPanel }
 import ./move_panel { DragPanel, MovePanel }
 import ./shelf_panel { ShelfPanel }
@@ -10,6 +11,8 @@ pub view Details() {
     <DragPanel held={held}/>
   } else if changes.proposal is some(:move(id, place)) {
     <MovePanel id={id} place={place}/>
+  } else if selection.app is some(app) {
+    <AppPanel key={app.id} app={app}/>
   } else if selection.shelf is some(shelf) {
     <ShelfPanel key={shelf} shelf={shelf}/>
   } else {

@@ -10,3 +10,4 @@
 .outline-row[data-move="moving"] { outline: 1px dashed var(--input); outline-offset: -2px }
 .outline-row[data-move="next"] { border-radius: 0; box-shadow: inset 0 2px var(--ring) }
 .outline-row[data-move="parent"] { background: var(--selected); box-shadow: inset 0 0 0 2px var(--ring) }
+.on-route .name { color: var(--primary-text); font-weight: 700 }

@@ -89,6 +89,7 @@ pub view OutlinePane() {
           row={it}
           class="outline-row"
           data-shelf={it.id}
+          class.on-route={selection.app_lineage.has(id)}
           data-move={part_in_move(id)}
           on.pointerdown={if id != root { @drag.begin(id, event.handle) }}
         >

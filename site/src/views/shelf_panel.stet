@@ -12,7 +12,7 @@ import ./thefts { Losses, Takings }
 
 pub view ShelfPanel(shelf: Id) {
   <Panel title={branch_name(catalog.tree, shelf)}>
-    view actions() { <CloseButton on.close={selection.show_findings()}/> }
+    view actions() { <CloseButton on.close={selection.go_back()}/> }
     if catalog.tree.get(shelf) is some(category) {
       <Asks category={category}/>
       <Tools category={category}/>

@@ -31,3 +31,28 @@
 .count.over { color: var(--warning); font-weight: 700 }
 
 .limit { border-top: 1.5px dashed var(--foreground); pointer-events: none }
+
+.on-dot { cursor: pointer }
+
+.callout {
+  position: absolute;
+  box-sizing: border-box;
+  aspect-ratio: 1;
+  border: 2px solid var(--foreground);
+  border-radius: 50%;
+  pointer-events: none;
+  translate: -50% -50%;
+}
+.callout span {
+  position: absolute;
+  top: 50%;
+  left: calc(100% + 6px);
+  padding: 1px 7px;
+  border-radius: 5px;
+  background: var(--foreground);
+  color: var(--background);
+  font-size: 12px;
+  white-space: nowrap;
+  translate: 0 -50%;
+}
+.callout.flipped span { right: calc(100% + 6px); left: auto }

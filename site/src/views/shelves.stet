@@ -1,6 +1,6 @@
 // The whole catalog as a picture: a plank for each shelf, with a dot on it for each app.
 import browser
-import ../rules/bookcase { Bookcase, Plank }
+import ../rules/bookcase { Bookcase, Plank, Point }
 import ../rules/names { full_name, reading_order, shelf_name }
 import ../state/catalog
 import ../state/changes
@@ -23,6 +23,8 @@ pub view Shelves() {
 }
 
 view Picture(width: F64) {
+  var pointer: Point? = none
+
   live layout = Bookcase(
     reading_order(changes.tree_with_additions),
     catalog.shelving,
@@ -38,9 +40,45 @@ view Picture(width: F64) {
     rings: @layout.vacated,
   }
 
-  <div class="picture" style.height="{@layout.height}px">
-    <Dots scene={@scene} role="img" aria-label="A dot for each app, piled on its shelf"/>
+  live hovered = if @pointer is some(point) { @layout.app_at(point) } else { none }
+
+  fn open_app(event: PointerEvent) {
+    if @layout.app_at(Point { x: event.x, y: event.y }) is some(position) {
+      selection.show_app(catalog.apps[position].id)
+    }
+  }
+
+  <div class="picture" class.on-dot={@hovered is not none} style.height="{@layout.height}px">
+    <Dots
+      scene={@scene}
+      role="img"
+      aria-label="A dot for each app, piled on its shelf"
+      on.pointermove={@pointer = Point { x: event.x, y: event.y }}
+      on.pointerleave={@pointer = none}
+      on.click={open_app(event)}
+    />
     for plank in @layout.planks { <Label plank={plank} pitch={@layout.pitch}/> }
+    if selection.app_position is some(position) {
+      <Callout position={position} layout={@layout} width={width}/>
+    }
+    if @hovered is some(position) and position != selection.app_position {
+      <Callout position={position} layout={@layout} width={width}/>
+    }
+  </div>
+}
+
+// A ring round an app's dot, with its name on whichever side has more room.
+view Callout(position: Size, layout: Bookcase, width: F64) {
+  spot = layout.spots.get(position) else return
+
+  <div
+    class="callout"
+    class.flipped={spot.x > width / 2.0}
+    style.left="{spot.x}px"
+    style.top="{spot.y}px"
+    style.width="{layout.pitch + 6.0}px"
+  >
+    <span>{catalog.apps[position].name}</span>
   </div>
 }
 

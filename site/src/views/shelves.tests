@@ -3,16 +3,21 @@ import ../shop { open_shop }
 
 with test_tabs
 
-// Whether each of the first four places in a shelf's bottom row has a dot, as in "ooo.".
-fn pile_on(tab: BrowserTab, shelf_name: Str) -> Text {
+// The middle of a place in a shelf's bottom row, on the canvas.
+fn place_on(tab: BrowserTab, shelf_name: Str, slot: Int) -> (F64, F64) {
   canvas = tab.bounding_box(css("canvas"))
   plank = tab.bounding_box(css(".plank", showing: shelf_name))
   pitch = 14.0
-  first_x = plank.x - canvas.x + plank.width % pitch / 2.0 + pitch / 2.0
-  y = plank.y - canvas.y - 1.0 - pitch / 2.0
+  margin = plank.width % pitch / 2.0
+  (plank.x - canvas.x + margin + (F64(slot) + 0.5) * pitch, plank.y - canvas.y - 1.0 - pitch / 2.0)
+}
+
+// Whether each of a shelf's first four places has a dot, as in "ooo.".
+fn pile_on(tab: BrowserTab, shelf_name: Str) -> Text {
   List
     .filled_by(4, slot => {
-      if tab.color_at(css("canvas"), first_x + F64(slot) * pitch, y).a > 0 { "o" } else { "." }
+      (x, y) = place_on(tab, shelf_name, slot)
+      if tab.color_at(css("canvas"), x, y).a > 0 { "o" } else { "." }
     })
     .join("")
 }
@@ -36,4 +41,22 @@ test "choosing a shelf chooses its row in the outline" {
   tab = open_shop()
   tab.click(css(".plank", showing: "Audio"))
   expect tab.texts(css("[aria-selected=true] .name")) == ["Audio"]
+}
+
+test "a dot names its app, and a click on it explains that app" {
+  tab = open_shop()
+  (x, y) = place_on(tab, "Board", 1)
+  tab.point_at(css("canvas"), x, y)
+  expect tab.texts(css(".callout")) == ["Kingside"]
+  tab.pointer_down()
+  tab.pointer_up()
+  expect tab.texts(css(".panel h2")) == ["Kingside"]
+}
+
+test "a preview leaves gaps where apps were, and piles them on their new shelf" {
+  tab = open_shop()
+  tab.click(css(".plank", showing: "Chess"))
+  tab.click("Move above Board")
+  wait(1s)
+  expect pile_on(tab, "Board") == "o..." and pile_on(tab, "Chess") == "ooo."
 }

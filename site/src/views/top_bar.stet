@@ -1,10 +1,16 @@
 import icons { Icon }
+import widgets/combobox
+import ../rules/apps { search }
+import ../rules/categories { root }
+import ../rules/names { shelf_name }
 import ../state/catalog
 import ../state/changes
+import ../state/selection
 
 pub view TopBar() {
   <header class="top-bar">
     <h1>"Categories That Fill Themselves"</h1>
+    <AppSearch/>
     <button
       class="icon ghost"
       aria-label="Undo"
@@ -24,4 +30,38 @@ pub view TopBar() {
       <Icon name={icons.redo_2}/>
     </button>
   </header>
+}
+
+view AppSearch() {
+  var typed = ""
+
+  live matches = search(catalog.apps, @typed, 12)
+
+  fn pick(position: Size) {
+    @typed = ""
+    selection.show_app(catalog.apps[position].id)
+  }
+
+  <div class="app-search">
+    <combobox.Combobox
+      id="search"
+      aria-label="Explain an app"
+      placeholder="Explain an app…"
+      mode={:auto_highlight}
+      no_options="No app has that name."
+      text={@typed}
+      options={@matches}
+      on.input={@typed = value}
+      on.pick={pick(value)}
+    >
+      view row(position) {
+        <span class="match">
+          {catalog.apps.get(position)?.name else ""}
+          <small class="muted">
+            {shelf_name(catalog.tree, catalog.shelving.homes.get(position) else root)}
+          </small>
+        </span>
+      }
+    </combobox.Combobox>
+  </div>
 }

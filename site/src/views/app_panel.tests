@@ -1,0 +1,67 @@
+import test_tabs { css }
+import ../shop { open_app, open_shop, outline_rows, row, shop_rows }
+
+with test_tabs
+
+test "an app's path gives each level's verdicts" {
+  tab = open_shop()
+  open_app(tab, "king")
+  expect tab.texts(css(".panel h2, .home")) == ["Kingside", "Lives in Games › Board"]
+  expect tab.texts(css(".path p")) == [
+    "At the top",
+    "Games takes it: it has #game.",
+    "In Games",
+    "Board takes it: it has #board.",
+    "Chess comes too late, though it has “chess”.",
+    "In Board",
+    "There's nothing below, so it stays here.",
+  ]
+  expect tab.texts(css(".on-route .name")) == ["Games", "Board"]
+}
+
+test "an app that no child accepts stays with the parent" {
+  tab = open_shop()
+  open_app(tab, "tetrix")
+  expect tab.texts(css(".path li:last-child p")) == [
+    "In Games",
+    "Not Board: it lacks #board.",
+    "Not Chess: it lacks “chess”.",
+    "No category accepts it, so it stays here.",
+  ]
+}
+
+test "a search that finds nothing says so" {
+  tab = open_shop()
+  tab.type("Explain an app", "zither")
+  expect tab.is_visible("No app has that name.")
+  tab.press("enter")
+  expect tab.texts(css(".panel h2")) == ["Findings"]
+}
+
+test "a pinned app stays put through a move and a reload, and is sorted again once it's unpinned" {
+  tab = open_shop()
+  open_app(tab, "Kingside")
+  tab.click("Pin")
+  tab.click(row(3))
+  tab.click("Move above Board")
+  tab.click("Move it")
+  tab.reload()
+  expect outline_rows(tab).contains("Chess 2, Board 2")
+
+  open_app(tab, "Kingside")
+  expect tab.texts(css(".home")) == ["Pinned to Games › Board"]
+  expect tab.is_visible("Its path without the pin") and tab.texts(css(".place")).has("In Chess")
+  tab.click("Unpin")
+  expect outline_rows(tab).contains("Chess 3, Board 1")
+}
+
+test "an app can be pinned to any shelf, and a choice that isn't confirmed is dropped" {
+  tab = open_shop()
+  open_app(tab, "Pantry")
+  tab.type("Shelf to pin it to", "Podcasts")
+  open_app(tab, "Drizzle")
+  expect outline_rows(tab) == shop_rows and tab.value("Shelf to pin it to") == "0"
+  tab.type("Shelf to pin it to", "Games › Chess")
+  tab.click("Pin")
+  expect outline_rows(tab).starts_with("All apps 9, Games 6, Board 3, Chess 2")
+}
