@@ -27,7 +27,7 @@ fn run(command: Command) {
   match command {
     :undo => changes.undo()
     :redo => changes.redo()
-    :back => if changes.is_considering { changes.dismiss() } else { selection.go_back() }
+    :back => selection.go_back()
   }
 }
 

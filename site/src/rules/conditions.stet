@@ -17,6 +17,12 @@ pub fn Term.is_in(self, app: App) -> Bool {
   }
 }
 
+pub fn Term.text(self) -> Str {
+  match self {
+    :tag(text) | :word(text) => text
+  }
+}
+
 pub fn Term.label(self) -> Text {
   match self {
     :tag(tag) => "#{tag}"

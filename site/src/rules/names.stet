@@ -3,7 +3,12 @@ import ./categories { Id, root }
 import ./tree { Tree }
 
 // A shelf's name as an app's home. The apps that stay at the root are the unsorted ones.
-pub fn shelf_name(tree: Tree, shelf: Id) -> Text { tree.get(shelf)?.name else "Unsorted" }
+pub fn shelf_name(tree: Tree, shelf: Id) -> Text {
+  name = tree.get(shelf)?.name else "Unsorted"
+
+  // A new category is previewed before it has a name.
+  if name.is_empty() { "Unnamed" } else { name }
+}
 
 // A shelf's name together with everything under it.
 pub fn branch_name(tree: Tree, top: Id) -> Text { tree.get(top)?.name else "All apps" }

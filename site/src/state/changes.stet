@@ -6,6 +6,7 @@ import ../rules/outline { Change }
 import ../rules/previews { Preview }
 import ../rules/tree { Place }
 import ./catalog
+import ./drafts
 
 // A move that's waiting for a yes or a no.
 pub var proposal: Change? = none
@@ -22,7 +23,7 @@ pub live is_considering = @proposal is not none or @drag is not none
 pub live change: Change? = if @drag is some(held) {
   held.place.map(place => Change.move(held.id, place))
 } else {
-  @proposal else @glimpsed
+  @proposal else drafts.change else @glimpsed
 }
 
 // It's none if there's nothing to preview, or if the outline no longer allows the change.

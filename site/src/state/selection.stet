@@ -4,6 +4,7 @@ import ../rules/categories { Id }
 import ../rules/names { lineage }
 import ./catalog
 import ./changes
+import ./drafts
 
 var chosen_shelf: Id? = none
 var chosen_app: Text? = none
@@ -22,6 +23,7 @@ pub live app_lineage = if @app is some(it) {
 
 pub fn show_shelf(id: Id) {
   changes.dismiss()
+  drafts.close_if_unchanged()
   @chosen_shelf = id
   @chosen_app = none
 }
@@ -31,9 +33,21 @@ pub fn show_app(id: Str) {
   @chosen_app = id
 }
 
-// Goes from an app to the shelf behind it, and from a shelf to the findings.
-pub fn go_back() {
+pub fn new_category(parent: Id) {
   changes.dismiss()
-  if @app is none { @chosen_shelf = none }
   @chosen_app = none
+  drafts.begin_new(parent)
+}
+
+// Closes whatever is in front, though never a form that has changes.
+pub fn go_back() {
+  if changes.is_considering { return changes.dismiss() }
+  changes.glimpse(none)
+  if @app is not none {
+    @chosen_app = none
+  } else if drafts.draft is not none {
+    drafts.close_if_unchanged()
+  } else {
+    @chosen_shelf = none
+  }
 }

@@ -1,7 +1,9 @@
 // The pane on the right, which shows whatever the person is busy with.
 import ../state/changes
+import ../state/drafts
 import ../state/selection
 import ./app_panel { AppPanel }
+import ./editor_panel { EditorPanel }
 import ./findings_panel { FindingsPanel }
 import ./move_panel { DragPanel, MovePanel }
 import ./shelf_panel { ShelfPanel }
@@ -13,6 +15,8 @@ pub view Details() {
     <MovePanel id={id} place={place}/>
   } else if selection.app is some(app) {
     <AppPanel key={app.id} app={app}/>
+  } else if drafts.draft is some(draft) {
+    <EditorPanel key={(draft.id, draft.parent)} draft={draft}/>
   } else if selection.shelf is some(shelf) {
     <ShelfPanel key={shelf} shelf={shelf}/>
   } else {

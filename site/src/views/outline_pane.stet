@@ -1,5 +1,6 @@
 // The outline, as a tree with a count on each row. Its rows can be dragged, or moved by the keys.
 import browser
+import icons { Icon }
 import page
 import extra/sortable/dragging
 import extra/tree_view
@@ -10,6 +11,7 @@ import ../rules/names { branch_name }
 import ../rules/tree { Place }
 import ../state/catalog
 import ../state/changes
+import ../state/drafts
 import ../state/selection
 import ./marks { Delta, ProblemIcons, Swatch }
 import ./move_panel { DragCard, Direction, step }
@@ -75,7 +77,12 @@ pub view OutlinePane() {
     aria-label="Outline"
     on.mount={element.on_keydown(key => move_by_key(key), capture: true)}
   >
-    <header><h2>"Outline"</h2></header>
+    <header>
+      <h2>"Outline"</h2>
+      <button class="small" disabled={drafts.has_changes} on.click={selection.new_category(root)}>
+        <Icon name={icons.plus}/>"New category"
+      </button>
+    </header>
     <tree_view.Rows
       tree={@rows}
       label="Categories"

@@ -5,6 +5,7 @@ import ../rules/conditions { Term }
 import ../rules/names { branch_name, full_name }
 import ../state/catalog
 import ../state/changes
+import ../state/drafts
 import ../state/selection
 import ./marks { CloseButton, Panel }
 import ./split_offers { SplitOffers }
@@ -64,6 +65,12 @@ view Tools(category: Category) {
   id = category.id
 
   <div class="tools">
+    <button class="small" on.click={drafts.begin_editing(category)}>
+      <Icon name={icons.pencil}/>"Edit"
+    </button>
+    <button class="small" on.click={selection.new_category(id)}>
+      <Icon name={icons.plus}/>"Add inside"
+    </button>
     <button
       class="small"
       on.click={if catalog.tree.place_of(id) is some(place) { changes.propose(:move(id, place)) }}

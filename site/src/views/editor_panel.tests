@@ -1,0 +1,84 @@
+import json
+import test_tabs { BrowserTab, css, role, wait }
+import ../shop { open_app, open_shop, outline_rows, row, shop_outline, shop_rows }
+
+with test_tabs
+
+fn add_term(tab: BrowserTab, field: Str, typed: Str) {
+  tab.type(field, typed)
+  tab.press("enter")
+}
+
+test "a new category is previewed as it's written, and needs a name" {
+  tab = open_shop()
+  tab.click("New category")
+  expect tab.texts(css(".flow-card .names")) == ["Drizzle, Pantry"]
+  add_term(tab, "Has any of", "rain")
+  expect tab.texts(css(".flow-card p")) == ["Unsorted → Unnamed 1 app", "Drizzle"]
+  tab.type("Name", "  ")
+  tab.press("enter")
+  expect tab.is_disabled("Save") and outline_rows(tab) == shop_rows
+  tab.type("Name", " Weather ")
+  tab.click("Save")
+  expect outline_rows(tab) == "{shop_rows}, Weather 1"
+    and tab.texts(css(".panel h2")) == ["Weather"]
+}
+
+test "each of the three fields narrows a condition in its own way" {
+  tab = open_shop()
+  tab.click(row(2))
+  tab.click("Edit")
+  add_term(tab, "Has none of", "#ads")
+  expect tab.texts(css(".flow-card p")) == ["Board → Chess 1 app", "Kingside"]
+  add_term(tab, "Has all of", "play")
+  add_term(tab, "Has any of", "go")
+  add_term(tab, "Has any of", "post")
+  expect tab.texts(css(".traffic dd")) == ["0", "2"]
+  tab.click("Save")
+  expect tab.texts(css(".terms")) == ["all of #board “play”", "any of “go” “post”", "none of #ads"]
+  expect outline_rows(tab).contains("Board 1, Chess 3")
+}
+
+test "a subcategory is offered the terms of the apps that reach it" {
+  tab = open_shop()
+  tab.click(row(2))
+  tab.click("Add inside")
+  tab.type("Has all of", "ches")
+  expect tab.texts(role(:option)) == ["“chess” 2 apps", "“ches” 0 apps"]
+}
+
+test "a half-written category outlasts other clicks and Escape, until it's canceled" {
+  tab = open_shop()
+  tab.click("New category")
+  tab.type("Name", "Weath")
+  tab.press("escape")
+  tab.click(row(1))
+  open_app(tab, "Drizzle")
+  tab.click("Close")
+  expect tab.value("Name") == "Weath" and tab.is_disabled("New category")
+  tab.click("Cancel")
+  expect outline_rows(tab) == shop_rows and tab.count(css(".delta")) == 0
+}
+
+test "a category that another tab removes can't be saved" {
+  tab = open_shop()
+  tab.click(row(3))
+  tab.click("Edit")
+  tab.store(:unsent, "outline", json.encode(shop_outline([:remove(3)])))
+  wait(1s)
+  expect tab.is_visible("This category's place in the outline has gone, so it can't be saved.")
+  expect tab.is_disabled("Save")
+}
+
+test "a term that's typed and not picked holds up the save, and Enter in the name saves" {
+  tab = open_shop()
+  tab.click("New category")
+  tab.type("Name", "Food")
+  tab.type("Has all of", "cook")
+  tab.focus("Name")
+  expect tab.is_visible("Pick or clear “cook”.") and tab.is_disabled("Save")
+  tab.press_in("Has all of", "down")
+  tab.press("enter")
+  tab.press_in("Name", "enter")
+  expect outline_rows(tab) == "{shop_rows}, Food 1"
+}
