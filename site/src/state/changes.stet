@@ -8,7 +8,7 @@ import ../rules/tree { Place }
 import ./catalog
 import ./drafts
 
-// A move that's waiting for a yes or a no.
+// A move or a removal that's waiting for a yes or a no.
 pub var proposal: Change? = none
 
 // A category that's being dragged, and where it would land if it were let go now.

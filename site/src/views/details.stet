@@ -6,6 +6,7 @@ import ./app_panel { AppPanel }
 import ./editor_panel { EditorPanel }
 import ./findings_panel { FindingsPanel }
 import ./move_panel { DragPanel, MovePanel }
+import ./remove_panel { RemovePanel }
 import ./shelf_panel { ShelfPanel }
 
 pub view Details() {
@@ -13,6 +14,8 @@ pub view Details() {
     <DragPanel held={held}/>
   } else if changes.proposal is some(:move(id, place)) {
     <MovePanel id={id} place={place}/>
+  } else if changes.proposal is some(:remove(id)) {
+    <RemovePanel id={id}/>
   } else if selection.app is some(app) {
     <AppPanel key={app.id} app={app}/>
   } else if drafts.draft is some(draft) {
