@@ -4,14 +4,14 @@ import widgets/toasts
 import widgets/tooltips
 import ./state/changes
 import ./state/selection
+import ./views/catalog_pane { CatalogPane }
 import ./views/details { Details }
 import ./views/outline_pane { OutlinePane }
-import ./views/shelves { Shelves }
 import ./views/top_bar { TopBar }
 
 const layout = [
   Pane { label: "Outline", size: 300, least: 220 },
-  Pane { label: "Shelves", least: 280 },
+  Pane { label: "Catalog", least: 280 },
   Pane { label: "Details", size: 340, least: 280 },
 ]
 
@@ -44,7 +44,7 @@ view Page() {
         view pane(index) {
           match index {
             0 => <OutlinePane/>
-            1 => <section class="pane"><Shelves/></section>
+            1 => <CatalogPane/>
             else => <Details/>
           }
         }

@@ -1,0 +1,6 @@
+.app-table { display: flex; flex: 1; flex-direction: column; gap: 8px; min-height: 0; padding: 4px 16px 12px }
+.filters { display: flex; flex-wrap: wrap; align-items: center; gap: 8px 16px }
+.total { margin-inline-start: auto }
+.rows { min-height: 0; overflow: auto }
+.app-name { display: inline-flex; align-items: center; gap: 6px; font-weight: 600 }
+.description { display: block }

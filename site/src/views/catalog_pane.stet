@@ -1,0 +1,42 @@
+// The pane in the middle, which shows the catalog as a picture or as a table.
+import widgets/tabs
+import ../state/catalog
+import ./app_table { AppTable }
+import ./marks { apps_text }
+import ./shelves { Shelves }
+
+table Display | label: Str { shelves | "Shelves"; list | "List" }
+
+pub view CatalogPane() {
+  var display = Display.shelves
+
+  <section class="pane" aria-label="Catalog">
+    <header>
+      <tabs.Tabs id="display" aria-label="Show the catalog as" items={Display.all} selected={@display} on.select={@display = value}>
+        view label(it) { {it.label} }
+      </tabs.Tabs>
+      <span class="muted source">
+        {apps_text(catalog.apps.size)}
+        if catalog.is_sample { ", all made up" }
+      </span>
+    </header>
+    <tabs.Panel id="display" class="display">
+      match @display {
+        :shelves => {
+          <Shelves/>
+          <Legend/>
+        }
+        :list => <AppTable/>
+      }
+    </tabs.Panel>
+  </section>
+}
+
+view Legend() {
+  <ul class="legend" aria-label="Key">
+    <li><span class="dot"></span>"An app: click to explain it"</li>
+    <li><span class="dot square"></span>"Pinned"</li>
+    <li><span class="dot ring"></span>"Would leave"</li>
+    <li><span class="dashes"></span>"Limit of {catalog.outline.shelf_limit.with_commas()}"</li>
+  </ul>
+}
