@@ -55,15 +55,7 @@ pub fn search(apps: [App], typed: Str, most: Size) -> List<Size> {
   found.map(((_, position)) => position)
 }
 
-fn distinct(texts: [Text]) -> List<Text> {
-  var seen = Set<Text>(), kept = List<Text>()
-  for text in texts {
-    if not seen.has(text) { kept.push(text) }
-    seen.add(text)
-  }
-
-  kept
-}
+fn distinct(texts: [Text]) -> List<Text> { Set.of(texts).keys() }
 
 test "tags and words are kept once each, whatever their case" {
   app = App("a", "A", "Turn-based CHESS, and more chess. Échecs!", [

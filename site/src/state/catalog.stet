@@ -16,7 +16,7 @@ pub Entry is Json
 
 // Until someone opens a file of their own apps, there are no entries, and the page shows the
 // sample.
-live saved_entries = storage.slot("apps", List<Entry>())
+live saved_entries = storage.slot("apps", List<Entry>(), shows_notice: false)
 
 // Undo mustn't erase what was done in another tab.
 live saved_outline =
@@ -39,6 +39,21 @@ pub live intakes = findings.intakes(@outline, @apps)
 pub live problems = findings.findings(@outline, @shelving, @intakes)
 pub live can_undo = @history.can_undo()
 pub live can_redo = @history.can_redo()
+
+// An empty list brings back the sample. Returns false, and changes nothing, if they can't be saved.
+pub fn replace_apps(opened: [App]) -> Bool {
+  before = copy @saved_entries.value
+  @saved_entries.set(opened.map(it => Entry {
+    id: it.id,
+    name: it.name,
+    description: it.description,
+    tags: it.tags,
+  }))
+
+  if not @saved_entries.has_failed { return true }
+  @saved_entries.set(before)
+  false
+}
 
 // Each of these is one step for Undo, and returns whether it was taken.
 pub fn apply(change: Change) -> Bool {

@@ -39,6 +39,13 @@ pub fn new_category(parent: Id) {
   drafts.begin_new(parent)
 }
 
+pub fn clear() {
+  changes.dismiss()
+  drafts.close()
+  @chosen_shelf = none
+  @chosen_app = none
+}
+
 // Closes whatever is in front, though never a form that has changes.
 pub fn go_back() {
   if changes.is_considering { return changes.dismiss() }

@@ -4,3 +4,4 @@
 .rows { min-height: 0; overflow: auto }
 .app-name { display: inline-flex; align-items: center; gap: 6px; font-weight: 600 }
 .description { display: block }
+.rows :global(th:first-child) { width: 52% }

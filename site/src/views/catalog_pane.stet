@@ -5,14 +5,23 @@ import ./app_table { AppTable }
 import ./marks { apps_text }
 import ./shelves { Shelves }
 
-table Display | label: Str { shelves | "Shelves"; list | "List" }
+table Display | label: Str {
+  shelves     | "Shelves"
+  list        | "List"
+}
 
 pub view CatalogPane() {
   var display = Display.shelves
 
   <section class="pane" aria-label="Catalog">
     <header>
-      <tabs.Tabs id="display" aria-label="Show the catalog as" items={Display.all} selected={@display} on.select={@display = value}>
+      <tabs.Tabs
+        id="display"
+        aria-label="Show the catalog as"
+        items={Display.all}
+        selected={@display}
+        on.select={@display = value}
+      >
         view label(it) { {it.label} }
       </tabs.Tabs>
       <span class="muted source">

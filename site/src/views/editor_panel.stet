@@ -97,7 +97,7 @@ view TermField(label: Str, edit typed: Text, terms: [Term], known: [Usage], on.c
     <MultiSelect
       aria-label={label}
       placeholder="A #tag or a word"
-      chosen={terms.map(term => option_for(term))}
+      chosen={Set.of(terms).keys().map(term => option_for(term))}
       options={@offered.map(usage => option_for(usage.term))}
       on.search={@typed = value}
       on.change={on.change(value.map(option => term_for(option)))}

@@ -77,7 +77,14 @@ view Tools(category: Category) {
     >
       <Icon name={icons.move}/>"Move"
     </button>
-    <button class="small icon" aria-label="Delete" data-tip="Delete" on.click={changes.propose(:remove(id))}><Icon name={icons.trash_2}/></button>
+    <button
+      class="small icon"
+      aria-label="Delete"
+      data-tip="Delete"
+      on.click={changes.propose(:remove(id))}
+    >
+      <Icon name={icons.trash_2}/>
+    </button>
   </div>
 }
 

@@ -1,3 +1,4 @@
+// The bar along the top, with the search for an app.
 import icons { Icon }
 import widgets/combobox
 import ../rules/apps { search }
@@ -6,8 +7,11 @@ import ../rules/names { shelf_name }
 import ../state/catalog
 import ../state/changes
 import ../state/selection
+import ./files_dialog { FilesDialog }
 
 pub view TopBar() {
+  var shows_files = false
+
   <header class="top-bar">
     <h1>"Categories That Fill Themselves"</h1>
     <AppSearch/>
@@ -29,7 +33,11 @@ pub view TopBar() {
     >
       <Icon name={icons.redo_2}/>
     </button>
+    <button class="ghost" aria-label="Files" on.click={@shows_files = true}>
+      <Icon name={icons.folder_open}/><span class="wide-only">"Files"</span>
+    </button>
   </header>
+  if @shows_files { <FilesDialog on.close={@shows_files = false}/> }
 }
 
 view AppSearch() {

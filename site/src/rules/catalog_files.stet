@@ -1,0 +1,90 @@
+// Reads and writes the files that people bring and take away: apps as CSV, and outlines as JSON.
+import csv
+import json
+import unicode
+import ./apps { App }
+import ./names { full_name }
+import ./outline { Outline }
+
+// `reason` is a sentence for the person who chose the file.
+pub data BadFile { reason: Text }
+
+// Only a damaged file has ids this large, and counting on from one could overflow.
+const largest_id = 1_000_000_000
+
+// A row needs a name, which is also its id unless it has one. Commas or semicolons separate its
+// tags.
+pub fn read_apps(text: Str) -> List<App> {
+  found = read_rows(text) catch csv.ParseError(error) {
+    fail BadFile { reason: "It can't be read as CSV: {error}." }
+  }
+
+  if found.is_empty() { fail BadFile { reason: "It has no apps." } }
+  found
+}
+
+fn read_rows(text: Str) -> List<App> {
+  var reader = csv.named_reader(text, csv.guess_separator(text))
+  reader.rename_columns(name => name.trim().lower_ascii())
+  if not reader.names.has("name")
+      or not (reader.names.has("tags") or reader.names.has("description")) {
+    fail BadFile {
+      reason: "Its first row has to name the columns, such as name, description and tags.",
+    }
+  }
+
+  var found = List<App>(), ids = Set<Text>()
+  while reader.next() {
+    if reader.row.all(it => it.is_blank()) { continue }
+    app = app_in(reader)
+    if app.name.is_empty() {
+      fail BadFile { reason: "The app on line {reader.line} has no name." }
+    }
+
+    if ids.has(app.id) {
+      fail BadFile {
+        reason: "“{app.id}” is repeated on line {reader.line}. Give each app an id of its own, in a column called id.",
+      }
+    }
+
+    ids.add(app.id)
+    found.push(app)
+  }
+
+  found
+}
+
+fn app_in(reader: csv.Reader) -> App {
+  (id, name) = (cell(reader, "id"), cell(reader, "name"))
+  tags = cell(reader, "tags").replace(";", ",").split(',').map(tag => "{tag}")
+  App(if id.is_empty() { name } else { id }, name, cell(reader, "description"), tags)
+}
+
+fn cell(reader: csv.Reader, column: Str) -> Text {
+  unicode.trim(csv.unescape_formula(reader.get(column) else ""))
+}
+
+// Every app with its home. `read_apps` can read this too, and ignores the last two columns.
+pub fn write_apps(outline: Outline, apps: [App]) -> Text {
+  var writer = csv.Writer.for_people(',')
+  writer.write_row(["id", "name", "description", "tags", "category", "pinned"])
+  for app in apps {
+    home = full_name(outline.tree, outline.home_of(app))
+    pinned = if outline.is_pinned(app) { "yes" } else { "no" }
+    writer.write_row([app.id, app.name, app.description, app.tags.join(", "), home, pinned])
+  }
+
+  // Excel needs the mark at the start to know that the file is UTF-8.
+  "\u{feff}{writer.take_text()}"
+}
+
+pub fn read_outline(text: Str) -> Outline {
+  found = json.decode<Outline>(text) catch error {
+    fail BadFile { reason: "It isn't an outline: {error}." }
+  }
+
+  if found.tree.next_id > largest_id { fail BadFile { reason: "Its ids are too large." } }
+  found
+}
+
+pub fn write_outline(outline: Outline) -> Text { json.pretty(json.encode(outline)) }

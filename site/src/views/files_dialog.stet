@@ -1,0 +1,110 @@
+// Opens and downloads the apps and the outline.
+import browser
+import icons { Icon }
+import uploads
+import widgets/dialog
+import widgets/toasts
+import ../rules/catalog_files { BadFile, read_apps, read_outline, write_apps, write_outline }
+import ../rules/outline { Outline }
+import ../rules/tree { Tree }
+import ../sample/sample_outline { sample_outline }
+import ../state/catalog
+import ../state/selection
+import ./marks { CloseButton, apps_text }
+
+pub view FilesDialog(on.close) {
+  var problem = ""
+
+  fn open(files: [File], use: fn(Str) fails BadFile) {
+    file = files.first() else return
+    @problem = ""
+    {
+      use(await Files.read_text(file) else fail BadFile { reason: "It isn't UTF-8 text." })
+    } catch error {
+      @problem = "{Files.name(file)} wasn't opened. {error.reason}"
+      return
+    }
+
+    await on.close()
+  }
+
+  fn use_outline(outline: Outline) {
+    start_over_with(outline)
+    on.close()
+  }
+
+  fn use_sample_apps() {
+    detail = "Your own apps will be removed from this browser. The outline stays as it is."
+    if await dialog.confirm(
+      "Go back to the sample apps?",
+      detail: detail,
+      accept: "Use the sample",
+      is_destructive: true,
+    ) {
+      _ = catalog.replace_apps([])
+    }
+  }
+
+  <dialog.Dialog aria-label="Files" class="files" on.close={on.close()}>
+    <header><h2>"Files"</h2><CloseButton on.close={on.close()}/></header>
+    <p class="muted">"Your work is saved in this browser, and nothing is sent anywhere."</p>
+    if not @problem.is_empty() { <p class="alert danger" role="alert">{@problem}</p> }
+    <section>
+      <h3>"Apps"</h3>
+      <p>
+        "Open a CSV file with the columns name, description and tags, and perhaps id. It takes the place of "
+        "the {apps_text(catalog.apps.size)} here now. The download adds each app's category."
+      </p>
+      <div class="row">
+        <uploads.FileButton
+          accept=".csv,.tsv,text/csv"
+          multiple={false}
+          on.files={await open(value, text => open_apps(text))}
+        >
+          <Icon name={icons.upload}/>"Open apps"
+        </uploads.FileButton>
+        <button on.click={download(write_apps(catalog.outline, catalog.apps), "apps.csv")}>
+          <Icon name={icons.download}/>"Download apps"
+        </button>
+        if not catalog.is_sample {
+          <button class="ghost" on.click={await use_sample_apps()}>"Use the sample apps"</button>
+        }
+      </div>
+    </section>
+    <section>
+      <h3>"Outline"</h3>
+      <p>
+        "The categories, the pins and the limit, to keep or to pass to another volunteer. Undo brings back an outline that you replace."
+      </p>
+      <div class="row">
+        <uploads.FileButton
+          accept=".json,application/json"
+          multiple={false}
+          on.files={await open(value, text => start_over_with(read_outline(text)))}
+        >
+          <Icon name={icons.upload}/>"Open outline"
+        </uploads.FileButton>
+        <button on.click={download(write_outline(catalog.outline), "outline.json")}>
+          <Icon name={icons.download}/>"Download outline"
+        </button>
+        <button class="ghost" on.click={use_outline(Outline(Tree()))}>"Start empty"</button>
+        <button class="ghost" on.click={use_outline(sample_outline())}>
+          "Use the sample outline"
+        </button>
+      </div>
+    </section>
+  </dialog.Dialog>
+}
+
+fn open_apps(text: Str) {
+  found = read_apps(text)
+  if not catalog.replace_apps(found) { fail BadFile { reason: "This browser has no room for it." } }
+  toasts.show("Sorted {apps_text(found.size)}.", kind: :success)
+}
+
+// An id means another category in another outline, so nothing that was chosen is kept.
+fn start_over_with(outline: Outline) {
+  if catalog.replace_outline(outline) { selection.clear() }
+}
+
+fn download(text: Str, name: Str) { Files.download(File([text], name)) }

@@ -1,0 +1,72 @@
+import test_tabs { BrowserTab, css, role, wait }
+import ../rules/conditions { Condition }
+import ../shop { open_shop, outline_rows, row, shop_outline, shop_rows }
+
+with test_tabs
+
+const two_apps = "name,description,tags\nKingside,Play chess,game\nHum,,audio\n"
+
+fn choose_file(tab: BrowserTab, kind: Str, text: Str) {
+  tab.add_file("mine.{kind}", "text/plain", text.bytes)
+  tab.type(css("input[accept*={kind}]"), "mine.{kind}")
+  wait(1s)
+}
+
+test "someone's own apps are sorted by the outline, and keep their pins" {
+  tab = open_shop([:pin("Kingside", 5)])
+  tab.click("Files")
+  choose_file(tab, "csv", two_apps)
+  expect tab.is_visible("Sorted 2 apps.")
+  tab.reload()
+  expect outline_rows(tab) == "All apps 2, Games 0, Board 0, Chess 0, Audio 1, Podcasts 1"
+}
+
+test "a bad file, or one that there's no room for, changes nothing and says why" {
+  tab = open_shop()
+  tab.click("Files")
+  choose_file(tab, "csv", "name,tags\n")
+  expect tab.texts(css(".alert")) == ["mine.csv wasn't opened. It has no apps."]
+  choose_file(tab, "json", two_apps)
+  expect tab.has_text(css(".alert"), "mine.json wasn't opened. It isn't an outline")
+  tab.set_storage_full(true)
+  choose_file(tab, "csv", two_apps + "Long,{"words ".repeat(500)},\n")
+  expect tab.texts(css(".alert")) == ["mine.csv wasn't opened. This browser has no room for it."]
+  tab.click("Close")
+  expect outline_rows(tab) == shop_rows
+}
+
+test "the downloads have every app's home, and an outline that can be opened again" {
+  tab = open_shop([:pin("Pantry", 3)])
+  before = outline_rows(tab)
+  tab.click("Files")
+  tab.click("Download apps")
+  tab.click("Download outline")
+  lines = tab.downloads()[0].text().lines().map(line => "{line}")
+  expect lines.size == 10 and lines[6] == "Pantry,Pantry,Plan meals,cooking,Games › Chess,yes"
+
+  tab.click("Start empty")
+  expect outline_rows(tab) == "All apps 9"
+  tab.click("Files")
+  choose_file(tab, "json", tab.downloads()[1].text())
+  expect outline_rows(tab) == before
+  tab.click("Undo")
+  expect outline_rows(tab) == "All apps 9"
+}
+
+test "an outline that repeats a term can still be edited" {
+  tab = open_shop([:redefine(2, "Board", Condition { any_of: [:tag("board"), :tag("board")] })])
+  tab.click(row(2))
+  tab.click("Edit")
+  expect tab.count(css(".chip")) == 1
+}
+
+test "going back to the sample apps asks first" {
+  tab = open_shop()
+  tab.click("Files")
+  tab.click("Use the sample apps")
+  tab.click("Cancel")
+  expect tab.has_text(css(".files"), "the 9 apps here now")
+  tab.click("Use the sample apps")
+  tab.click("Use the sample")
+  expect tab.has_text(css(".files"), "the 3,000 apps here now")
+}
