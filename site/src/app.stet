@@ -10,7 +10,12 @@ import ./views/details { Details }
 import ./views/outline_pane { OutlinePane }
 import ./views/top_bar { TopBar }
 
-const layout = [
+const stacked = [
+  Pane { label: "Catalog", least: 120 },
+  Pane { label: "Details", size: 300, least: 48 },
+]
+
+const side_by_side = [
   Pane { label: "Outline", size: 300, least: 220 },
   Pane { label: "Catalog", least: 280 },
   Pane { label: "Details", size: 340, least: 280 },
@@ -32,6 +37,17 @@ fn run(command: Command) {
   }
 }
 
+const narrow_screen = "(max-width: 899px)"
+
+var is_narrow = Window.matches_media(narrow_screen)
+
+task follow_width {
+  loop {
+    await Window.wait_for(["resize"])
+    @is_narrow = Window.matches_media(narrow_screen)
+  }
+}
+
 view Page() {
   var listener = shortcuts.Listener()
 
@@ -41,18 +57,31 @@ view Page() {
   >
     <TopBar/>
     <main>
-      <Panes panes={layout}>
-        view pane(index) {
-          match index {
-            0 => <OutlinePane/>
-            1 => <CatalogPane/>
-            else => <Details/>
-          }
-        }
-      </Panes>
+      if @is_narrow { <Stacked/> } else { <SideBySide/> }
     </main>
     <dialog.ConfirmDialog/>
     <toasts.ToastList/>
     <tooltips.Tooltips/>
   </div>
+}
+
+view SideBySide() {
+  <Panes panes={side_by_side}>
+    view pane(index) {
+      match index {
+        0 => <OutlinePane/>
+        1 => <CatalogPane displays={[:shelves, :list]}/>
+        else => <Details/>
+      }
+    }
+  </Panes>
+}
+
+// The details stay in view on a phone too, since that's where a drag is previewed.
+view Stacked() {
+  <Panes panes={stacked} is_stacked={true}>
+    view pane(index) {
+      if index == 0 { <CatalogPane displays={[:shelves, :outline, :list]}/> } else { <Details/> }
+    }
+  </Panes>
 }

@@ -1,5 +1,5 @@
-import test_tabs { css, open_tab }
-import ./shop { open_shop, outline_rows, shop_rows }
+import test_tabs { css, open_tab, role }
+import ./shop { open_shop, outline_rows, row, shop_rows }
 
 with test_tabs
 
@@ -14,4 +14,24 @@ test "each row counts its whole branch, and shows its condition and its problems
   expect tab.texts(css(`[data-shelf="3"] .condition`)) == ["“chess”"]
   expect tab.count(css(".outline-row .starved")) == 2
   expect tab.count(css(`[data-shelf="3"] .starved, [data-shelf="5"] .starved`)) == 2
+}
+
+test "on a phone the page fits, and a category can be chosen and moved" {
+  tab = open_shop()
+  tab.resize(360, 740)
+  tab.click(role(:tab, "Outline"))
+  tab.tap(row(3))
+  tab.click("Move above Board")
+  tab.click("Move it")
+  expect outline_rows(tab).contains("Chess 3, Board 1")
+  for display in ["Shelves", "List"] {
+    tab.click(role(:tab, display))
+    expect not tab.overflows_horizontally(css("html, .top-bar, .panel-body"))
+  }
+}
+
+test "random use doesn't break the page" {
+  set_time_limit(120s)
+  tab = open_shop([:set_shelf_limit(1), :pin("Pantry", 3)])
+  tab.run_random_steps(100)
 }

@@ -65,6 +65,6 @@ pub const shop_rows = "All apps 9, Games 5, Board 3, Chess 1, Audio 2, Podcasts 
 pub fn row(id: Int) -> Text { css(`[data-shelf="` + "{id}" + `"]`) }
 
 pub fn open_app(tab: BrowserTab, name: Str) {
-  tab.type("Explain an app", name)
+  tab.type("Find an app", name)
   tab.press("enter")
 }

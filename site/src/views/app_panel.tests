@@ -32,7 +32,7 @@ test "an app that no child accepts stays with the parent" {
 
 test "a search that finds nothing says so" {
   tab = open_shop()
-  tab.type("Explain an app", "zither")
+  tab.type("Find an app", "zither")
   expect tab.is_visible("No app has that name.")
   tab.press("enter")
   expect tab.texts(css(".panel h2")) == ["Findings"]

@@ -1,16 +1,19 @@
-// The pane in the middle, which shows the catalog as a picture or as a table.
+// The pane in the middle, which shows the catalog as a picture or as a table. On a narrow screen it
+// has the outline too.
 import widgets/tabs
 import ../state/catalog
 import ./app_table { AppTable }
 import ./marks { apps_text }
+import ./outline_pane { OutlinePane }
 import ./shelves { Shelves }
 
-table Display | label: Str {
-  shelves     | "Shelves"
-  list        | "List"
+pub table Display | label: Str {
+  shelves         | "Shelves"
+  outline         | "Outline"
+  list            | "List"
 }
 
-pub view CatalogPane() {
+pub view CatalogPane(displays: [Display]) {
   var display = Display.shelves
 
   <section class="pane" aria-label="Catalog">
@@ -18,7 +21,7 @@ pub view CatalogPane() {
       <tabs.Tabs
         id="display"
         aria-label="Show the catalog as"
-        items={Display.all}
+        items={displays}
         selected={@display}
         on.select={@display = value}
       >
@@ -35,6 +38,7 @@ pub view CatalogPane() {
           <Shelves/>
           <Legend/>
         }
+        :outline => <OutlinePane/>
         :list => <AppTable/>
       }
     </tabs.Panel>
@@ -43,7 +47,11 @@ pub view CatalogPane() {
 
 view Legend() {
   <ul class="legend" aria-label="Key">
-    <li><span class="dot"></span>"An app: click to explain it"</li>
+    <li>
+      <span class="dot"></span>
+      "An app"
+      <span class="wide-only">"(click it to see why it's there)"</span>
+    </li>
     <li><span class="dot square"></span>"Pinned"</li>
     <li><span class="dot ring"></span>"Would leave"</li>
     <li><span class="dashes"></span>"Limit of {catalog.outline.shelf_limit.with_commas()}"</li>

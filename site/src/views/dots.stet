@@ -50,7 +50,13 @@ pub view Dots(scene: Scene, ...canvas) {
     }
   }
 
-  <canvas id="dots" style.width="{scene.width}px" style.height="{scene.height}px" ...></canvas>
+  <canvas
+    id="dots"
+    role="presentation"
+    style.width="{scene.width}px"
+    style.height="{scene.height}px"
+    ...
+  ></canvas>
 }
 
 // A dot eases along an arc, which is higher for a longer trip.

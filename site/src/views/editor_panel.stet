@@ -13,9 +13,11 @@ import ./marks { Panel, apps_text }
 
 pub view EditorPanel(draft: Draft) {
   // What's typed in each of the three fields, and isn't a term yet.
-  var typed: List<Text> = ["", "", ""]
+  var typed_all = ""
+  var typed_any = ""
+  var typed_none = ""
 
-  live unfinished = @typed.first_where(text => not text.is_blank())
+  live unfinished = [@typed_all, @typed_any, @typed_none].first_where(text => not text.is_blank())
   live id = draft.id else catalog.tree.next_id
   live parent = catalog.tree.get(@id)?.parent else draft.parent
   live known = vocabulary(catalog.apps.filter(app => catalog.tree.route(app).has(@parent)))
@@ -48,21 +50,21 @@ pub view EditorPanel(draft: Draft) {
       </p>
       <TermField
         label="Has all of"
-        typed={edit @typed[0]}
+        typed={edit @typed_all}
         terms={condition.all_of}
         known={@known}
         on.change={drafts.set_condition(Condition { ..condition, all_of: value })}
       />
       <TermField
         label="Has any of"
-        typed={edit @typed[1]}
+        typed={edit @typed_any}
         terms={condition.any_of}
         known={@known}
         on.change={drafts.set_condition(Condition { ..condition, any_of: value })}
       />
       <TermField
         label="Has none of"
-        typed={edit @typed[2]}
+        typed={edit @typed_none}
         terms={condition.none_of}
         known={@known}
         on.change={drafts.set_condition(Condition { ..condition, none_of: value })}

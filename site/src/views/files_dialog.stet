@@ -67,7 +67,7 @@ pub view FilesDialog(on.close) {
           <Icon name={icons.download}/>"Download apps"
         </button>
         if not catalog.is_sample {
-          <button class="ghost" on.click={await use_sample_apps()}>"Use the sample apps"</button>
+          <button on.click={await use_sample_apps()}>"Use the sample apps"</button>
         }
       </div>
     </section>
@@ -87,10 +87,8 @@ pub view FilesDialog(on.close) {
         <button on.click={download(write_outline(catalog.outline), "outline.json")}>
           <Icon name={icons.download}/>"Download outline"
         </button>
-        <button class="ghost" on.click={use_outline(Outline(Tree()))}>"Start empty"</button>
-        <button class="ghost" on.click={use_outline(sample_outline())}>
-          "Use the sample outline"
-        </button>
+        <button on.click={use_outline(Outline(Tree()))}>"Start empty"</button>
+        <button on.click={use_outline(sample_outline())}>"Use the sample outline"</button>
       </div>
     </section>
   </dialog.Dialog>

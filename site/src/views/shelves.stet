@@ -49,10 +49,9 @@ view Picture(width: F64) {
   }
 
   <div class="picture" class.on-dot={@hovered is not none} style.height="{@layout.height}px">
+    // The labels have the counts, and the search and the list reach each app without a pointer.
     <Dots
       scene={@scene}
-      role="img"
-      aria-label="A dot for each app, piled on its shelf"
       on.pointermove={@pointer = Point { x: event.x, y: event.y }}
       on.pointerleave={@pointer = none}
       on.click={open_app(event)}

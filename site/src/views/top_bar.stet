@@ -53,8 +53,8 @@ view AppSearch() {
   <div class="app-search">
     <combobox.Combobox
       id="search"
-      aria-label="Explain an app"
-      placeholder="Explain an app…"
+      aria-label="Find an app"
+      placeholder="Find an app"
       mode={:auto_highlight}
       no_options="No app has that name."
       text={@typed}
