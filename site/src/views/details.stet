@@ -9,7 +9,13 @@ import ./move_panel { DragPanel, MovePanel }
 import ./remove_panel { RemovePanel }
 import ./shelf_panel { ShelfPanel }
 
+// When one panel gives way to another, the focus falls to this box, so the keyboard keeps its
+// place.
 pub view Details() {
+  <aside class="details" tabindex="-1" aria-label="Details"><CurrentPanel/></aside>
+}
+
+view CurrentPanel() {
   if changes.drag is some(held) {
     <DragPanel held={held}/>
   } else if changes.proposal is some(:move(id, place)) {

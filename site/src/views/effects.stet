@@ -9,7 +9,7 @@ import ../state/catalog
 import ./marks { ProblemIcon, Swatch, apps_text }
 
 // How many of a flow's apps are named before the rest are folded away.
-const named_at_first = 4
+const named_at_first = 8
 
 // `shelves` are those of the branch that the change is about.
 pub view Effects(preview: Preview, shelves: Set<Id>) {

@@ -8,6 +8,11 @@ import ./marks { Panel, ProblemIcon, apps_text }
 
 pub view FindingsPanel() {
   <Panel title="Findings">
+    if catalog.is_unreadable {
+      <p class="alert warning" role="alert">
+        "Some of what was saved in this browser can't be read, so the sample is shown in its place."
+      </p>
+    }
     <p class="muted">
       "Each app drops into the first category that accepts it, level by level, so order matters. "
       "Drag a category to see which apps would move."

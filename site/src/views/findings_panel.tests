@@ -46,3 +46,18 @@ test "the limit decides what's crowded, and has to be a number from 1 up" {
     expect tab.count(css(".finding")) == crowded
   }
 }
+
+test "a category that matches nothing says what to do about it" {
+  tab = open_shop([:add(4, "Fax", Condition.tagged("fax"))])
+  tab.click(css(".finding", showing: "Fax"))
+  expect tab.texts(css(".panel h3")) == ["Matches nothing"]
+  expect tab.is_focused(css(".details"))
+}
+
+test "saved work that can't be read is reported" {
+  tab = open_shop()
+  expect tab.count(css(".alert")) == 0
+  tab.store(:unsent, "outline", "[")
+  tab.reload()
+  expect tab.has_text(css(".alert"), "can't be read")
+}

@@ -49,6 +49,7 @@ pub view MovePanel(id: Id, place: Place) {
           </button>
         }
       </div>
+      <small class="muted wide-only">"In the outline, Alt, Shift and an arrow do the same."</small>
       <Effects preview={preview} shelves={catalog.tree.branch(id)}/>
     } else {
       <p>"The outline has changed, and this move is no longer possible."</p>

@@ -2,12 +2,13 @@
 import icons { Icon }
 import ../rules/categories { Category, Id, root }
 import ../rules/conditions { Term }
+import ../rules/findings { Finding }
 import ../rules/names { branch_name, full_name }
 import ../state/catalog
 import ../state/changes
 import ../state/drafts
 import ../state/selection
-import ./marks { CloseButton, Panel }
+import ./marks { CloseButton, Panel, ProblemIcon }
 import ./split_offers { SplitOffers }
 import ./thefts { Losses, Takings }
 
@@ -18,6 +19,14 @@ pub view ShelfPanel(shelf: Id) {
       <Asks category={category}/>
       <Tools category={category}/>
       <Counts shelf={shelf}/>
+      if catalog.problems.has(Finding { shelf, problem: :unmatched }) {
+        <section>
+          <h3><ProblemIcon problem={:unmatched}/>"Matches nothing"</h3>
+          <p>
+            "No app that reaches it meets its condition. Edit it, move it to another branch or delete it."
+          </p>
+        </section>
+      }
       <Losses category={category}/>
     } else {
       <p class="muted">

@@ -1,6 +1,7 @@
 // The whole catalog as a picture: a plank for each shelf, with a dot on it for each app.
 import browser
 import ../rules/bookcase { Bookcase, Plank, Point }
+import ../rules/categories { Id }
 import ../rules/names { full_name, reading_order, shelf_name }
 import ../state/catalog
 import ../state/changes
@@ -111,6 +112,16 @@ fn Look.color(self) -> Text {
   "oklch(66% {chroma_and_hue} / {if @is_faint { 25 } else { 100 }}%)"
 }
 
+// A parent's plank has fewer apps than its row in the outline, which counts the whole branch.
+fn tip_for(shelf: Id) -> Text {
+  name = full_name(changes.tree_with_additions, shelf)
+  if catalog.tree.children(shelf).is_empty() {
+    name
+  } else {
+    "{name}: apps that no category below accepts"
+  }
+}
+
 view Label(plank: Plank, pitch: F64) {
   live shelf = plank.shelf
   live count = catalog.shelving.count(@shelf)
@@ -134,7 +145,7 @@ view Label(plank: Plank, pitch: F64) {
     style.top="{plank.base}px"
     style.width="{plank.width}px"
     aria-pressed={selection.shelf == @shelf}
-    data-tip={full_name(changes.tree_with_additions, @shelf)}
+    data-tip={tip_for(@shelf)}
     on.click={selection.show_shelf(@shelf)}
   >
     <span class="name">{shelf_name(changes.tree_with_additions, @shelf)}</span>

@@ -1,0 +1,1 @@
+.details { height: 100%; outline: none }
