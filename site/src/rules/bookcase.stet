@@ -31,7 +31,8 @@ data Pile { shelf: Id, present: List<Size>, arriving: List<Size>, column: Int, s
 
 // `shelves` has to list every home in both shelvings, which are the same unless there's a preview.
 pub fn Bookcase.new(shelves: [Id], now: Shelving, next: Shelving, width: F64) -> Bookcase {
-  pitch = (width * 190.0 / F64(max(now.homes.size, 1))).sqrt().clamp(4.0, 14.0)
+  area_for_dots = width * (width * 0.3).clamp(190.0, 300.0)
+  pitch = (area_for_dots / F64(max(now.homes.size, 1))).sqrt().clamp(4.0, 14.0)
   column_count = ((width + gap) / (pitch * 16.0).clamp(100.0, 160.0)).to_int_clamped(1, 40)
   column_width = (width + gap) / F64(column_count)
   column_capacity = dots_across(column_width - gap, pitch) * tallest_pile

@@ -7,7 +7,7 @@ import ./outline { Outline }
 import ./splits { Split }
 
 const most_suggestions = 3
-const most_new_shelves = 7
+const most_new_shelves = 12
 
 // How many unfinished choices of tags the search keeps at each step.
 const beam_width = 4

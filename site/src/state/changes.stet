@@ -29,6 +29,10 @@ pub live change: Change? = if @drag is some(held) {
 // It's none if there's nothing to preview, or if the outline no longer allows the change.
 pub live preview: Preview? = preview_of(@change)
 
+// A move may be proposed at the category's own place, as a start for further steps.
+pub live can_accept = @preview is not none
+  and not (@proposal is some(:move(id, place)) and catalog.tree.place_of(id) == place)
+
 pub live next_shelving = @preview?.after else catalog.shelving
 
 // The tree to draw. It has any categories that a preview would add, but doesn't follow a move or a
@@ -57,7 +61,7 @@ pub fn dismiss() {
 }
 
 pub fn accept_proposal() {
-  if @proposal is some(change) { _ = carry_out(copy change) }
+  if @can_accept and @proposal is some(change) { _ = carry_out(copy change) }
 }
 
 pub fn lift(id: Id) {

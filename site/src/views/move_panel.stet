@@ -33,8 +33,6 @@ pub fn step(id: Id, direction: Direction) {
 }
 
 pub view MovePanel(id: Id, place: Place) {
-  live can_move = changes.preview is not none and catalog.tree.place_of(id) != place
-
   <Panel title="Move {shelf_name(catalog.tree, id)}">
     if changes.preview is some(preview) {
       <p class="destination">{describe(place)}</p>
@@ -57,7 +55,11 @@ pub view MovePanel(id: Id, place: Place) {
     view footer() {
       <footer>
         <button on.click={changes.dismiss()}>"Cancel"</button>
-        <button class="primary" disabled={not @can_move} on.click={changes.accept_proposal()}>
+        <button
+          class="primary"
+          disabled={not changes.can_accept}
+          on.click={changes.accept_proposal()}
+        >
           "Move it"
         </button>
       </footer>

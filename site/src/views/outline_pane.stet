@@ -72,11 +72,7 @@ pub view OutlinePane() {
     step(id_of(current), direction)
   }
 
-  <section
-    class="outline pane"
-    aria-label="Outline"
-    on.mount={element.on_keydown(key => move_by_key(key), capture: true)}
-  >
+  <section class="outline pane" aria-label="Outline">
     <header>
       <h2>"Outline"</h2>
       <button class="small" disabled={drafts.has_changes} on.click={selection.new_category(root)}>
@@ -87,6 +83,7 @@ pub view OutlinePane() {
       tree={@rows}
       label="Categories"
       class="outline-rows"
+      on.mount={scroller().on_keydown(key => move_by_key(key), capture: true)}
       on.touchmove={if @drag.is_lifted { event.prevent_default() }}
     >
       view row(it) {

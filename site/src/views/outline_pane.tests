@@ -1,4 +1,4 @@
-import test_tabs { BrowserTab, css, role, wait }
+import test_tabs { BrowserTab, css, open_tab, wait }
 import ../shop { open_shop, outline_rows, row, shop_rows }
 
 with test_tabs
@@ -94,4 +94,24 @@ test "the buttons move a category for someone who can't drag" {
   tab.click("In")
   tab.click("Move it")
   expect outline_rows(tab).ends_with("Audio 2, Podcasts 1")
+}
+
+test "Enter makes no move that has come back to its start" {
+  tab = open_shop()
+  tab.click(row(3))
+  tab.press("alt+shift+up")
+  tab.press("alt+shift+down")
+  tab.press("enter")
+  expect outline_rows(tab) == shop_rows and tab.is_disabled("Undo")
+}
+
+test "a long outline scrolls while a category is held at its edge" {
+  tab = open_tab("/")
+  tab.point_at(row(4), 120.0, middle)
+  tab.pointer_down()
+  edge = tab.bounding_box(css(".outline-rows")).height - 12.0
+  tab.point_at(css(".outline-rows"), 120.0, edge - 5.0)
+  tab.point_at(css(".outline-rows"), 120.0, edge)
+  wait(2s)
+  expect tab.bounding_box(row(31)).y < 800.0
 }

@@ -32,7 +32,7 @@ pub view RemovePanel(id: Id) {
         <button on.click={changes.dismiss()}>"Cancel"</button>
         <button
           class="danger"
-          disabled={changes.preview is none}
+          disabled={not changes.can_accept}
           on.click={changes.accept_proposal()}
         >
           "Delete it"

@@ -56,3 +56,4 @@
   translate: 0 -50%;
 }
 .callout.flipped span { right: calc(100% + 6px); left: auto }
+.plank, .callout { scroll-margin-block: 80px 8px }

@@ -43,6 +43,16 @@ view Picture(width: F64) {
 
   live hovered = if @pointer is some(point) { @layout.app_at(point) } else { none }
 
+  task reveal_choice {
+    restart on selection.shelf, selection.app_position
+
+    if selection.app_position is some(position) {
+      Window.scroll_into_view("callout-{position}")
+    } else if selection.shelf is some(shelf) {
+      Window.scroll_into_view("plank-{shelf}")
+    }
+  }
+
   fn open_app(event: PointerEvent) {
     if @layout.app_at(Point { x: event.x, y: event.y }) is some(position) {
       selection.show_app(catalog.apps[position].id)
@@ -72,6 +82,7 @@ view Callout(position: Size, layout: Bookcase, width: F64) {
   spot = layout.spots.get(position) else return
 
   <div
+    id="callout-{position}"
     class="callout"
     class.flipped={spot.x > width / 2.0}
     style.left="{spot.x}px"
@@ -138,6 +149,7 @@ view Label(plank: Plank, pitch: F64) {
     ></div>
   }
   <button
+    id="plank-{@shelf}"
     class="plain plank"
     class.gray={@hue is none}
     style.--hue={@hue else 0}

@@ -1,5 +1,5 @@
-import test_tabs { BrowserTab, css, wait }
-import ../shop { open_shop }
+import test_tabs { BrowserTab, css, open_tab, wait }
+import ../shop { open_app, open_shop }
 
 with test_tabs
 
@@ -59,4 +59,12 @@ test "a preview leaves gaps where apps were, and piles them on their new shelf" 
   tab.click("Move above Board")
   wait(1s)
   expect pile_on(tab, "Board") == "o..." and pile_on(tab, "Chess") == "ooo."
+}
+
+test "the picture scrolls to the app that's chosen" {
+  tab = open_tab("/")
+  tab.resize(390, 800)
+  open_app(tab, "budget")
+  wait(1s)
+  expect tab.bounding_box(css(".callout")).overlaps(tab.bounding_box(css(".shelves")))
 }
