@@ -110,9 +110,6 @@ pub fn Tree.split(edit self, parent: Id, tags: [Text]) {
 
   for at, tag in tags {
     invariant @next_id == old @next_id + at
-    invariant every other: Id {
-      if (old self).has(other) { @has(other) }
-    }
 
     invariant every app: App {
       @destination(app)
