@@ -40,7 +40,9 @@ pub fn suggest(outline: Outline, apps: [App], shelf: Id, skipped: [Text] = []) -
   best = found.first()?.evenness() else 0
   found.retain(split => 2 * split.evenness() >= best)
   found.truncate(most_suggestions)
-  found
+
+  // The ranking only needed the shelf's own apps, but a promise is about the whole catalog.
+  found.map(split => Split(outline, apps, shelf, split.tags))
 }
 
 // `movable` has the tags of each app that isn't pinned, and `total` counts the pinned ones too.

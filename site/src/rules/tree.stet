@@ -110,7 +110,6 @@ pub fn Tree.split(edit self, parent: Id, tags: [Text]) {
 
   for at, tag in tags {
     invariant @next_id == old @next_id + at
-
     invariant every app: App {
       @destination(app)
         == after_split((old self).destination(app), app, parent, tags[..at], old @next_id)
@@ -216,6 +215,8 @@ pub fn Tree.move(edit self, id: Id, place: Place) {
   claim every other in old @categories { other.id == id or @categories.has(other) }
   claim every other: Id { @has(other) == (old self).has(other) }
 
+  // The branch goes into the gap in one piece. The gap is after the new parent, so parents stay
+  // first.
   moving = @branch(id)
   gap = @categories.find_where(category => category.id == place.before) else @categories.size
   ahead = keep(@categories[..gap], category => not moving.has(category.id))
