@@ -65,3 +65,9 @@ test "an app can be pinned to any shelf, and a choice that isn't confirmed is dr
   tab.click("Pin")
   expect outline_rows(tab).starts_with("All apps 9, Games 6, Board 3, Chess 2")
 }
+
+test "a search gives each match's shelf" {
+  tab = open_shop()
+  tab.type("Find an app", "t")
+  expect tab.texts(css(".match small")) == ["Games", "Audio", "Audio", "Board", "Chess", "Unsorted"]
+}

@@ -61,3 +61,10 @@ test "saved work that can't be read is reported" {
   tab.reload()
   expect tab.has_text(css(".alert"), "can't be read")
 }
+
+test "the bar of what's lost is drawn to scale" {
+  tab = open_shop()
+  tab.click(row(3))
+  widths = tab.bounding_boxes(css(".bar span")).map(box => box.width)
+  expect widths.size == 2 and (widths[1] - 2.0 * widths[0]).abs() < 1.0
+}

@@ -20,9 +20,11 @@ test "a drag previews each place that it passes, and the drop does what was show
   hold(tab, 3, 2, top)
   expect tab.texts(css(".flow-card p")) == ["Board → Chess 2 apps", "Kingside, Queenside"]
   expect tab.texts(css(".drag-card .delta")) == ["+2"]
+  expect tab.texts(css("[data-move=next] .name")) == ["Board"]
 
   tab.point_at(row(4), 120.0, middle)
   expect tab.texts(css(".destination")) == ["Last in Audio"]
+  expect tab.texts(css("[data-move=parent] .name")) == ["Audio"]
   expect tab.texts(css(".traffic dd")) == ["0", "1"]
   expect tab.texts(css(".flow-card p")) == ["Chess → Games 1 app", "Mate in Two"]
   expect tab.texts(css(".outline-row .delta")) == ["−1"]

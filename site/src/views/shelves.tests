@@ -68,3 +68,29 @@ test "the picture scrolls to the app that's chosen" {
   wait(1s)
   expect tab.bounding_box(css(".callout")).overlaps(tab.bounding_box(css(".shelves")))
 }
+
+test "a pinned app's dot is square" {
+  tab = open_shop([:pin("Kingside", 2)])
+  wait(1s)
+  has_corner = [0, 1, 2].map(slot => {
+    (x, y) = place_on(tab, "Board", slot)
+    tab.color_at(css("canvas"), x + 4.9, y + 4.9).a > 200
+  })
+
+  expect has_corner == [false, true, false]
+}
+
+test "the limit's line is as high as that many dots would pile" {
+  tab = open_tab("/")
+  wait(1s)
+  line = tab.bounding_boxes(css(".limit"))[1]
+  plank = tab.bounding_box(css(".plank", showing: "Puzzles"))
+  canvas = tab.bounding_box(css("canvas"))
+
+  // Puzzles has 358 apps, so 150 of them reach a little under half way up its pile.
+  x = plank.x - canvas.x + plank.width / 2.0
+  rows = List.filled_by((plank.y - canvas.y).to_int_clamped(0, 500), y => F64(y))
+  top = rows.first_where(y => tab.color_at(css("canvas"), x + 2.0, y).a > 0)
+    else panic("it has dots")
+  expect 0.38 < (plank.y - line.y) / (plank.y - canvas.y - top) < 0.46
+}

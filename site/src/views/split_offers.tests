@@ -71,3 +71,11 @@ test "a double click makes one split" {
   tab.click("Undo")
   expect outline_rows(tab).contains("Puzzles 358, Board & card 142")
 }
+
+test "an offer's bars are drawn to scale" {
+  tab = open_shop([:set_shelf_limit(2)])
+  tab.click(row(2))
+  expect promised(tab) == ["#ads 1", "The rest stay 2"]
+  widths = tab.bounding_boxes(css(".length")).map(box => box.width)
+  expect (widths[1] - 2.0 * widths[0]).abs() < 1.0
+}
