@@ -33,6 +33,7 @@ pub fn lists(categories: [Category], id: Id) -> Bool {
 // A filter, with the facts that a tree needs to know about one.
 pub fn keep(categories: [Category], is_kept: fn(Category) -> Bool) -> List<Category> {
   proved require is_in_order(categories)
+  claim identical(result, categories.filter(is_kept))
   claim is_in_order(result)
   claim every category in result { categories.has(category) and is_kept(category) }
   claim every category in categories {
@@ -49,6 +50,7 @@ pub fn join(front: [Category], back: [Category]) -> List<Category> {
     every later in back { may_precede(earlier, later) }
   }
 
+  claim identical(result, front + back)
   claim is_in_order(result)
   claim every category in result { front.has(category) or back.has(category) }
   claim every category in front { result.has(category) }

@@ -1,9 +1,9 @@
 // All that the volunteers decide: the categories, the pins, and how full a shelf may be.
 import json { Json }
 import ./apps { App }
-import ./categories { Id, root }
+import ./categories { Category, Id, root }
 import ./conditions { Condition }
-import ./tree { Place, Tree }
+import ./tree { Place, Tree, is_moved, is_split, redefined }
 
 pub type ShelfLimit = Int where it >= 1, "Enter 1 or more."
 
@@ -40,6 +40,10 @@ pub fn Outline.home_of(self, app: App) -> Id {
 
 // The ids of the apps that are pinned to a category, or to anything under it.
 pub fn Outline.pins_within(self, top: Id) -> List<Text> {
+  claim every app_id: Text {
+    result.has(app_id) == (@pins.get(app_id) is some(shelf) and @tree.branch(top).has(shelf))
+  }
+
   branch = @tree.branch(top)
   var app_ids = List<Text>()
   for app_id, shelf in @pins {
@@ -60,6 +64,23 @@ pub fn Outline.allows(self, change: Change) -> Bool {
   }
 }
 
+// No change is refused without a reason. The pins that the page lists are all that can stand in
+// the way of a removal.
+pub proof fn refusals_have_reasons(outline: Outline, change: Change) {
+  spec listed = outline.tree.categories
+  claim outline.allows(change) == match change {
+    :add(id, _, _) | :split(id, _) | :pin(_, id) => id == root or listed.any(it => it.id == id)
+    :redefine(id, _, _) => listed.any(it => it.id == id)
+    :move(id, place) => listed.any(it => it.id == id)
+      and (place.parent == root or listed.any(it => it.id == place.parent))
+      and not outline.tree.branch(id).has(place.parent)
+      and (place.before is none
+        or listed.any(it => it.id == place.before and it.id != id and it.parent == place.parent))
+    :remove(id) => listed.any(it => it.id == id) and outline.pins_within(id).is_empty()
+    :unpin(_) | :set_shelf_limit(_) => true
+  }
+}
+
 fn Outline.has_pins_within(self, top: Id) -> Bool {
   branch = @tree.branch(top)
   @pins.any((_, shelf) => branch.has(shelf))
@@ -72,12 +93,42 @@ spec fn is_about_pin_of(change: Change, app_id: Str) -> Bool {
   }
 }
 
+// What a change makes of the categories, whose order is the order that siblings are tried in.
+spec fn is_tree_after(before: Tree, change: Change, after: Tree) -> Bool {
+  match change {
+    :add(parent, name, condition) => after.categories
+      == before.categories + [Category { id: before.next_id, parent, name, condition }]
+    :redefine(id, name, condition) =>
+      after.categories == redefined(before.categories, id, name, condition)
+    :move(id, place) => is_moved(before, after, id, place)
+    :remove(id) =>
+      after.categories == before.categories.filter(it => not before.branch(id).has(it.id))
+    :split(id, tags) => is_split(before, after, id, tags)
+    :pin(_, _) | :unpin(_) | :set_shelf_limit(_) => after == before
+  }
+}
+
 // Returns the outline after a change, or none if the change isn't allowed. Every edit comes through
 // here, and so does every preview.
 pub fn Outline.after(self, change: Change) -> Outline? {
   claim (result is not none) == @allows(change)
   claim if result is some(next) and change is :pin(app_id, shelf) { next.pins.get(app_id) == shelf }
   claim if result is some(next) and change is :unpin(app_id) { not next.pins.has(app_id) }
+
+  // A change does what it says, and nothing else.
+  claim if result is some(next) { is_tree_after(@tree, change, next.tree) }
+  claim if result is some(next) {
+    next.shelf_limit == if change is :set_shelf_limit(limit) { limit } else { @shelf_limit }
+  }
+
+  claim if result is some(next) {
+    every app_id: Text {
+      is_about_pin_of(change, app_id) or next.pins.get(app_id) == @pins.get(app_id)
+    }
+  }
+
+  // An id is never handed out twice, so what names a deleted category can't come to name another.
+  claim if result is some(next) { next.tree.next_id >= @tree.next_id }
 
   // A pinned app stays put, whatever else is done.
   claim if result is some(next) {

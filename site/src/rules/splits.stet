@@ -44,11 +44,14 @@ fn part_for(outline: Outline, app: App, tags: [Text]) -> Size? {
 fn count_taken(parts: [Size?], part: Size?) -> Int { parts.count(taken => taken == part) }
 
 // Accepting a split gives exactly the counts that it promised, and moves no app from any other
-// shelf.
+// shelf. It says nothing if accepting it runs out of memory.
 pub proof fn promise_is_kept(outline: Outline, apps: [App], shelf: Id, tags: [Text]) {
   require outline.tree.has(shelf)
 
   spec split = Split(outline, apps, shelf, tags)
+
+  require outline.after(split.change()) returns _
+
   spec accepted = outline.after(split.change())
   claim accepted is some(next) and Shelving(next, apps).count(shelf) == split.staying
   claim accepted is some(next) and every part, count in split.counts {

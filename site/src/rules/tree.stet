@@ -3,6 +3,9 @@ import json { Json }
 import ./apps { App, name_for_tag }
 import ./categories { Category, Id, has_every_parent, is_in_order, join, keep, lists, root }
 import ./conditions { Condition }
+import ./proofs/list_facts { filter_twice }
+
+part proofs/tree
 
 // Siblings are tried in the list's order. A parent always comes before its children, which rules
 // out cycles, and lets an app descend in one pass over the list.
@@ -100,6 +103,7 @@ pub fn Tree.add(edit self, parent: Id, name: Str, take condition: Condition) {
 // Adds a last child for each tag. Their ids run on from `next_id`.
 pub fn Tree.split(edit self, parent: Id, tags: [Text]) {
   require @has(parent)
+  claim is_split(old self, self, parent, tags)
   claim every other: Id {
     if (old self).has(other) { @has(other) }
   }
@@ -109,7 +113,7 @@ pub fn Tree.split(edit self, parent: Id, tags: [Text]) {
   }
 
   for at, tag in tags {
-    invariant @next_id == old @next_id + at
+    invariant is_split(old self, self, parent, tags[..at])
     invariant every app: App {
       @destination(app)
         == after_split((old self).destination(app), app, parent, tags[..at], old @next_id)
@@ -117,6 +121,20 @@ pub fn Tree.split(edit self, parent: Id, tags: [Text]) {
 
     @add(parent, name_for_tag(tag), Condition.tagged(tag))
   }
+}
+
+// The categories that were there are as they were, and each new one asks for its tag alone.
+pub spec fn is_split(before: Tree, after: Tree, parent: Id, tags: [Text]) -> Bool {
+  kept = before.categories.size
+  after.next_id == before.next_id + tags.size
+    and after.categories.size == kept + tags.size
+    and after.categories[..kept] == before.categories
+    and every part, tag in tags {
+      added = after.categories[kept + part]
+      added.id == before.next_id + part
+        and added.parent == parent
+        and added.condition == Condition.tagged(tag)
+    }
 }
 
 pub spec fn after_split(before: Id, app: App, parent: Id, tags: [Text], first_id: Id) -> Int {
@@ -168,16 +186,29 @@ pub fn Tree.branch(self, top: Id) -> Set<Id> {
 }
 
 pub fn Tree.redefine(edit self, id: Id, name: Str, take condition: Condition) {
+  claim @categories == redefined(old @categories, id, name, condition)
+  claim @next_id == old @next_id
   claim every other: Id { @has(other) == (old self).has(other) }
 
   at = @categories.find_where(category => category.id == id) else return
   @categories[at] = Category { ..@categories[at], name, condition }
 }
 
+pub spec fn redefined(
+  categories: [Category],
+  id: Id,
+  name: Str,
+  condition: Condition,
+) -> [Category] {
+  categories.map(it => if it.id == id { Category { ..it, name, condition } } else { it })
+}
+
 // Removes a category with everything under it.
 pub fn Tree.remove(edit self, id: Id) {
   require id != root
   spec gone = (old self).branch(id)
+  claim @categories == (old @categories).filter(category => not gone.has(category.id))
+  claim @next_id == old @next_id
   claim every other: Id {
     @has(other) == ((old self).has(other) and not gone.has(other))
   }
@@ -209,9 +240,36 @@ pub fn Tree.can_move(self, id: Id, place: Place) -> Bool {
     and not @branch(id).has(place.parent)
 }
 
+// The children of `parent` once a category has moved: the others in the order that they had, with
+// that one just before `place.before`, or else last.
+spec fn children_after_move(
+  categories: [Category],
+  moved: Category,
+  place: Place,
+  parent: Id,
+) -> [Category] {
+  others = categories.filter(it => it.parent == parent and it.id != moved.id)
+  if parent != place.parent { return others }
+  at = others.find_where(it => it.id == place.before) else others.size
+  others[..at] + [moved] + others[at..]
+}
+
+pub spec fn is_moved(before: Tree, after: Tree, id: Id, place: Place) -> Bool {
+  before.get(id) is some(category) and every parent: Id {
+    after.categories.filter(it => it.parent == parent) == children_after_move(
+      before.categories,
+      Category { ..category, parent: place.parent },
+      place,
+      parent,
+    )
+  }
+}
+
 // Moves a category with everything under it.
 pub fn Tree.move(edit self, id: Id, place: Place) {
   require @can_move(id, place)
+  claim is_moved(old self, self, id, place)
+  claim @next_id == old @next_id
   claim every other in old @categories { other.id == id or @categories.has(other) }
   claim every other: Id { @has(other) == (old self).has(other) }
 
@@ -230,6 +288,10 @@ pub fn Tree.move(edit self, id: Id, place: Place) {
   }
 
   moved = join(join(ahead, [top]), join(under, behind))
+  prove ahead == @categories[..gap].filter(it => not moving.has(it.id))
+  prove behind == @categories[gap..].filter(it => not moving.has(it.id))
+  prove under == @categories.filter(it => moving.has(it.parent))
+  prove moved == (ahead + [new_top]) + (under + behind)
   prove moved.has(new_top) and new_top.id == id
   prove every other in ahead { moved.has(other) }
   prove every other in under { moved.has(other) }
@@ -241,5 +303,6 @@ pub fn Tree.move(edit self, id: Id, place: Place) {
     other.parent != other.id and lists(@categories, other.parent)
   }
 
+  proof lands_in_place(@categories, moving, gap, new_top, place, moved)
   @categories = moved
 }

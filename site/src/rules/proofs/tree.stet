@@ -1,0 +1,122 @@
+// Why a move leaves every category's children in the right order.
+part of tree
+
+// What `Tree.move` knows once it has found the branch and the gap, and has joined the pieces.
+spec fn is_rejoined(
+  categories: [Category],
+  moving: Set<Id>,
+  gap: Int,
+  top: Category,
+  moved: [Category],
+) -> Bool {
+  0 <= gap <= categories.size
+    and moved
+      == (categories[..gap].filter(it => not moving.has(it.id)) + [top]) + (
+        categories.filter(it => moving.has(it.parent))
+          + categories[gap..].filter(it => not moving.has(it.id))
+      )
+}
+
+proof fn lands_in_place(
+  categories: [Category],
+  moving: Set<Id>,
+  gap: Int,
+  top: Category,
+  place: Place,
+  moved: [Category],
+) {
+  require is_rejoined(categories, moving, gap, top, moved)
+  require gap == (categories.find_where(it => it.id == place.before) else categories.size)
+  require top.parent == place.parent, not moving.has(place.parent)
+  require every it in categories {
+    moving.has(it.id) == (it.id == top.id or moving.has(it.parent))
+  }
+
+  require every it in categories { it.id != top.id or not moving.has(it.parent) }
+  require every it in categories {
+    it.id != place.before or it.parent == place.parent and it.id != top.id
+  }
+
+  claim every parent: Id {
+    moved.filter(it => it.parent == parent) == children_after_move(categories, top, place, parent)
+  } by {
+    if moving.has(parent) {
+      branch_keeps_order(categories, moving, gap, top, place, moved, parent)
+    } else {
+      rest_keeps_order(categories, moving, gap, top, place, moved, parent)
+    }
+  }
+}
+
+proof fn branch_keeps_order(
+  categories: [Category],
+  moving: Set<Id>,
+  gap: Int,
+  top: Category,
+  place: Place,
+  moved: [Category],
+  parent: Id,
+) {
+  require is_rejoined(categories, moving, gap, top, moved)
+  require moving.has(parent), top.parent != parent
+  require every it in categories { it.parent != parent or moving.has(it.id) and it.id != top.id }
+  claim moved.filter(it => it.parent == parent)
+    == categories.filter(it => it.parent == parent and it.id != top.id)
+
+  filter_none(categories[..gap].filter(it => not moving.has(it.id)), it => it.parent == parent)
+  filter_none(categories[gap..].filter(it => not moving.has(it.id)), it => it.parent == parent)
+  filter_twice(
+    categories,
+    it => moving.has(it.parent),
+    it => it.parent == parent,
+    it => it.parent == parent and it.id != top.id,
+  )
+}
+
+proof fn rest_keeps_order(
+  categories: [Category],
+  moving: Set<Id>,
+  gap: Int,
+  top: Category,
+  place: Place,
+  moved: [Category],
+  parent: Id,
+) {
+  require is_rejoined(categories, moving, gap, top, moved)
+  require gap == (categories.find_where(it => it.id == place.before) else categories.size)
+  require not moving.has(parent), top.parent == place.parent
+  require every it in categories {
+    it.parent != parent or moving.has(it.id) == (it.id == top.id)
+  }
+
+  require every it in categories {
+    it.id != place.before or it.parent == place.parent and it.id != top.id
+  }
+
+  claim moved.filter(it => it.parent == parent)
+    == children_after_move(categories, top, place, parent)
+
+  front = categories[..gap].filter(it => it.parent == parent and it.id != top.id)
+  back = categories[gap..].filter(it => it.parent == parent and it.id != top.id)
+  others = categories.filter(it => it.parent == parent and it.id != top.id)
+  prove others == front + back
+  filter_none(categories.filter(it => moving.has(it.parent)), it => it.parent == parent)
+  filter_twice(
+    categories[..gap],
+    it => not moving.has(it.id),
+    it => it.parent == parent,
+    it => it.parent == parent and it.id != top.id,
+  )
+  filter_twice(
+    categories[gap..],
+    it => not moving.has(it.id),
+    it => it.parent == parent,
+    it => it.parent == parent and it.id != top.id,
+  )
+  if parent == place.parent {
+    prove moved.filter(it => it.parent == parent) == front + [top] + back
+    prove every it in front { it.id != place.before }
+    prove back.is_empty() or back[0].id == place.before
+    prove (others.find_where(it => it.id == place.before) else others.size) == front.size
+  }
+}
