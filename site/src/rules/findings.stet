@@ -1,9 +1,12 @@
 // What's wrong with an outline: categories that are starved, crowded or matched by nothing.
 import ./apps { App }
 import ./categories { Category, Id, root }
+import ./conditions { Condition }
 import ./outline { Change, Outline }
 import ./shelving { Shelving }
-import ./tree { Place }
+import ./tree { Place, first_match }
+
+part proofs/findings
 
 // `thief` is an earlier sibling that takes `count` apps that a category would have accepted.
 pub data Theft { key thief: Id, count: Int }
@@ -18,26 +21,96 @@ pub fn Intake.wanted(self) -> Int { @received + @lost() }
 pub type Problem = starved | crowded | unmatched
 pub data Finding { shelf: Id, problem: Problem }
 
-// The intake of every category.
-pub fn intakes(outline: Outline, apps: [App]) -> Map<Id, Intake> {
-  routes = apps.map(app => if outline.is_pinned(app) { [] } else { outline.tree.route(app) })
-  Map.of(
-    outline.tree.categories,
-    category => (category.id, intake_of(category, outline, apps, routes)),
+// A category wants the apps that aren't pinned, reach its parent and meet its condition.
+pub spec fn wants(outline: Outline, category: Category, app: App) -> Bool {
+  not outline.is_pinned(app)
+    and outline.tree.is_reached(category.parent, app)
+    and category.condition.accepts(app)
+}
+
+// How many of those go to `taker`, which is the category itself or one of its siblings.
+pub spec fn taken_by(taker: Id, outline: Outline, category: Category, apps: [App]) -> Int {
+  apps.count(
+    app => wants(outline, category, app)
+      and first_match(outline.tree.categories, category.parent, app) == taker
   )
 }
 
+pub spec fn thieves_of(category: Category, outline: Outline, apps: [App]) -> [Category] {
+  outline.tree.categories.filter(
+    it => it.parent == category.parent
+      and it.id != category.id
+      and taken_by(it.id, outline, category, apps) > 0
+  )
+}
+
+// Every sibling that takes any is listed, in order, with just the number that it takes.
+pub spec fn is_intake_of(
+  category: Category,
+  outline: Outline,
+  apps: [App],
+  intake: Intake,
+) -> Bool {
+  thieves = thieves_of(category, outline, apps)
+  intake.received == taken_by(category.id, outline, category, apps)
+    and intake.thefts.size == thieves.size
+    and every at, theft in intake.thefts {
+      theft.thief == thieves[at].id
+        and theft.count == taken_by(theft.thief, outline, category, apps)
+    }
+}
+
+// The intake of every category.
+pub fn intakes(outline: Outline, apps: [App]) -> Map<Id, Intake> {
+  claim every category in outline.tree.categories {
+    result.get(category.id) is some(intake) and is_intake_of(category, outline, apps, intake)
+  }
+
+  routes = apps.map(app => if outline.is_pinned(app) { [] } else { outline.tree.route(app) })
+  var found = Map<Id, Intake>()
+  for at, category in outline.tree.categories {
+    invariant every done in outline.tree.categories[..at] {
+      found.get(done.id) is some(intake) and is_intake_of(done, outline, apps, intake)
+    }
+
+    found[category.id] = intake_of(category, outline, apps, routes)
+  }
+
+  found
+}
+
 fn intake_of(category: Category, outline: Outline, apps: [App], routes: [List<Id>]) -> Intake {
+  proved require routes.size == apps.size
+  proved require every position, route in routes { is_route_of(apps[position], outline, route) }
+  proved require outline.tree.categories.has(category)
+  claim is_intake_of(category, outline, apps, result)
+
   var takers = Map<Id, Int>()
   for position, route in routes {
+    invariant every taker: Id {
+      (takers.get(taker) else 0) == taken_by(taker, outline, category, apps[..position])
+    }
+
+    invariant every _, count in takers { count > 0 }
+
     step = route.find(category.parent) else continue
     if category.condition.accepts(apps[position]) { takers.get_or_insert(route[step + 1], 0) += 1 }
   }
 
-  thefts = outline.tree.children(category.parent)
-    .filter(sibling => sibling.id != category.id)
-    .filter_map(sibling => takers.get(sibling.id).map(count => Theft { thief: sibling.id, count }))
+  thieves = outline.tree.categories.filter(
+    it => it.parent == category.parent and it.id != category.id and takers.has(it.id)
+  )
+  prove thieves == thieves_of(category, outline, apps)
+  thefts = thieves.map(it => Theft { thief: it.id, count: takers.get(it.id) else 0 })
   Intake { received: takers.get(category.id) else 0, thefts }
+}
+
+spec fn is_route_of(app: App, outline: Outline, route: [Id]) -> Bool {
+  listed = outline.tree.categories
+  (every shelf: Id {
+    route.has(shelf) == (not outline.is_pinned(app) and outline.tree.is_reached(shelf, app))
+  })
+    and every step in 0..route.size { first_match(listed, route[step], app) == route.get(step + 1) }
 }
 
 // A category is starved if earlier siblings take more than half of what it would accept. One with
@@ -46,21 +119,56 @@ pub fn is_starved(category: Category, intake: Intake) -> Bool {
   intake.lost() > intake.received and (intake.received == 0 or not category.condition.is_empty())
 }
 
-// The starved categories, then the crowded shelves from the fullest down, then the unmatched.
-pub fn findings(outline: Outline, shelving: Shelving, intakes: Map<Id, Intake>) -> List<Finding> {
-  listed = outline.tree.categories
-  starved = listed.filter(category => is_starved(category, intakes[category.id]))
-  crowded = ([root] + listed.map(category => category.id))
+// Where a whole branch is empty, only its top is at fault. A shelf of pinned apps is fine.
+fn is_unmatched(
+  category: Category,
+  outline: Outline,
+  shelving: Shelving,
+  intakes: Map<Id, Intake>,
+) -> Bool {
+  is_parent_fed = category.parent == root or intakes[category.parent].received > 0
+  is_parent_fed
+    and intakes[category.id].wanted() == 0
+    and shelving.count_within(outline.tree.branch(category.id)) == 0
+}
+
+fn crowded_shelves(outline: Outline, shelving: Shelving) -> List<Id> {
+  claim every shelf: Id {
+    result.has(shelf) == (outline.tree.has(shelf) and shelving.count(shelf) > outline.shelf_limit)
+  }
+
+  claim every at in 1..result.size { shelving.count(result[at - 1]) >= shelving.count(result[at]) }
+
+  shelves = [root] + outline.tree.categories.map(category => category.id)
+  prove every shelf: Id { shelves.has(shelf) == outline.tree.has(shelf) }
+  shelves
     .filter(shelf => shelving.count(shelf) > outline.shelf_limit)
     .sorted_by(shelf => -shelving.count(shelf))
+}
 
-  // Where a whole branch is empty, only its top is at fault. A shelf of pinned apps is fine.
-  unmatched = listed.filter(category => {
-    is_parent_fed = category.parent == root or intakes[category.parent].received > 0
-    is_parent_fed
-      and intakes[category.id].wanted() == 0
-      and shelving.count_within(outline.tree.branch(category.id)) == 0
-  })
+// The starved categories, then the crowded shelves from the fullest down, then the unmatched.
+pub fn findings(outline: Outline, shelving: Shelving, intakes: Map<Id, Intake>) -> List<Finding> {
+  claim every shelf: Id {
+    result.has(Finding { shelf, problem: :starved }) == any it in outline.tree.categories {
+      it.id == shelf and intakes.get(shelf) is some(intake) and is_starved(it, intake)
+    }
+  }
+
+  claim every shelf: Id {
+    result.has(Finding { shelf, problem: :crowded })
+      == (outline.tree.has(shelf) and shelving.count(shelf) > outline.shelf_limit)
+  }
+
+  claim every shelf: Id {
+    result.has(Finding { shelf, problem: :unmatched }) == any it in outline.tree.categories {
+      it.id == shelf and is_unmatched(it, outline, shelving, intakes)
+    }
+  }
+
+  listed = outline.tree.categories
+  starved = listed.filter(category => is_starved(category, intakes[category.id]))
+  crowded = crowded_shelves(outline, shelving)
+  unmatched = listed.filter(category => is_unmatched(category, outline, shelving, intakes))
 
   starved.map(category => Finding { shelf: category.id, problem: :starved })
     + crowded.map(shelf => Finding { shelf, problem: :crowded })
@@ -74,6 +182,14 @@ pub fn move_above(category: Category, thief: Id) -> Change {
 
 // The later siblings that a category takes apps from, and how many from each.
 pub fn victims_of(thief: Id, intakes: Map<Id, Intake>) -> List<(Id, Int)> {
+  claim every (victim, count) in result {
+    intakes.get(victim) is some(intake) and intake.thefts.has(Theft { thief, count })
+  }
+
+  claim every victim, intake in intakes {
+    if intake.thefts.any(it => it.thief == thief) { result.any(it => it.0 == victim) }
+  }
+
   var victims = List<(Id, Int)>()
   for victim, intake in intakes {
     if intake.thefts.first_where(it => it.thief == thief) is some(theft) {
@@ -82,4 +198,77 @@ pub fn victims_of(thief: Id, intakes: Map<Id, Intake>) -> List<(Id, Int)> {
   }
 
   victims
+}
+
+// What the page says of a category's intake, in terms of the apps themselves.
+pub proof fn thefts_add_up(category: Category, outline: Outline, apps: [App], intake: Intake) {
+  require outline.tree.categories.has(category), is_intake_of(category, outline, apps, intake)
+
+  // Each app that it wants is either received or put down to exactly one thief.
+  claim intake.received + intake.thefts.sum(it => it.count)
+    == apps.count(app => wants(outline, category, app))
+
+  // Only an earlier sibling is ever blamed.
+  claim every theft in intake.thefts {
+    is_earlier_sibling(outline.tree.categories, theft.thief, category)
+  }
+
+  wanted_are_taken(category, outline, apps)
+  thieves = thieves_of(category, outline, apps)
+  prove intake.thefts.map(it => it.count)
+    == thieves.map(it => taken_by(it.id, outline, category, apps))
+  prove intake.thefts.sum(it => it.count)
+    == thieves.sum(it => taken_by(it.id, outline, category, apps))
+  prove every thief in thieves {
+    is_earlier_sibling(outline.tree.categories, thief.id, category)
+  } by {
+    thief_is_earlier(thief.id, category, outline, apps)
+  }
+}
+
+// A category is reported as starved just when README.md says that it is.
+pub proof fn starving_is_found(category: Category, outline: Outline, apps: [App]) {
+  require outline.tree.categories.has(category)
+  require intakes(outline, apps) returns _
+  require findings(outline, Shelving(outline, apps), intakes(outline, apps)) returns _
+
+  spec wanted = apps.count(app => wants(outline, category, app))
+  spec lost = wanted - taken_by(category.id, outline, category, apps)
+  claim findings(outline, Shelving(outline, apps), intakes(outline, apps))
+      .has(Finding { shelf: category.id, problem: :starved })
+    == if category.condition == Condition {} {
+      wanted > 0 and lost == wanted
+    } else {
+      2 * lost > wanted
+    }
+
+  intake = intakes(outline, apps).get(category.id) else return
+  thefts_add_up(category, outline, apps, intake)
+}
+
+// The page suggests deleting a category that matches nothing, so it mustn't say that of one in use.
+pub proof fn unmatched_is_unused(category: Category, outline: Outline, apps: [App]) {
+  require outline.tree.categories.has(category)
+  require intakes(outline, apps) returns _
+  require findings(outline, Shelving(outline, apps), intakes(outline, apps)) returns _
+  require findings(outline, Shelving(outline, apps), intakes(outline, apps))
+    .has(Finding { shelf: category.id, problem: :unmatched })
+  claim every app in apps { not wants(outline, category, app) }
+  claim every app in apps {
+    not outline.tree.branch(category.id).has(outline.home_of(app))
+  }
+
+  intake = intakes(outline, apps).get(category.id) else return
+  thefts_add_up(category, outline, apps, intake)
+  shelving = Shelving(outline, apps)
+  prove is_unmatched(category, outline, shelving, intakes(outline, apps))
+  prove shelving.count_within(outline.tree.branch(category.id)) == 0
+  prove every home in shelving.homes { not outline.tree.branch(category.id).has(home) }
+  prove every at, app in apps { shelving.homes[at] == outline.home_of(app) }
+}
+
+pub spec fn is_earlier_sibling(listed: [Category], id: Id, category: Category) -> Bool {
+  any at, it in listed {
+    it.id == id and it.parent == category.parent and listed[at + 1..].has(category)
+  }
 }

@@ -1,5 +1,7 @@
-import ./conditions { Condition }
-import ./sketches { AppSketch, CategorySketch, apps_from, tagged, tree_from, tree_of }
+import ./names { lineage }
+import ./sketches {
+  AppSketch, CategorySketch, apps_from, outline_from, slow_route, tagged, tree_from, tree_of,
+}
 
 const shop =
   Outline(tree_of([(0, "audio"), (0, "news"), (0, "podcast"), (3, "video"), (1, "radio")]))
@@ -59,8 +61,76 @@ test "what a category wants is what it gets as the first of its siblings" (
     branch = outline.tree.branch(category.id)
     expect intake.received == Shelving(outline, apps).count_within(branch)
 
-    first = intake.thefts.first() else continue
-    after = Shelving(changed(outline, move_above(category, first.thief)), apps)
-    expect intake.wanted() == after.count_within(branch)
+    eldest = outline.tree.children(category.parent)[0].id
+    for rival in [eldest, intake.thefts.first()?.thief else eldest] {
+      moved = if rival == category.id {
+        outline
+      } else {
+        changed(outline, move_above(category, rival))
+      }
+
+      expect intake.wanted() == Shelving(moved, apps).count_within(branch)
+    }
   }
+}
+
+test "a theft is found however deep it is, and is only put down to the level where it happens" {
+  deep = Outline(tree_of([(0, "a"), (1, "b"), (2, "c"), (3, "d"), (3, "e"), (2, "f"), (6, "e")]))
+  apps = [tagged("a b c d e"), tagged("a b c e f"), tagged("a b c d e f"), tagged("b c d e")]
+  found = intakes(deep, apps)
+  expect found[5] == Intake { received: 1, thefts: [Theft { thief: 4, count: 2 }] }
+  expect found[6] == Intake { received: 0, thefts: [Theft { thief: 3, count: 2 }] }
+  expect found[7] == Intake {}
+  expect victims_of(3, found) == [(6, 2)] and victims_of(5, found).is_empty()
+  expect problems(deep, apps) == [(5, :starved), (6, :starved)]
+}
+
+test "with no apps, only the top categories are said to match nothing" {
+  expect problems(shop, []) == [(1, :unmatched), (2, :unmatched), (3, :unmatched)]
+}
+
+// The findings as README.md words them, from each app's route.
+fn slow_problems(outline: Outline, apps: [App]) -> List<(Id, Problem)> {
+  tree = outline.tree
+  free = apps.filter(app => not outline.pins.has(app.id))
+  homes = apps.map(app => outline.pins.get(app.id) else slow_route(tree, app).last() else root)
+  var starved = List<(Id, Problem)>(), unmatched = List<(Id, Problem)>()
+  for category in tree.categories {
+    reaching = free.filter(app => slow_route(tree, app).has(category.parent))
+    wanted = reaching.filter(app => category.condition.accepts(app))
+    lost = wanted.count(app => not slow_route(tree, app).has(category.id))
+    is_for_leftovers = category.condition == Condition {}
+    if 2 * lost > wanted.size and (lost == wanted.size or not is_for_leftovers) {
+      starved.push((category.id, :starved))
+    }
+
+    is_in_use = homes.any(home => lineage(tree, home).has(category.id))
+    if wanted.is_empty()
+        and not is_in_use
+        and (category.parent == root or not reaching.is_empty()) {
+      unmatched.push((category.id, :unmatched))
+    }
+  }
+
+  var crowded = List<(Id, Problem)>()
+  for size in reverse outline.shelf_limit + 1..=apps.size {
+    for shelf in 0..tree.next_id {
+      if homes.count(home => home == shelf) == size { crowded.push((shelf, :crowded)) }
+    }
+  }
+
+  starved + crowded + unmatched
+}
+
+type SmallLimit = Int where 1 <= it <= 4
+
+test "the findings are those of a slow search, in the same order" (
+  categories: [CategorySketch],
+  sketches: [AppSketch],
+  pins: [(u8, u8)],
+  limit: SmallLimit,
+) {
+  outline = changed(outline_from(categories, pins), :set_shelf_limit(limit))
+  apps = apps_from(sketches)
+  expect problems(outline, apps) == slow_problems(outline, apps)
 }

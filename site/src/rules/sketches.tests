@@ -3,11 +3,20 @@
 import ./apps { App }
 import ./categories { Id, root }
 import ./conditions { Condition }
+import ./outline { Outline }
 import ./tree { Tree }
 
 pub type Letter = a | b | c | d
 pub data AppSketch { a: Bool, b: Bool, c: Bool, d: Bool }
-pub data CategorySketch { parent: u8, needs: Letter?, either: (Letter, Letter)?, bars: Letter? }
+
+// One that `is_nested` goes inside the one before it, so that deep trees are common.
+pub data CategorySketch {
+  parent: u8,
+  is_nested: Bool,
+  needs: Letter?,
+  either: (Letter, Letter)?,
+  bars: Letter?,
+}
 
 pub fn apps_from(sketches: [AppSketch]) -> List<App> {
   var apps = List<App>()
@@ -31,7 +40,18 @@ pub fn condition_from(sketch: CategorySketch) -> Condition {
 pub fn tree_from(sketches: [CategorySketch]) -> Tree {
   var built = Tree()
   for sketch in sketches {
-    built.add(Int(sketch.parent) % built.next_id, "C{built.next_id}", condition_from(sketch))
+    parent = if sketch.is_nested { built.next_id - 1 } else { Int(sketch.parent) % built.next_id }
+    built.add(parent, "C{built.next_id}", condition_from(sketch))
+  }
+
+  built
+}
+
+// Each pin is an app's number and a shelf.
+pub fn outline_from(sketches: [CategorySketch], pins: [(u8, u8)]) -> Outline {
+  var built = Outline(tree_from(sketches))
+  for (app, shelf) in pins {
+    built = built.after(:pin("{app}", Int(shelf) % built.tree.next_id)) else panic("it exists")
   }
 
   built

@@ -1,4 +1,4 @@
-import ./sketches { AppSketch, CategorySketch, Letter, apps_from, tagged, tree_from, tree_of }
+import ./sketches { AppSketch, CategorySketch, Letter, apps_from, outline_from, tagged, tree_of }
 
 test "an app with two of the tags counts for the first, and a pinned app stays" {
   apps = [
@@ -21,11 +21,7 @@ test "the promised counts are those that the new categories get" (
   letters: [Letter],
 ) {
   apps = apps_from(sketches)
-  var before = Outline(tree_from(categories))
-  for (app, shelf) in pins {
-    before = before.after(:pin("{app}", Int(shelf) % before.tree.next_id)) else panic("it exists")
-  }
-
+  before = outline_from(categories, pins)
   shelf = Int(picked) % before.tree.next_id
   split = Split(before, apps, shelf, letters.map(letter => "{letter.name}"))
   after = before.after(split.change()) else panic("the shelf exists")

@@ -54,6 +54,11 @@ fn descend(categories: [Category], app: App) -> Id {
   here
 }
 
+// Whether the app's descent passes this shelf or ends there. `route` is proved to list just these.
+pub spec fn Tree.is_reached(self, shelf: Id, app: App) -> Bool {
+  any tried in 0..=@categories.size { descend(@categories[..tried], app) == shelf }
+}
+
 // Every place that the app passes, from the root down.
 pub fn Tree.route(self, app: App) -> List<Id> {
   // Each step is to the first child that accepts the app, and it stops only where none does.
@@ -63,11 +68,16 @@ pub fn Tree.route(self, app: App) -> List<Id> {
   }
 
   claim first_match(@categories, @destination(app), app) is none
+  claim every shelf: Id { result.has(shelf) == @is_reached(shelf, app) }
 
   var route: List<Id> = [root], here = root
   for at, category in @categories {
     invariant route.first() == root and route.last() == here
     invariant here == descend(@categories[..at], app)
+    invariant every shelf: Id {
+      route.has(shelf) == any tried in 0..=at { descend(@categories[..tried], app) == shelf }
+    }
+
     invariant every later in at..@categories.size { @categories[later].id != here }
     invariant every earlier in 0..at { not takes(@categories[earlier], here, app) }
     invariant every step in 1..route.size {
