@@ -3,7 +3,14 @@ import unicode
 
 // `words` has the words of the description. They and the tags are in lower case, and each is listed
 // once.
-pub data App { key id: Text, name: Text, description: Text, tags: List<Text>, words: List<Text> }
+pub type App {
+  pub readonly key id: Text,
+  pub readonly name: Text,
+  pub readonly description: Text,
+  pub readonly tags: List<Text>,
+  pub readonly words: List<Text>,
+}
+  claim @tags.all_distinct(tag => tag)
 
 pub fn App.new(id: Str, name: Str, description: Str, tags: [Text]) -> App {
   App {
@@ -55,7 +62,12 @@ pub fn search(apps: [App], typed: Str, most: Size) -> List<Size> {
   found.map(((_, position)) => position)
 }
 
-fn distinct(texts: [Text]) -> List<Text> { Set.of(texts).keys() }
+fn distinct(texts: [Text]) -> List<Text> {
+  claim result.all_distinct(text => text)
+  claim every text: Text { result.has(text) == texts.has(text) }
+
+  Set.of(texts).keys()
+}
 
 test "tags and words are kept once each, whatever their case" {
   app = App("a", "A", "Turn-based CHESS, and more chess. Échecs!", [

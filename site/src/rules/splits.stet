@@ -13,6 +13,7 @@ pub type Split {
   pub readonly staying: Int,
 }
   claim @counts.size == @tags.size
+  claim @staying >= 0 and every count in @counts { count >= 0 }
 
 pub fn Split.new(outline: Outline, apps: [App], shelf: Id, tags: [Text]) -> Split {
   parts = parts_taken(outline, apps, shelf, tags)
@@ -25,10 +26,19 @@ pub fn Split.change(self) -> Change { :split(@shelf, @tags) }
 // The sizes of the new shelves, and then of the old one.
 pub fn Split.sizes(self) -> List<Int> { @counts + [@staying] }
 
-pub fn Split.largest(self) -> Int { @sizes().max() else 0 }
+pub fn Split.largest(self) -> Int {
+  claim result >= @staying and every count in @counts { result >= count }
+  claim result == @staying or @counts.has(result)
+
+  @sizes().max() else 0
+}
 
 // The smallest shelf as a percentage of the largest, rounded down, so 100 is perfectly even.
 pub fn Split.evenness(self) -> Int {
+  spec smallest = min(@staying, @counts.min() else @staying)
+  claim 0 <= result <= 100
+  claim @largest() == 0 or result * @largest() <= 100 * smallest < (result + 1) * @largest()
+
   if @largest() == 0 { 100 } else { 100 * (@sizes().min() else 0) / @largest() }
 }
 
@@ -42,6 +52,18 @@ fn part_for(outline: Outline, app: App, tags: [Text]) -> Size? {
 }
 
 fn count_taken(parts: [Size?], part: Size?) -> Int { parts.count(taken => taken == part) }
+
+// A split can be counted from the shelf's own apps, which is quicker.
+pub proof fn only_residents_count(outline: Outline, apps: [App], shelf: Id, tags: [Text]) {
+  spec residents = apps.filter(app => outline.home_of(app) == shelf)
+  claim Split(outline, residents, shelf, tags) == Split(outline, apps, shelf, tags)
+
+  filter_all(residents, app => outline.home_of(app) == shelf)
+  prove identical(
+    parts_taken(outline, residents, shelf, tags),
+    parts_taken(outline, apps, shelf, tags),
+  )
+}
 
 // Accepting a split gives exactly the counts that it promised, and moves no app from any other
 // shelf. It says nothing if accepting it runs out of memory.

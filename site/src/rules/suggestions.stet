@@ -4,7 +4,7 @@
 import ./apps { App }
 import ./categories { Id }
 import ./outline { Outline }
-import ./splits { Split }
+import ./splits { Split, only_residents_count }
 
 const most_suggestions = 3
 const most_new_shelves = 12
@@ -16,43 +16,165 @@ const beam_width = 4
 // the ideal size, as a sum of squares.
 data Attempt { tags: List<Text> = [], left: List<Size>, error: F64 = 0.0 }
 
-// The best ways to split a shelf without the `skipped` tags. Those that bring every shelf within
-// the limit come first, and then the most even. One that isn't half as even as the best is left
-// out.
+spec fn Attempt.is_within(self, movable: [List<Text>]) -> Bool {
+  (every tag in @tags { is_on_any(movable, tag) }) and every at in @left { at < movable.size }
+}
+
+// A tag divides a shelf if it would take some app from it, and some app there lacks it.
+pub spec fn divides(tag: Text, outline: Outline, apps: [App], shelf: Id) -> Bool {
+  (any app in apps {
+    outline.home_of(app) == shelf and not outline.is_pinned(app) and app.tags.has(tag)
+  }) and any app in apps { outline.home_of(app) == shelf and not app.tags.has(tag) }
+}
+
+// Splits that bring every shelf within the limit come first, and then the most even.
+pub spec fn is_no_worse(split: Split, other: Split, limit: Int) -> Bool {
+  if (split.largest() <= limit) == (other.largest() <= limit) {
+    split.evenness() >= other.evenness()
+  } else {
+    split.largest() <= limit
+  }
+}
+
+// The best ways to split a shelf without the `skipped` tags.
 pub fn suggest(outline: Outline, apps: [App], shelf: Id, skipped: [Text] = []) -> List<Split> {
   claim every split in result { split == Split(outline, apps, shelf, split.tags) }
+  claim result.size <= 3 and every split in result { 1 <= split.tags.size <= 12 }
+  claim every at in 1..result.size { is_no_worse(result[at - 1], result[at], outline.shelf_limit) }
+
+  // Only tags that divide the shelf are used, and if there's any such tag, something is suggested.
+  claim every split in result {
+    every tag in split.tags { divides(tag, outline, apps, shelf) and not skipped.has(tag) }
+  }
+
+  claim every tag: Text {
+    if divides(tag, outline, apps, shelf) and not skipped.has(tag) { not result.is_empty() }
+  }
 
   residents = apps.filter(app => outline.home_of(app) == shelf)
-
-  // A tag that every app here has would only set the pinned ones apart.
-  shared = (residents.first()?.tags else []).filter(tag => residents.all(app => app.tags.has(tag)))
-  movable = residents
-    .filter(app => not outline.is_pinned(app))
-    .map(app => app.tags.filter(tag => not skipped.has(tag) and not shared.has(tag)))
+  movable = usable_tags(outline, residents, skipped)
+  prove every tag: Text {
+    is_on_any(movable, tag) == (divides(tag, outline, apps, shelf) and not skipped.has(tag))
+  }
 
   var found = List<Split>()
-  for tag_count in 1..=most_new_shelves {
+  for tag_count in 1..most_new_shelves + 1 {
+    invariant every split in found { split == Split(outline, apps, shelf, split.tags) }
+    invariant every split in found { 1 <= split.tags.size <= 12 }
+    invariant every split in found {
+      every tag in split.tags { is_on_any(movable, tag) }
+    }
+
+    invariant every tag: Text {
+      if tag_count > 1 and is_on_any(movable, tag) { not found.is_empty() }
+    }
+
     tags = most_even_tags(movable, residents.size, tag_count) else continue
+    proof only_residents_count(outline, apps, shelf, tags)
     found.push(Split(outline, residents, shelf, tags))
   }
 
-  found.sort_by(split => (split.largest() > outline.shelf_limit, -split.evenness()))
-  best = found.first()?.evenness() else 0
-  found.retain(split => 2 * split.evenness() >= best)
-  found.truncate(most_suggestions)
+  best_of(found, outline.shelf_limit)
+}
 
-  // The ranking only needed the shelf's own apps, but a promise is about the whole catalog.
-  found.map(split => Split(outline, apps, shelf, split.tags))
+spec fn is_on_any(movable: [List<Text>], tag: Text) -> Bool {
+  any tags in movable { tags.has(tag) }
+}
+
+// For each app that isn't pinned, the tags that a split may use. One that every app here has would
+// only set the pinned ones apart.
+fn usable_tags(outline: Outline, residents: [App], skipped: [Text]) -> List<List<Text>> {
+  claim result.size <= residents.size
+  claim every tags in result { tags.all_distinct(tag => tag) }
+  claim every tag: Text {
+    is_on_any(result, tag)
+      == (not skipped.has(tag)
+        and (any app in residents { not outline.is_pinned(app) and app.tags.has(tag) })
+        and any app in residents { not app.tags.has(tag) })
+  }
+
+  claim every tag: Text {
+    result.count(tags => tags.has(tag)) < residents.size or residents.is_empty()
+  }
+
+  shared = (residents.first()?.tags else []).filter(tag => residents.all(app => app.tags.has(tag)))
+  var movable = List<List<Text>>()
+  for at, app in residents {
+    invariant movable.size <= at and every tags in movable { tags.all_distinct(tag => tag) }
+    invariant every tag: Text {
+      movable.count(tags => tags.has(tag))
+        == if skipped.has(tag) or shared.has(tag) {
+          0
+        } else {
+          residents[..at].count(it => not outline.is_pinned(it) and it.tags.has(tag))
+        }
+    }
+
+    if outline.is_pinned(app) { continue }
+    movable.push(app.tags.filter(tag => not skipped.has(tag) and not shared.has(tag)))
+  }
+
+  movable
+}
+
+// One that isn't half as even as the best is left out.
+fn best_of(take splits: List<Split>, limit: Int) -> List<Split> {
+  claim result.size <= 3 and result.is_empty() == (old splits).is_empty()
+  claim every split in result { (old splits).has(split) }
+  claim every at in 1..result.size { is_no_worse(result[at - 1], result[at], limit) }
+  claim every split in old splits { is_no_worse(result[0], split, limit) }
+
+  splits.sort_by(split => (split.largest() > limit, -split.evenness()))
+  spec ranked = splits
+  prove every split in ranked { is_no_worse(ranked[0], split, limit) }
+  best = splits.first()?.evenness() else 0
+  splits.retain(split => 2 * split.evenness() >= best)
+  prove ranked.is_empty() or identical(splits[0], ranked[0])
+  splits.truncate(most_suggestions)
+  splits
 }
 
 // `movable` has the tags of each app that isn't pinned, and `total` counts the pinned ones too.
 fn most_even_tags(movable: [List<Text>], total: Int, tag_count: Int) -> List<Text>? {
+  proved require every tags in movable { tags.all_distinct(tag => tag) }
+  proved require tag_count >= 1 and total >= movable.size
+  claim if result is some(tags) {
+    tags.size == tag_count and every tag in tags { is_on_any(movable, tag) }
+  }
+
+  claim every tag: Text {
+    if tag_count == 1 and 0 < movable.count(tags => tags.has(tag)) < total { result is not none }
+  }
+
   ideal = F64(total) / F64(tag_count + 1)
   pinned = total - movable.size
   var attempts: List<Attempt> = [Attempt { left: List.filled_by(movable.size, at => at) }]
+  spec start = attempts[0]
+  prove every tag: Text {
+    start.left.count(at => movable[at].has(tag)) == movable.count(tags => tags.has(tag))
+  }
+
   for step in 0..tag_count {
+    invariant every attempt in attempts { attempt.tags.size == step and attempt.is_within(movable) }
+    invariant step > 0 or attempts.size == 1 and identical(attempts[0], start)
+    invariant every tag: Text {
+      if step == 1 and 0 < movable.count(tags => tags.has(tag)) < total { not attempts.is_empty() }
+    }
+
+    var longer = List<Attempt>()
+    for done, attempt in attempts {
+      invariant every it in longer { it.tags.size == step + 1 and it.is_within(movable) }
+      invariant every tag: Text {
+        if step == 0 and done > 0 and 0 < movable.count(tags => tags.has(tag)) < total {
+          not longer.is_empty()
+        }
+      }
+
+      longer.append(extend(attempt, movable, pinned, ideal))
+    }
+
     shelves_to_come = tag_count - step
-    attempts = attempts.flat_map(attempt => extend(attempt, movable, pinned, ideal))
+    attempts = longer
     attempts.sort_by(attempt => {
       attempt.error + least_error(attempt.left.size + pinned, shelves_to_come, ideal)
     })
@@ -65,10 +187,19 @@ fn most_even_tags(movable: [List<Text>], total: Int, tag_count: Int) -> List<Tex
 
 // The attempt with each of the tags whose shelves would be nearest to the ideal size.
 fn extend(attempt: Attempt, movable: [List<Text>], pinned: Int, ideal: F64) -> List<Attempt> {
-  var counts = Map<Text, Int>()
-  for at in attempt.left {
-    for tag in movable[at] { counts.get_or_insert(tag, 0) += 1 }
+  proved require every tags in movable { tags.all_distinct(tag => tag) }
+  proved require attempt.is_within(movable)
+  claim every it in result {
+    it.tags.size == attempt.tags.size + 1 and it.is_within(movable)
   }
+
+  claim every tag: Text {
+    if 0 < attempt.left.count(at => movable[at].has(tag)) < attempt.left.size + pinned {
+      not result.is_empty()
+    }
+  }
+
+  counts = count_tags(movable, attempt.left)
 
   // A tag that takes every app only renames the shelf.
   var choices = counts.map((tag, count) => (least_error(count, 1, ideal), tag, count))
@@ -80,6 +211,37 @@ fn extend(attempt: Attempt, movable: [List<Text>], pinned: Int, ideal: F64) -> L
     left: attempt.left.filter(at => not movable[at].has(tag)),
     error: attempt.error + error,
   })
+}
+
+// How many of the apps at these positions have each tag.
+fn count_tags(movable: [List<Text>], positions: [Size]) -> Map<Text, Int> {
+  proved require every tags in movable { tags.all_distinct(tag => tag) }
+  proved require every at in positions { at < movable.size }
+  claim every tag, _ in result { is_on_any(movable, tag) }
+  claim every tag: Text {
+    (result.get(tag) else 0) == positions.count(at => movable[at].has(tag))
+  }
+
+  var counts = Map<Text, Int>()
+  for done, position in positions {
+    invariant every tag, _ in counts { is_on_any(movable, tag) }
+    invariant every tag: Text {
+      (counts.get(tag) else 0) == positions[..done].count(at => movable[at].has(tag))
+    }
+
+    spec before = counts
+    for seen, tag in movable[position] {
+      invariant every other, _ in counts { is_on_any(movable, other) }
+      invariant every other: Text {
+        (counts.get(other) else 0)
+          == (before.get(other) else 0) + Int(movable[position][..seen].has(other))
+      }
+
+      counts.get_or_insert(tag, 0) += 1
+    }
+  }
+
+  counts
 }
 
 // The error of sharing these apps equally among some shelves, which no real tags can beat.

@@ -28,6 +28,38 @@ test "the first suggestion is an even one that fits the limit" {
   expect thirds.tags == ["card", "dice"] and thirds.sizes() == [4, 4, 4]
 }
 
+// Groups of two apps. Each group has a tag of its own.
+fn pairs(group_count: Int) -> List<App> {
+  List.filled_by(2 * group_count, at => App("{at}", "", "", ["t{at / 2}"]))
+}
+
+test "a split adds as many as 12 subcategories if it takes that to fit, and never more" {
+  for group_count in 2..=13 {
+    expect suggest(with_limit(2), pairs(group_count), root)[0].sizes()
+      == List.filled(group_count, 2)
+  }
+
+  expect suggest(with_limit(2), pairs(14), root).map(split => split.tags.size) == [12, 11, 10]
+}
+
+test "a split that fits comes before a more even one that doesn't" {
+  apps = catalog_of([(3, "half one"), (3, "half two"), (4, "three"), (2, "")])
+  expect suggest(with_limit(6), apps, root)[0].sizes() == [6, 6]
+  found = suggest(with_limit(4), apps, root)
+  expect found.map(split => (split.largest(), split.evenness())) == [(4, 50), (6, 100), (5, 60)]
+}
+
+test "a split is left out if it isn't half as even as the first" {
+  expect suggest(with_limit(9), catalog_of([(4, "a"), (2, "b"), (2, "")]), root).size == 2
+  expect suggest(with_limit(9), catalog_of([(5, "a"), (3, "b"), (2, "")]), root).size == 1
+}
+
+test "a tag that would only set the pinned apps apart isn't suggested" {
+  pinned = with_limit(1).after(:pin("0", root)) else panic("the root exists")
+  expect suggest(pinned, catalog_of([(3, "game")]), root).is_empty()
+  expect suggest(pinned, catalog_of([(1, "game rare"), (2, "game")]), root).is_empty()
+}
+
 test "a skipped tag is never suggested" {
   found = suggest(with_limit(6), games, root, skipped: ["solo", "card"])
   expect found.map(split => split.tags) == [["dice"]]

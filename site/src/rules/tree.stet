@@ -55,8 +55,11 @@ fn descend(categories: [Category], app: App) -> Id {
 }
 
 // Whether the app's descent passes this shelf or ends there. `route` is proved to list just these.
-pub spec fn Tree.is_reached(self, shelf: Id, app: App) -> Bool {
-  any tried in 0..=@categories.size { descend(@categories[..tried], app) == shelf }
+pub spec fn Tree.is_reached(self, shelf: Id, app: App) -> Bool { passes(@categories, shelf, app) }
+
+spec fn passes(categories: [Category], shelf: Id, app: App) -> Bool {
+  descend(categories, app) == shelf
+    or not categories.is_empty() and passes(categories[..categories.size - 1], shelf, app)
 }
 
 // Every place that the app passes, from the root down.
@@ -74,9 +77,7 @@ pub fn Tree.route(self, app: App) -> List<Id> {
   for at, category in @categories {
     invariant route.first() == root and route.last() == here
     invariant here == descend(@categories[..at], app)
-    invariant every shelf: Id {
-      route.has(shelf) == any tried in 0..=at { descend(@categories[..tried], app) == shelf }
-    }
+    invariant every shelf: Id { route.has(shelf) == passes(@categories[..at], shelf, app) }
 
     invariant every later in at..@categories.size { @categories[later].id != here }
     invariant every earlier in 0..at { not takes(@categories[earlier], here, app) }
