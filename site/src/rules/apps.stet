@@ -31,10 +31,12 @@ pub fn name_for_tag(tag: Str) -> Text {
   unicode.upper(initial) + tag[initial.size..].replace("-", " ")
 }
 
-// People write the same tag as "Offline", " offline" and "#offline".
+// People write the same tag as "Offline", " offline" and "#offline". A tag is tidied again whenever
+// it's read back, so a second time mustn't change it.
 pub fn tidy_tag(typed: Str) -> Text {
-  trimmed = unicode.trim(typed)
-  unicode.lower(unicode.trim(trimmed.strip_prefix("#") else trimmed))
+  var rest = unicode.trim(typed)
+  while rest.strip_prefix("#") is some(shorter) { rest = unicode.trim(shorter) }
+  unicode.lower(rest)
 }
 
 // A word is a run of letters and digits, so "turn-based" is two words.
@@ -75,6 +77,15 @@ test "tags and words are kept once each, whatever their case" {
   ])
   expect app.tags == ["game", "sci fi"]
   expect app.words == ["turn", "based", "chess", "and", "more", "échecs"]
+}
+
+test tidy_tag {
+  "##"      => ""
+  " # #C# " => "c#"
+}
+
+test "tidying a tag twice is the same as once" (typed: Text) {
+  expect tidy_tag(tidy_tag(typed)) == tidy_tag(typed)
 }
 
 test "a search puts the names that begin with the text first" {

@@ -23,11 +23,31 @@ pub fn read_apps(text: Str) -> List<App> {
   found
 }
 
-fn read_rows(text: Str) -> List<App> {
-  var reader = csv.named_reader(text, csv.guess_separator(text))
+fn reader_for(text: Str, separator: csv.Separator) -> csv.Reader {
+  var reader = csv.named_reader(text, separator)
   reader.rename_columns(name => name.trim().lower_ascii())
-  if not reader.names.has("name")
-      or not (reader.names.has("tags") or reader.names.has("description")) {
+  reader
+}
+
+fn has_columns(reader: csv.Reader) -> Bool {
+  reader.names.has("name") and (reader.names.has("tags") or reader.names.has("description"))
+}
+
+// The guess looks at the later rows too, and their text can mislead it. So if it doesn't find the
+// columns, the usual separators are tried.
+fn separator_of(text: Str) -> csv.Separator {
+  guess = csv.guess_separator(text)
+  for separator in [guess, ',', ';', '\t'] {
+    reader = reader_for(text, separator) catch csv.ParseError(_) { continue }
+    if has_columns(reader) { return separator }
+  }
+
+  guess
+}
+
+fn read_rows(text: Str) -> List<App> {
+  var reader = reader_for(text, separator_of(text))
+  if not has_columns(reader) {
     fail BadFile {
       reason: "Its first row has to name the columns, such as name, description and tags.",
     }
@@ -84,7 +104,19 @@ pub fn read_outline(text: Str) -> Outline {
   }
 
   if found.tree.next_id > largest_id { fail BadFile { reason: "Its ids are too large." } }
-  found
+  with_tidy_terms(found)
+}
+
+// A file that was written by hand may ask for "#Game".
+fn with_tidy_terms(outline: Outline) -> Outline {
+  var tidy = copy outline
+  for category in outline.tree.categories {
+    condition = category.condition.tidied()
+    if condition == category.condition { continue }
+    tidy = tidy.after(:redefine(category.id, category.name, condition)) else panic("it's listed")
+  }
+
+  tidy
 }
 
 pub fn write_outline(outline: Outline) -> Text { json.pretty(json.encode(outline)) }

@@ -1,3 +1,4 @@
+import ./conditions { Condition }
 import ./sketches { CategorySketch, tree_from, tree_of }
 
 fn reason_for(text: Str) -> Text {
@@ -11,12 +12,18 @@ test "columns are found by name, whatever the separator" {
   expect read_apps("id,name,description\n1,Go,Play\n2,Go,\n").map(app => app.id) == ["1", "2"]
 }
 
+test "another separator in a description isn't taken for the file's" {
+  apps = [App("1", "Go", "Plays\nfast; small\nfree; open\nnew; tested\nsafe; sound\n.", [])]
+  expect read_apps(write_apps(Outline(tree_of([])), apps)) == apps
+}
+
 test "a file that can't be used is refused with its reason" {
   expect reason_for("name,tags\n") == "It has no apps."
   expect reason_for("Snap,card\n").starts_with("Its first row has to name the columns")
   expect reason_for("name,tags\nGo,a\n ,b\n") == "The app on line 3 has no name."
   expect reason_for("name,tags\nGo,a\nGo,b\n").starts_with("“Go” is repeated on line 3.")
   expect reason_for("name,tags\n\"Go,a\n").starts_with("It can't be read as CSV")
+  expect reason_for("name,tags,tags\nGo,a,b\n").starts_with("It can't be read as CSV")
   expect reason_for("") != "accepted"
 }
 
@@ -29,6 +36,49 @@ test "written apps have their homes, can't run as formulas, and read back" {
     ["2", "Échecs", "", "", "tool", "yes"],
   ]
   expect read_apps(written) == apps
+}
+
+// The pieces of a cell that CSV, a spreadsheet or a tag gives a meaning to.
+table Piece  | text: Str {
+  letter     | "a"
+  capital    | "É"
+  space      | " "
+  hash       | "#"
+  comma      | ","
+  semicolon  | ";"
+  tab        | "\t"
+  quote      | "\""
+  apostrophe | "'"
+  equals     | "="
+  newline    | "\n"
+}
+
+fn joined(pieces: [Piece]) -> Text { pieces.map(it => "{it.text}").join("") }
+
+test "apps that were opened are the same after a download" (rows: [([Piece], [Piece], [Piece])]) {
+  var writer = csv.Writer.for_people(',')
+  writer.write_row(["name", "description", "tags"])
+  writer.write_row(["First", "", ""])
+  for number, (name, description, tags) in rows {
+    writer.write_row(["{joined(name)}{number}", joined(description), joined(tags)])
+  }
+
+  apps = read_apps(writer.take_text())
+  expect apps.size == rows.size + 1
+  expect read_apps(write_apps(Outline(tree_of([])), apps)) == apps
+}
+
+test "an outline's tags and words ignore case, even if it was written by hand" {
+  condition = Condition {
+    all_of: [:tag("#Game")],
+    any_of: [:word("CHESS")],
+    none_of: [:tag("Ads")],
+  }
+
+  by_hand = Outline(tree_of([])).after(:add(0, "Chess", condition)) else panic("the root exists")
+  opened = read_outline(write_outline(by_hand))
+  expect opened.home_of(App("1", "", "Play chess", ["Game"])) == 1
+  expect opened.home_of(App("2", "", "Play chess", ["Game", "Ads"])) == 0
 }
 
 test "a written outline reads back" (categories: [CategorySketch], app_id: Text) {

@@ -1,6 +1,7 @@
 // What a category asks of an app.
 import json { Json }
-import ./apps { App }
+import unicode
+import ./apps { App, tidy_tag }
 
 pub type Term = tag(Text) | word(Text)
 pub Term is Json
@@ -31,6 +32,22 @@ pub fn Term.label(self) -> Text {
 }
 
 pub fn Condition.tagged(tag: Str) -> Condition { Condition { all_of: [:tag(tag)] } }
+
+// The condition with its terms spelled as an app's are, since they're compared exactly.
+pub fn Condition.tidied(self) -> Condition {
+  Condition {
+    all_of: tidy_terms(@all_of),
+    any_of: tidy_terms(@any_of),
+    none_of: tidy_terms(@none_of),
+  }
+}
+
+fn tidy_terms(terms: [Term]) -> List<Term> {
+  terms.map(term => match term {
+    :tag(tag) => Term.tag(tidy_tag(tag))
+    :word(word) => Term.word(unicode.lower(word))
+  })
+}
 
 pub fn Condition.is_empty(self) -> Bool {
   @all_of.is_empty() and @any_of.is_empty() and @none_of.is_empty()

@@ -127,7 +127,7 @@ pub fn Outline.after(self, change: Change) -> Outline? {
     }
   }
 
-  // An id is never handed out twice, so what names a deleted category can't come to name another.
+  // No edit frees an id, so a later one can't give a deleted category's id to another.
   claim if result is some(next) { next.tree.next_id >= @tree.next_id }
 
   // A pinned app stays put, whatever else is done.
