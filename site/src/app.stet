@@ -3,12 +3,18 @@ import widgets/dialog
 import widgets/shortcuts
 import widgets/toasts
 import widgets/tooltips
+import ./state/catalog
 import ./state/changes
 import ./state/selection
 import ./views/catalog_pane { CatalogPane }
 import ./views/details { Details }
+import ./views/files_dialog
 import ./views/outline_pane { OutlinePane }
 import ./views/top_bar { TopBar }
+
+// Only the Files dialog may put a whole outline in place of this one, pins and all. Any other
+// control has to go through `Outline.after`, whose claims say what its change may do.
+claim never uses catalog.replace_outline except [catalog.apply, files_dialog.start_over_with]
 
 const stacked = [
   Pane { label: "Catalog", least: 120 },
