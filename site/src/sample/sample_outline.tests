@@ -3,6 +3,10 @@ import ../rules/shelving { Shelving }
 import ../rules/suggestions { suggest }
 import ./sample_apps { sample_apps }
 
+test "no two sample apps share an id, so a pin holds only one" {
+  expect Set.of(sample_apps().map(app => app.id)).size == 3000
+}
+
 test "the sample shows each kind of problem, and each crowded shelf can be split to fit" {
   (outline, apps) = (sample_outline(), sample_apps())
   found = findings(outline, Shelving(outline, apps), intakes(outline, apps))

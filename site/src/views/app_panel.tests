@@ -30,6 +30,19 @@ test "an app that no child accepts stays with the parent" {
   ]
 }
 
+test "a long run of refusals is folded, and has them all" {
+  tab = open_shop([:split(0, ["fax", "weather"])])
+  open_app(tab, "Drizzle")
+  tab.click("4 categories pass it by")
+  expect tab.texts(css(".path li:first-child .verdict")) == [
+    "Not Games: it lacks #game.",
+    "Not Audio: it lacks #audio.",
+    "Not Podcasts: it lacks #podcast.",
+    "Not Fax: it lacks #fax.",
+    "Weather takes it: it has #weather.",
+  ]
+}
+
 test "a search that finds nothing says so" {
   tab = open_shop()
   tab.type("Find an app", "zither")

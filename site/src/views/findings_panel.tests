@@ -32,6 +32,22 @@ test "a starved category names its thief, and the thief names its victim" {
   expect tab.texts(css(".panel h2")) == ["Findings"]
 }
 
+test "each thief has its own count and its own move, and a small loss isn't called starving" {
+  tab = open_shop([
+    :add(0, "Either", Condition { any_of: [:tag("puzzle"), :tag("podcast"), :word("rain")] }),
+  ])
+  expect tab.texts(css(".finding small")).last()
+    == "Gets 1 of the 4 apps that it accepts. The rest go to Games and Audio."
+  tab.click(row(6))
+  expect tab.texts(css(".losses h3")) == ["Starved by earlier siblings"]
+  expect tab.texts(css(".losses li > span")) == ["Games takes 2", "Audio takes 1"]
+  tab.click("Move above Audio")
+  expect tab.texts(css(".flow-card p")) == ["Audio → Either 1 app", "Earshot"]
+  tab.click("Move it")
+  expect tab.texts(css(".losses h3, .losses p"))
+    == ["Lost to earlier siblings", "It accepts 4 apps, and gets 2."]
+}
+
 test "a parent's own apps are counted apart from those below it" {
   tab = open_shop()
   tab.click(row(1))

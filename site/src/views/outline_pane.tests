@@ -35,6 +35,13 @@ test "a drag previews each place that it passes, and the drop does what was show
   expect tab.count(css(".drag-card, .delta")) == 0
 }
 
+test "a drag counts the apps in the dragged category's whole branch" {
+  tab = open_shop()
+  hold(tab, 1, 4, middle)
+  expect tab.texts(css(".drag-card .delta")) == ["−5"]
+  expect tab.texts(css(".traffic dd")) == ["0", "5"]
+}
+
 test "a category can be dropped below another" {
   tab = open_shop()
   hold(tab, 4, 5, bottom)

@@ -43,6 +43,16 @@ test "a pinned app is promised to stay, and does" {
   expect outline_rows(tab).starts_with("All apps 9, Games 5, Audio 2")
 }
 
+test "a later offer keeps its own promise, and a count that's over the limit is marked" {
+  tab = open_shop([:remove(2), :remove(3), :set_shelf_limit(2)])
+  tab.click(row(1))
+  expect tab.texts(css(".offer header p")) == ["3 shelves · 50% even", "2 shelves · 66% even"]
+  expect tab.texts(css(".offer:last-of-type li")) == ["#board 3", "The rest stay 2"]
+  expect tab.texts(css(".promised.over")) == ["3"]
+  tab.click("Split into 2 shelves")
+  expect outline_rows(tab).starts_with("All apps 9, Games 5, Board 3, Audio 2")
+}
+
 test "resting on a suggestion previews it, and leaving it doesn't make it" {
   tab = open_shop()
   tab.click(row(2))
