@@ -33,7 +33,6 @@ pub fn explain(tree: Tree, app: App) -> List<Level> {
   route = tree.route(app)
   var levels = List<Level>()
   for step, parent in route {
-    invariant levels.size == step
     invariant every done, told in levels {
       told.parent == route[done]
         and told.taker?.id == route.get(done + 1)

@@ -140,7 +140,6 @@ fn crowded_shelves(outline: Outline, shelving: Shelving) -> List<Id> {
   claim every at in 1..result.size { shelving.count(result[at - 1]) >= shelving.count(result[at]) }
 
   shelves = [root] + outline.tree.categories.map(category => category.id)
-  prove every shelf: Id { shelves.has(shelf) == outline.tree.has(shelf) }
   shelves
     .filter(shelf => shelving.count(shelf) > outline.shelf_limit)
     .sorted_by(shelf => -shelving.count(shelf))
@@ -217,8 +216,6 @@ pub proof fn thefts_add_up(category: Category, outline: Outline, apps: [App], in
   thieves = thieves_of(category, outline, apps)
   prove intake.thefts.map(it => it.count)
     == thieves.map(it => taken_by(it.id, outline, category, apps))
-  prove intake.thefts.sum(it => it.count)
-    == thieves.sum(it => taken_by(it.id, outline, category, apps))
   prove every thief in thieves {
     is_earlier_sibling(outline.tree.categories, thief.id, category)
   } by {

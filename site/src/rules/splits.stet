@@ -59,10 +59,6 @@ pub proof fn only_residents_count(outline: Outline, apps: [App], shelf: Id, tags
   claim Split(outline, residents, shelf, tags) == Split(outline, apps, shelf, tags)
 
   filter_all(residents, app => outline.home_of(app) == shelf)
-  prove identical(
-    parts_taken(outline, residents, shelf, tags),
-    parts_taken(outline, apps, shelf, tags),
-  )
 }
 
 // Accepting a split gives exactly the counts that it promised, and moves no app from any other

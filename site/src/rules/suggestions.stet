@@ -100,7 +100,6 @@ fn usable_tags(outline: Outline, residents: [App], skipped: [Text]) -> List<List
   shared = (residents.first()?.tags else []).filter(tag => residents.all(app => app.tags.has(tag)))
   var movable = List<List<Text>>()
   for at, app in residents {
-    invariant movable.size <= at and every tags in movable { tags.all_distinct(tag => tag) }
     invariant every tag: Text {
       movable.count(tags => tags.has(tag))
         == if skipped.has(tag) or shared.has(tag) {
@@ -150,9 +149,6 @@ fn most_even_tags(movable: [List<Text>], total: Int, tag_count: Int) -> List<Tex
   pinned = total - movable.size
   var attempts: List<Attempt> = [Attempt { left: List.filled_by(movable.size, at => at) }]
   spec start = attempts[0]
-  prove every tag: Text {
-    start.left.count(at => movable[at].has(tag)) == movable.count(tags => tags.has(tag))
-  }
 
   for step in 0..tag_count {
     invariant every attempt in attempts { attempt.tags.size == step and attempt.is_within(movable) }

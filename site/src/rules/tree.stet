@@ -123,15 +123,7 @@ pub fn Tree.split(edit self, parent: Id, tags: [Text]) {
     @destination(app) == after_split((old self).destination(app), app, parent, tags, old @next_id)
   }
 
-  for at, tag in tags {
-    invariant is_split(old self, self, parent, tags[..at])
-    invariant every app: App {
-      @destination(app)
-        == after_split((old self).destination(app), app, parent, tags[..at], old @next_id)
-    }
-
-    @add(parent, name_for_tag(tag), Condition.tagged(tag))
-  }
+  for tag in tags { @add(parent, name_for_tag(tag), Condition.tagged(tag)) }
 }
 
 // The categories that were there are as they were, and each new one asks for its tag alone.

@@ -5,14 +5,6 @@ proof fn thief_is_earlier(thief: Id, category: Category, outline: Outline, apps:
   require outline.tree.categories.has(category), thief != category.id
   require taken_by(thief, outline, category, apps) > 0
   claim is_earlier_sibling(outline.tree.categories, thief, category)
-
-  listed = outline.tree.categories
-  app = apps.first_where(
-    app => wants(outline, category, app) and first_match(listed, category.parent, app) == thief
-  ) else return
-  at = listed.find_where(it => it.parent == category.parent and it.condition.accepts(app))
-    else return
-  prove listed[at].id == thief and listed[at + 1..].has(category)
 }
 
 proof fn wanted_are_taken(category: Category, outline: Outline, apps: [App]) {
@@ -23,13 +15,6 @@ proof fn wanted_are_taken(category: Category, outline: Outline, apps: [App]) {
 
   listed = outline.tree.categories
   siblings_take_all(category, outline, apps)
-  filter_sum(
-    listed,
-    it => it.parent == category.parent
-      and it.id != category.id
-      and taken_by(it.id, outline, category, apps) > 0,
-    it => taken_by(it.id, outline, category, apps),
-  )
   at = listed.find(category) else return
   sum_differs_at(
     listed,
