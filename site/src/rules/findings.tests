@@ -1,6 +1,7 @@
 import ./names { lineage }
 import ./sketches {
-  AppSketch, CategorySketch, apps_from, outline_from, slow_route, tagged, tree_from, tree_of,
+  AppSketch, CategorySketch, apps_from, every_sketch, outline_from, slow_route, tagged, tree_from,
+  tree_of,
 }
 
 const shop =
@@ -54,7 +55,7 @@ test "what a category wants is what it gets as the first of its siblings" (
   categories: [CategorySketch],
   sketches: [AppSketch],
 ) {
-  (outline, apps) = (Outline(tree_from(categories)), apps_from(sketches))
+  (outline, apps) = (Outline(tree_from(categories)), apps_from(sketches + every_sketch))
   all_intakes = intakes(outline, apps)
   for category in outline.tree.categories {
     intake = all_intakes[category.id]
@@ -131,6 +132,7 @@ test "the findings are those of a slow search, in the same order" (
   limit: SmallLimit,
 ) {
   outline = changed(outline_from(categories, pins), :set_shelf_limit(limit))
-  apps = apps_from(sketches)
-  expect problems(outline, apps) == slow_problems(outline, apps)
+  for apps in [apps_from(sketches), apps_from(sketches + every_sketch)] {
+    expect problems(outline, apps) == slow_problems(outline, apps)
+  }
 }

@@ -29,6 +29,14 @@ pub fn apps_from(sketches: [AppSketch]) -> List<App> {
   apps
 }
 
+// An app for each set of the tags, so that some app reaches every category that can be reached.
+pub const every_sketch = List.filled_by(16, n => AppSketch {
+  a: n % 2 == 1,
+  b: n / 2 % 2 == 1,
+  c: n / 4 % 2 == 1,
+  d: n >= 8,
+})
+
 pub fn condition_from(sketch: CategorySketch) -> Condition {
   var condition = Condition {}
   if sketch.needs is some(letter) { condition.all_of.push(:tag(letter.name)) }

@@ -49,6 +49,12 @@ test "a split that fits comes before a more even one that doesn't" {
   expect found.map(split => (split.largest(), split.evenness())) == [(4, 50), (6, 100), (5, 60)]
 }
 
+test "the search gets past a tag that's the right size, but spoils the others" {
+  apps = catalog_of([(2, "ads card"), (2, "card"), (2, "ads dice"), (2, "dice"), (4, "")])
+  thirds = suggest(with_limit(4), apps, root)[0]
+  expect thirds.tags == ["card", "dice"] and thirds.sizes() == [4, 4, 4]
+}
+
 test "a split is left out if it isn't half as even as the first" {
   expect suggest(with_limit(9), catalog_of([(4, "a"), (2, "b"), (2, "")]), root).size == 2
   expect suggest(with_limit(9), catalog_of([(5, "a"), (3, "b"), (2, "")]), root).size == 1
