@@ -30,41 +30,74 @@ The first visit has 3,000 made-up apps, and an outline with some mistakes to men
   them all. Pinned apps don't count.
 - A shelf is *crowded* above a limit that you set, which starts at 150. That counts only the apps
   whose home it is, as the picture does. A row of the outline counts its whole branch.
+- A category *matches nothing* if no unpinned app that reaches its parent meets its condition, and none
+  is pinned in its branch. It isn't reported if its parent is a category that gets no apps itself.
 - An app that no top category accepts stays at the root, which is called Unsorted.
 - A category can't be deleted while an app is pinned in its branch. Pins belong to the outline, so
   opening another outline replaces them, and opening other apps keeps them, by each app's id.
 - Tags and words ignore case. A word matches a whole word of the description, so "card" isn't "cards".
+  Other spellings differ, such as "ß" and "ss", or "é" as one character and as two.
 - A split adds up to 12 subcategories after any that are there. Splits that fit the limit come first,
-  and then the most even, by the smallest shelf as a share of the largest.
+  and then the most even, by the smallest shelf as a share of the largest. Up to three are offered,
+  leaving out any that isn't half as even as the first.
 - Tabs share one outline. A change is refused if another tab has saved one that this tab hasn't shown
   yet, and another tab's change ends this one's Undo history.
 
 ## The rules, and how they're checked
 
-These are **proved** for every outline and catalog, of any call that returns, in site/src/rules:
+These are **proved** for every outline and catalog, in site/src/rules. A proof is about calls that
+return, so it doesn't rule out a panic or running out of memory.
 
 - **Each app has exactly one home.** It's a category that exists, or the root, and the shelves'
   counts add up to the number of apps (`Outline.home_of`, `Shelving.new`).
 - **An app that isn't pinned takes the first matching child at each level,** and stays with the parent
-  when no child accepts it (`Tree.route`).
+  when no child accepts it (`Tree.route`, `Condition.accepts`). Cutting a description into words,
+  ignoring case and whether an app has a term are only tested.
 - **A pinned app stays put** through adding, editing, moving, splitting and deleting categories. Of
-  the outline's edits, only pinning or unpinning that app moves it (`Outline.after`).
+  the outline's edits, only pinning or unpinning that app moves it (`Outline.after`). Undo, Redo,
+  another tab and opening an outline bring their own pins.
+- **An edit does what it says, and nothing else.** Adding and splitting put new categories last,
+  editing sets the name and the condition, a move lands at its place, and deleting takes just that
+  branch. The other siblings keep their order, and no other pin changes, nor the limit
+  (`Outline.after`). The names that a split gives, and turning a drag into a place, are only tested.
+- **An edit is refused just when** it names a missing category, would edit, move or delete the root,
+  moves a category into its own branch or beside one that isn't another child of that parent, or
+  deletes a branch with a pin (`refusals_have_reasons`).
+- **No edit makes a cycle, an orphan or a pin to a missing category** (`Tree`, `Outline`).
+- **Every theft is found, at any depth.** Each unpinned app that reaches a category's parent and meets
+  its condition is counted once, for that category or for the earlier sibling that takes it
+  (`intakes`, `thefts_add_up`, `victims_of`).
+- **The starved and the crowded are exactly those defined above** (`starving_is_found`, `findings`).
+  A category that's said to match nothing has no app in its branch, and loses none to a sibling
+  (`unmatched_is_unused`). That all of those are reported, and the findings' order, are only tested.
 - **A suggested split gives exactly the counts that it promised,** pins included, and moves no app
   from another shelf (`suggest`, `promise_is_kept`).
-- **A preview's movers are exactly the apps whose homes would change** (`Preview.new`).
-- **No edit makes a cycle, an orphan or a pin to a missing category** (`Tree`, `Outline`). An outline
-  from a file or from storage is checked for those as it's read.
+- **A split is suggested just when some tag divides the shelf:** a tag that isn't left out, that an
+  unpinned app there has, and that some app there lacks. There are at most three, in the order given
+  above, and each has from 1 to 12 such tags (`suggest`). That the search goes as far as 12 and leaves
+  no shelf empty is only tested. It's a heuristic, so a more even split may exist.
+- **An app's explained path is its route.** At each level it names the children that refused it, the
+  one that took it, and the later ones that would have (`explain`). The reasons' words are only tested.
+- **A preview's movers are exactly the apps whose homes would change,** each listed once and in one
+  flow. "Would arrive" and "would leave" count those that cross into and out of the branch (`Preview`).
+  That the page asks about the right branch is only tested.
 
-The rest is **only tested**: cutting a description into words, whether an app has a term, that a move
-lands where it was aimed, the findings, the wording of explanations, a preview's totals, the files,
-Undo, two tabs at once, and all that the page draws. The search for even tags is a heuristic, so a more
-even split may exist. Page tests read back the figures, bars and dots of a catalog that was sorted by
-hand.
+The compiler checks that only the Files dialog calls `replace_outline` without going through
+`Outline.after` (app.stet).
+
+Some rules are **checked at run time.** An outline from a file or from storage is checked for cycles,
+orphans and pins to missing categories as it's read, and a file of apps for repeated ids. Each save
+checks that no other tab has changed the outline, but a browser has no lock on its storage, so if two
+tabs save within a few milliseconds, one change may be lost.
+
+The rest is **only tested**: the files, Undo, two tabs at once, which edit each control makes, and all
+that the page draws. Generated tests compare routes, runs of edits and findings with slow, plain
+versions. Page tests read back the figures, bars and dots of a catalog that was sorted by hand.
 
 ## The code
 
-site/src/rules has plain functions and their claims, state has the vars, views has the page, and
-sample has the made-up catalog. Each file's tests are beside it.
+site/src/rules has plain functions and their claims, with the longer lemmas in its folder proofs. state
+has the vars, views has the page, and sample has the made-up catalog. Each file's tests are beside it.
 
 The page uses Stet's look, tree_view, data_table, panes, undo, uploads, icons and widgets. It leaves
 three parts that nearly fit:
