@@ -1,5 +1,6 @@
 import json
 import test_tabs { BrowserTab, css, role, wait }
+import ../rules/conditions { Condition }
 import ../shop { open_app, open_shop, outline_rows, row, shop_outline, shop_rows }
 
 with test_tabs
@@ -81,4 +82,35 @@ test "a term that's typed and not picked holds up the save, and Enter in the nam
   tab.press("enter")
   tab.press_in("Name", "enter")
   expect outline_rows(tab) == "{shop_rows}, Food 1"
+}
+
+const outdated = "This category has changed since the form was opened. Cancel, and edit it again."
+
+test "a form doesn't save over what another tab has made of its category" {
+  tab = open_shop()
+  tab.click(row(2))
+  tab.click("Edit")
+  tab.type("Name", "Tabletop")
+  theirs = json.encode(shop_outline([:redefine(2, "Board", Condition.tagged("puzzle"))]))
+  tab.store(:unsent, "outline", theirs)
+  wait(1s)
+  tab.press_in("Name", "enter")
+  expect tab.stored(:unsent, "outline") == theirs
+  expect tab.is_visible(outdated) and tab.is_disabled("Save") and tab.value("Name") == "Tabletop"
+}
+
+test "a form doesn't bring back what Undo took away, and can be saved again after Redo" {
+  tab = open_shop()
+  tab.click(row(5))
+  tab.click("Edit")
+  tab.type("Name", "Shows")
+  tab.click("Save")
+  tab.click("Edit")
+  add_term(tab, "Has none of", "#ads")
+  tab.click("Undo")
+  tab.press_in("Name", "enter")
+  expect outline_rows(tab) == shop_rows and tab.is_visible(outdated)
+  tab.click("Redo")
+  tab.click("Save")
+  expect tab.texts(css(".panel h2, .terms")) == ["Shows", "#podcast", "none of #ads"]
 }
