@@ -25,7 +25,7 @@ view CurrentPanel() {
   } else if selection.app is some(app) {
     <AppPanel key={app.id} app={app}/>
   } else if drafts.draft is some(draft) {
-    <EditorPanel key={(draft.id, draft.parent)} draft={draft}/>
+    <EditorPanel key={(draft.original?.id, draft.parent)} draft={draft}/>
   } else if selection.shelf is some(shelf) {
     <ShelfPanel key={shelf} shelf={shelf}/>
   } else {

@@ -2,11 +2,12 @@
 import widgets/combobox { MultiSelect, Option }
 import ../rules/categories { Id, root }
 import ../rules/conditions { Condition, Term }
+import ../rules/draft { Draft }
 import ../rules/names { full_name }
 import ../rules/vocabulary { Usage, completions, vocabulary }
 import ../state/catalog
 import ../state/changes
-import ../state/drafts { Draft }
+import ../state/drafts
 import ../state/selection
 import ./effects { Effects }
 import ./marks { Panel, apps_text }
@@ -18,7 +19,7 @@ pub view EditorPanel(draft: Draft) {
   var typed_none = ""
 
   live unfinished = [@typed_all, @typed_any, @typed_none].first_where(text => not text.is_blank())
-  live id = draft.id else catalog.tree.next_id
+  live id = draft.original?.id else catalog.tree.next_id
   live parent = catalog.tree.get(@id)?.parent else draft.parent
   live known = vocabulary(catalog.apps.filter(app => catalog.tree.route(app).has(@parent)))
   live can_save = drafts.has_name and @unfinished is none and changes.preview is not none
@@ -34,7 +35,7 @@ pub view EditorPanel(draft: Draft) {
 
   condition = draft.condition
 
-  <Panel title={if draft.id is none { "New category" } else { "Edit category" }}>
+  <Panel title={if draft.original is none { "New category" } else { "Edit category" }}>
     <form id="category" class="editor" on.submit={save()}>
       <label>
         "Name"
