@@ -25,6 +25,8 @@ pub fn Draft.has_changes(self) -> Bool {
   @name != (@original?.name else "") or @condition != (@original?.condition else Condition {})
 }
 
+// It's none if Undo or another tab has changed or removed the category since the form opened, or
+// has given its id to another.
 pub fn Draft.change_to(self, outline: Outline) -> Change? {
   // Saving loses no name or condition but those that the form began with.
   claim if result is some(change) and outline.after(change) is some(next) {
@@ -44,5 +46,7 @@ pub fn Draft.change_to(self, outline: Outline) -> Change? {
 
   name = unicode.trim(@name)
   original = @original else return :add(@parent, name, @condition)
+  current = try outline.tree.get(original.id)
+  if current.name != original.name or current.condition != original.condition { return none }
   :redefine(original.id, name, @condition)
 }

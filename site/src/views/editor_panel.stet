@@ -74,6 +74,8 @@ pub view EditorPanel(draft: Draft) {
     <section>
       if changes.preview is some(preview) {
         <Effects preview={preview} shelves={preview.outline.tree.branch(@id)}/>
+      } else if catalog.tree.has(@id) {
+        <p>"This category has changed since the form was opened. Cancel, and edit it again."</p>
       } else {
         <p>"This category's place in the outline has gone, so it can't be saved."</p>
       }
