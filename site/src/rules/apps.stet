@@ -93,3 +93,7 @@ test "a search puts the names that begin with the text first" {
   expect search(listed, " CHE", 5) == [1, 0] and search(listed, "che", 1) == [1]
   expect search(listed, "chess pocket", 5) == [0] and search(listed, " ", 5).is_empty()
 }
+
+test "a search finds a name from any start of it, though a last capital sigma lowers differently" {
+  expect search([App("1", "ΚΟΣΜΟΣ", "", [])], "ΚΟΣ", 5) == [0]
+}

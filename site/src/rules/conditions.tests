@@ -28,3 +28,16 @@ test "a condition reads as a sentence" {
   expect Condition { any_of: free_board_games.any_of }.summary() == "#board or “chess”"
   expect Condition {}.summary() == "anything"
 }
+
+test "a word is found straight after an emoji" {
+  expect Term.word("chess").is_in(app("♟\u{fe0f}Chess", []))
+}
+
+test "a soft hyphen doesn't cut a word in two" {
+  expect not Term.word("card").is_in(app("Card\u{ad}iology", []))
+}
+
+test "an accent matches whether it's one character or two" {
+  cafe = app("Find a cafe\u{301}", ["cafe\u{301}"])
+  expect Term.word("café").is_in(cafe) and Term.tag("café").is_in(cafe)
+}
