@@ -1,7 +1,7 @@
 // The entries of the catalog.
 import unicode
 
-// `words` has the words of the description. They and the tags are in lower case, and each is listed
+// `words` has the words of the description. They and the tags are `respelled`, and each is listed
 // once.
 pub type App {
   pub readonly key id: Text,
@@ -36,24 +36,36 @@ pub fn name_for_tag(tag: Str) -> Text {
 pub fn tidy_tag(typed: Str) -> Text {
   var rest = unicode.trim(typed)
   while rest.strip_prefix("#") is some(shorter) { rest = unicode.trim(shorter) }
-  unicode.lower(rest)
+  respelled(rest)
 }
 
-// A word is a run of letters and digits, so "turn-based" is two words.
+// The one way that a tag or a word is kept, whatever its case and however its accents are encoded.
+// It's shown too, so it isn't `unicode.name_key`, which would misspell "fußball".
+fn respelled(text: Str) -> Text { unicode.nfc(unicode.lower(text)) }
+
+// A word is a run of letters and digits, so "turn-based" is two words. A soft hyphen isn't seen,
+// and doesn't end one.
 pub fn words_of(text: Str) -> List<Text> {
   unicode
-    .split_where(text, c => not unicode.is_word_char(c))
+    .split_where(unicode.nfc(text.replace("\u{ad}", "")), c => not is_in_word(c))
     .filter(word => not word.is_empty())
-    .map(word => unicode.lower(word))
+    .map(word => respelled(word))
+}
+
+// Many emoji end in a variation selector or a keycap, which Unicode counts as marks, like accents.
+fn is_in_word(c: Char) -> Bool {
+  unicode.is_word_char(c)
+    and not unicode.is_default_ignorable(c)
+    and unicode.mark_category(c) != :enclosing_mark
 }
 
 // The positions of up to `most` apps whose names contain every word that was typed.
 pub fn search(apps: [App], typed: Str, most: Size) -> List<Size> {
-  wanted = unicode.lower(unicode.trim(typed))
+  wanted = unicode.name_key(typed)
   if wanted.is_empty() { return [] }
   var found = List<(Bool, Size)>()
   for position, app in apps {
-    name = unicode.lower(app.name)
+    name = unicode.name_key(app.name)
     if wanted.words().all(word => name.contains(word)) {
       found.push((not name.starts_with(wanted), position))
     }

@@ -53,3 +53,9 @@ test "a condition, a completion and a search find a word however each side spell
     == 2 * Int(is_same)
   expect search([app], start, 5).size == Int(is_same)
 }
+
+test "an app's own terms aren't changed by the tidying of a saved outline" (text: Text) {
+  app = App("1", "", text, [text])
+  condition = Condition { all_of: vocabulary([app]).map(it => it.term) }
+  expect condition.tidied() == condition
+}

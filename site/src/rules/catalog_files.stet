@@ -107,7 +107,12 @@ pub fn read_outline(text: Str) -> Outline {
   with_tidy_terms(found)
 }
 
-// A file that was written by hand may ask for "#Game".
+pub fn read_saved_outline(text: Str) -> Outline? {
+  with_tidy_terms(try json.try_decode<Outline>(text))
+}
+
+// A file that was written by hand may ask for "#Game", and an older version of the page may have
+// saved a term in another spelling.
 fn with_tidy_terms(outline: Outline) -> Outline {
   var tidy = copy outline
   for category in outline.tree.categories {

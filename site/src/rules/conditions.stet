@@ -1,7 +1,6 @@
 // What a category asks of an app.
 import json { Json }
-import unicode
-import ./apps { App, tidy_tag }
+import ./apps { App, tidy_tag, words_of }
 
 pub type Term = tag(Text) | word(Text)
 pub Term is Json
@@ -45,7 +44,7 @@ pub fn Condition.tidied(self) -> Condition {
 fn tidy_terms(terms: [Term]) -> List<Term> {
   terms.map(term => match term {
     :tag(tag) => Term.tag(tidy_tag(tag))
-    :word(word) => Term.word(unicode.lower(word))
+    :word(word) => Term.word(if words_of(word) is [only] { only } else { word })
   })
 }
 

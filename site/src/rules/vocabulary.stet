@@ -1,4 +1,5 @@
 // The tags and words to offer to someone who's writing a condition.
+import unicode
 import ./apps { App, tidy_tag, words_of }
 import ./conditions { Term }
 
@@ -21,9 +22,12 @@ pub fn vocabulary(apps: [App]) -> List<Usage> {
 // What was typed is offered even if no app has it, since a later app may.
 pub fn completions(known: [Usage], typed: Str, most: Size) -> List<Usage> {
   start = tidy_tag(typed)
+  start_key = unicode.name_key(start)
   wants_tag = typed.trim().starts_with("#")
-  var found =
-    known.filter(it => it.term.text().starts_with(start) and (it.term is :tag(_) or not wants_tag))
+  var found = known.filter(
+    it => (it.term is :tag(_) or not wants_tag)
+      and unicode.name_key(it.term.text()).starts_with(start_key)
+  )
   found.sort_by(it => it.term.text() != start)
   found.truncate(most)
 

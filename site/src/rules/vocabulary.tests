@@ -17,3 +17,9 @@ test "a term that no app has is offered last, and only a single word can be a wo
   expect offered("#ga") == ["#game 2", "#ga 0"]
   expect offered("sci fi") == ["#sci fi 0"]
 }
+
+test "ß and ss are different terms, but typing either offers both" {
+  german = vocabulary([App("1", "", "Fußball", []), App("2", "", "FUSSBALL", [])])
+  expect completions(german, "fussball", 4).map(it => it.term.label())
+    == ["“fussball”", "“fußball”"]
+}

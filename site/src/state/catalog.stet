@@ -4,6 +4,7 @@ import storage
 import extra/undo
 import widgets/toasts
 import ../rules/apps { App }
+import ../rules/catalog_files { read_saved_outline }
 import ../rules/findings
 import ../rules/outline { Change, Outline }
 import ../rules/shelving { Shelving }
@@ -19,8 +20,13 @@ pub Entry is Json
 live saved_entries = storage.slot("apps", List<Entry>(), shows_notice: false)
 
 // Undo mustn't erase what was done in another tab.
-live saved_outline =
-  storage.slot("outline", sample_outline(), area: :unsent, on.outside_change: @history.clear())
+live saved_outline = storage.slot(
+  "outline",
+  sample_outline(),
+  from_text: read_saved_outline,
+  area: :unsent,
+  on.outside_change: @history.clear(),
+)
 
 var history = undo.History<Outline>.new(max_steps: 200)
 

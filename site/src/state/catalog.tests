@@ -134,3 +134,21 @@ test "a category can't be deleted once another tab has pinned an app in it" {
   wait(1s)
   expect tab.is_disabled("Delete it") and outline_rows(tab) == shop_rows
 }
+
+test "terms that an older version saved in another spelling keep their apps, and can be saved over" {
+  old_terms = Condition { all_of: [:word("\u{fe0f}rain"), :tag("me\u{301}te\u{301}o")] }
+  tab = open_shop([:add(0, "Weather", old_terms)])
+  drizzle = Entry {
+    id: "1",
+    name: "Drizzle",
+    description: "☂\u{fe0f}Rain",
+    tags: ["me\u{301}te\u{301}o"],
+  }
+
+  tab.store(:local, "apps", json.encode([drizzle]))
+  tab.reload()
+  expect outline_rows(tab).ends_with("Weather 1")
+  set_limit(tab, "7")
+  new_terms = Condition { all_of: [:word("rain"), :tag("météo")] }
+  expect saved(tab) == shop_outline([:add(0, "Weather", new_terms), :set_shelf_limit(7)])
+}
