@@ -90,3 +90,21 @@ test "other JSON isn't taken for an outline" {
   expect read_outline("\{}") fails BadFile { .. }
   expect read_outline(`{"tree":{"next_id":9223372036854775807}}`) fails BadFile { .. }
 }
+
+fn outline_asking(condition: Str) -> Text {
+  `{"tree":{"next_id":2,"categories":[{"id":1,"parent":0,"name":"Free","condition":`
+    + condition
+    + `}]}}`
+}
+
+test "an outline with a misspelled field is refused, and not read as if it asked for nothing" {
+  expect read_outline(outline_asking(`{"none_of":[{"tag":"ads"}]}`)) succeeds
+  expect read_outline(outline_asking(`{"noneof":[{"tag":"ads"}]}`)) fails BadFile { .. }
+  expect read_outline(`{"tree":{},"pinned":{"Pantry":0}}`) fails BadFile { .. }
+}
+
+test "an outline is refused if it asks for a word that no description can have" {
+  expect read_outline(outline_asking(`{"none_of":[{"word":"in-app"}]}`)) fails BadFile {
+    reason: "Free asks about “in-app”, which isn't one tag or one word.",
+  }
+}
