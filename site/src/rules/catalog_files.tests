@@ -1,3 +1,4 @@
+import ./apps { words_of }
 import ./conditions { Condition }
 import ./sketches { CategorySketch, tree_from, tree_of }
 
@@ -106,5 +107,20 @@ test "an outline with a misspelled field is refused, and not read as if it asked
 test "an outline is refused if it asks for a word that no description can have" {
   expect read_outline(outline_asking(`{"none_of":[{"word":"in-app"}]}`)) fails BadFile {
     reason: "Free asks about “in-app”, which isn't one tag or one word.",
+  }
+}
+
+test "an outline opens just when an app that spells out its term would have it" (
+  pieces: [Piece],
+  is_tag: Bool,
+) {
+  text = joined(pieces)
+  app = App("1", "", text, [text])
+  condition = Condition { all_of: [if is_tag { :tag(text) } else { :word(text) }] }
+  file = outline_asking(json.encode(condition))
+  if (if is_tag { app.tags.size } else { words_of(text).size }) == 1 {
+    expect read_outline(file).home_of(app) == 1
+  } else {
+    expect read_outline(file) fails BadFile { .. }
   }
 }
