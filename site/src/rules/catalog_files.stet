@@ -99,11 +99,18 @@ pub fn write_apps(outline: Outline, apps: [App]) -> Text {
 }
 
 pub fn read_outline(text: Str) -> Outline {
-  found = json.decode<Outline>(text) catch error {
+  found = json.decode_strict<Outline>(text) catch error {
     fail BadFile { reason: "It isn't an outline: {error}." }
   }
 
   if found.tree.next_id > largest_id { fail BadFile { reason: "Its ids are too large." } }
+  for category in found.tree.categories {
+    term = category.condition.terms().first_where(it => not it.can_match()) else continue
+    fail BadFile {
+      reason: "{category.name} asks about {term.label()}, which isn't one tag or one word.",
+    }
+  }
+
   with_tidy_terms(found)
 }
 

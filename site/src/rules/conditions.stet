@@ -17,6 +17,14 @@ pub fn Term.is_in(self, app: App) -> Bool {
   }
 }
 
+// Whether any app could have this term, once it's tidied.
+pub fn Term.can_match(self) -> Bool {
+  match self {
+    :tag(tag) => not tidy_tag(tag).is_empty()
+    :word(word) => words_of(word).size == 1
+  }
+}
+
 pub fn Term.text(self) -> Str {
   match self {
     :tag(text) | :word(text) => text
@@ -31,6 +39,8 @@ pub fn Term.label(self) -> Text {
 }
 
 pub fn Condition.tagged(tag: Str) -> Condition { Condition { all_of: [:tag(tag)] } }
+
+pub fn Condition.terms(self) -> List<Term> { @all_of + @any_of + @none_of }
 
 // The condition with its terms spelled as an app's are, since they're compared exactly.
 pub fn Condition.tidied(self) -> Condition {
