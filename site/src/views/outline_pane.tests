@@ -124,3 +124,11 @@ test "a long outline scrolls while a category is held at its edge" {
   wait(2s)
   expect tab.bounding_box(row(31)).y < 800.0
 }
+
+test "a drag ends, and changes nothing, if turning the screen takes the outline away" {
+  tab = open_shop()
+  hold(tab, 3, 2, top)
+  tab.resize(800, 1280)
+  tab.pointer_up()
+  expect tab.texts(css(".panel h2, .delta")) == ["Findings"] and tab.is_disabled("Undo")
+}

@@ -1,5 +1,6 @@
-import test_tabs { BrowserTab, css, open_tab }
-import ../shop { open_shop, outline_rows, row, shop_rows }
+import json
+import test_tabs { BrowserTab, css, open_tab, wait }
+import ../shop { open_shop, outline_rows, row, shop_outline, shop_rows }
 
 with test_tabs
 
@@ -88,4 +89,16 @@ test "an offer's bars are drawn to scale" {
   expect promised(tab) == ["#ads 1", "The rest stay 2"]
   widths = tab.bounding_boxes(css(".length")).map(box => box.width)
   expect (widths[1] - 2.0 * widths[0]).abs() < 1.0
+}
+
+test "a suggestion isn't still previewed once another tab has accepted it" {
+  tab = open_shop([:set_shelf_limit(2)])
+  tab.click(row(2))
+  tab.focus("Split into 2 shelves")
+  tab.store(:unsent, "outline", json.encode(shop_outline([
+    :set_shelf_limit(2),
+    :split(2, ["ads"]),
+  ])))
+  wait(1s)
+  expect tab.texts(css(".plank", showing: "Ads")) == ["Ads 1"]
 }
