@@ -1,5 +1,6 @@
-import test_tabs { css, open_tab, role }
-import ./shop { open_shop, outline_rows, row, shop_rows }
+import json
+import test_tabs { BrowserTab, css, open_tab, role, wait }
+import ./shop { open_shop, outline_rows, row, shop_outline, shop_rows }
 
 with test_tabs
 
@@ -34,4 +35,42 @@ test "random use doesn't break the page" {
   set_time_limit(120s)
   tab = open_shop([:set_shelf_limit(1), :pin("Pantry", 3)])
   tab.run_random_steps(100)
+}
+
+type Gesture = hover | focus | drag
+type Interruption = rotation | other_tab | form
+
+fn begin(tab: BrowserTab, gesture: Gesture) {
+  match gesture {
+    :hover => tab.hover(css(".offer"))
+    :focus => tab.focus("Split into 2 shelves")
+    :drag => {
+      tab.point_at(row(3), 120.0, 14.0)
+      tab.pointer_down()
+      for x in [130.0, 120.0] { tab.point_at(row(2), x, 3.0) }
+    }
+  }
+}
+
+test "however a gesture is interrupted, the shelves go back to what's saved" {
+  set_time_limit(120s)
+  tab = open_shop([:set_shelf_limit(2)])
+  tab.click(row(2))
+  gesture = each(Gesture.hover, Gesture.focus, Gesture.drag)
+  begin(tab, gesture)
+  expect tab.count(css(".plank .delta")) == 2
+  match each(Interruption.rotation, Interruption.other_tab, Interruption.form) {
+    :rotation => tab.resize(800, 1280)
+    :other_tab => tab.store(:unsent, "outline", json.encode(shop_outline()))
+    :form if gesture == :drag => return  // A drag's panel has no way to a form.
+    :form => tab.press_in("Edit", "enter")
+  }
+
+  wait(1s)
+  tab.hover("Files")
+  if gesture == :drag { tab.pointer_up() }
+  if tab.is_visible("Cancel") { tab.press_in("Cancel", "enter") }
+  shown = tab.texts(css(".plank"))
+  tab.reload()
+  expect shown == tab.texts(css(".plank"))
 }
