@@ -60,6 +60,24 @@ pub fn dismiss() {
   @glimpsed = none
 }
 
+pub type Gesture = drag | glimpse
+
+unique type GestureGuard { gesture: Gesture } cleanup end(gesture)
+
+fn end(gesture: Gesture) {
+  match gesture {
+    :drag => @drag = none
+    :glimpse => @glimpsed = none
+  }
+}
+
+// A removed element never hears the pointer or the focus leave it. So a view that begins a gesture
+// awaits this in a task, which is stopped when the view goes.
+pub fn end_when_stopped(gesture: Gesture) {
+  _guard = GestureGuard { gesture }
+  await until false
+}
+
 pub fn accept_proposal() {
   if @can_accept and @proposal is some(change) { _ = carry_out(copy change) }
 }

@@ -45,6 +45,8 @@ pub view OutlinePane() {
     }
   }
 
+  task end_drag { await changes.end_when_stopped(:drag) }
+
   task scroll_while_dragging {
     run while changes.drag is not none
 

@@ -56,6 +56,8 @@ view Suggestions(shelf: Id, on.accept) {
 view Offer(split: Split, on.skip: Text, on.accept) {
   live shelves = "{split.sizes().size} shelves"
 
+  task end_glimpse { await changes.end_when_stopped(:glimpse) }
+
   fn accept() {
     if changes.carry_out(split.change()) { on.accept() }
   }
