@@ -114,3 +114,14 @@ test "a form doesn't bring back what Undo took away, and can be saved again afte
   tab.click("Save")
   expect tab.texts(css(".panel h2, .terms")) == ["Shows", "#podcast", "none of #ads"]
 }
+
+test "the browser asks before a half-written category is left, but not an untouched form" {
+  tab = open_shop()
+  tab.click("New category")
+  tab.reload()
+  expect tab.browser_messages().is_empty()
+  tab.click("New category")
+  tab.type("Name", "Weath")
+  tab.reload()
+  expect tab.browser_messages() == ["Leave site?"]
+}

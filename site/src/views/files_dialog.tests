@@ -70,3 +70,13 @@ test "going back to the sample apps asks first" {
   tab.click("Use the sample")
   expect tab.has_text(css(".files"), "the 3,000 apps here now")
 }
+
+test "replacing someone's own outline asks first" {
+  tab = open_shop()
+  tab.click("Files")
+  tab.click("Start empty")
+  expect tab.is_visible("Replace your outline?")
+  tab.click("Cancel")
+  tab.reload()
+  expect outline_rows(tab) == shop_rows
+}
