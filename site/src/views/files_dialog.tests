@@ -1,3 +1,4 @@
+import json
 import test_tabs { BrowserTab, css, role, wait }
 import ../rules/conditions { Condition }
 import ../shop { open_shop, outline_rows, row, shop_outline, shop_rows }
@@ -79,4 +80,32 @@ test "replacing someone's own outline asks first" {
   tab.click("Cancel")
   tab.reload()
   expect outline_rows(tab) == shop_rows
+}
+
+type Work = in_a_form | saved | with_no_room
+type Threat = reload | empty_outline | sample_outline | outline_file | apps_file
+
+test "whatever was made, it's still there afterward unless the page asked" {
+  set_time_limit(240s)
+  tab = open_shop()
+  tab.store(:unsent, "outline", json.encode(Outline(Tree())))
+  tab.reload()
+  work = each(Work.all)
+  tab.set_storage_full(work == :with_no_room)
+  tab.click("New category")
+  tab.type("Name", "Mine")
+  if work != :in_a_form { tab.click("Save") }
+
+  tab.click("Files")
+  match each(Threat.all) {
+    :reload => {}
+    :empty_outline => tab.click("Start empty")
+    :sample_outline => tab.click("Use the sample outline")
+    :outline_file => choose_file(tab, "json", json.encode(shop_outline()))
+    :apps_file => choose_file(tab, "csv", two_apps)
+  }
+
+  if tab.is_visible("Replace your outline?") { tab.press("escape") }
+  tab.reload()
+  expect tab.browser_messages().has("Leave site?") != outline_rows(tab).contains("Mine")
 }
