@@ -1,3 +1,4 @@
+import router
 import extra/panes { Pane, Panes }
 import widgets/dialog
 import widgets/shortcuts
@@ -5,6 +6,7 @@ import widgets/toasts
 import widgets/tooltips
 import ./state/catalog
 import ./state/changes
+import ./state/drafts
 import ./state/selection
 import ./views/catalog_pane { CatalogPane }
 import ./views/details { Details }
@@ -52,6 +54,12 @@ task follow_width {
     await Window.wait_for(["resize"])
     @is_narrow = Window.matches_media(narrow_screen)
   }
+}
+
+task guard_unsaved_work {
+  run while drafts.has_changes or catalog.is_unsaved
+
+  await router.ask_before_leaving("Leave without saving?")
 }
 
 view Page() {

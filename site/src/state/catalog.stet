@@ -44,6 +44,7 @@ pub live shelving = Shelving(@outline, @apps)
 pub live intakes = findings.intakes(@outline, @apps)
 pub live problems = findings.findings(@outline, @shelving, @intakes)
 pub live is_unreadable = @saved_outline.is_unreadable or @saved_entries.is_unreadable
+pub live is_unsaved = @saved_outline.has_failed
 pub live can_undo = @history.can_undo()
 pub live can_redo = @history.can_redo()
 

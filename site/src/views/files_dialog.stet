@@ -9,28 +9,29 @@ import ../rules/outline { Outline }
 import ../rules/tree { Tree }
 import ../sample/sample_outline { sample_outline }
 import ../state/catalog
+import ../state/drafts
 import ../state/selection
 import ./marks { CloseButton, apps_text }
 
 pub view FilesDialog(on.close) {
   var problem = ""
 
-  fn open(files: [File], use: fn(Str) fails BadFile) {
+  // `use` returns false if the person thinks better of it.
+  fn open(files: [File], use: fn(Str) -> Bool fails BadFile) {
     file = files.first() else return
     @problem = ""
-    {
-      use(await Files.read_text(file) else fail BadFile { reason: "It isn't UTF-8 text." })
+    is_used = {
+      await use(await Files.read_text(file) else fail BadFile { reason: "It isn't UTF-8 text." })
     } catch error {
       @problem = "{Files.name(file)} wasn't opened. {error.reason}"
       return
     }
 
-    await on.close()
+    if is_used { await on.close() }
   }
 
   fn use_outline(outline: Outline) {
-    start_over_with(outline)
-    on.close()
+    if await start_over_with(outline) { await on.close() }
   }
 
   fn use_sample_apps() {
@@ -73,36 +74,52 @@ pub view FilesDialog(on.close) {
     </section>
     <section>
       <h3>"Outline"</h3>
-      <p>
-        "The categories, the pins and the limit, to keep or to pass to another volunteer. Undo brings back an outline that you replace."
-      </p>
+      <p>"The categories, the pins and the limit, to keep or to pass to another volunteer."</p>
       <div class="row">
         <uploads.FileButton
           accept=".json,application/json"
           multiple={false}
-          on.files={await open(value, text => start_over_with(read_outline(text)))}
+          on.files={await open(value, text => await start_over_with(read_outline(text)))}
         >
           <Icon name={icons.upload}/>"Open outline"
         </uploads.FileButton>
         <button on.click={download(write_outline(catalog.outline), "outline.json")}>
           <Icon name={icons.download}/>"Download outline"
         </button>
-        <button on.click={use_outline(Outline(Tree()))}>"Start empty"</button>
-        <button on.click={use_outline(sample_outline())}>"Use the sample outline"</button>
+        <button on.click={await use_outline(Outline(Tree()))}>"Start empty"</button>
+        <button on.click={await use_outline(sample_outline())}>"Use the sample outline"</button>
       </div>
     </section>
   </dialog.Dialog>
 }
 
-fn open_apps(text: Str) {
+fn open_apps(text: Str) -> Bool {
   found = read_apps(text)
   if not catalog.replace_apps(found) { fail BadFile { reason: "This browser has no room for it." } }
   toasts.show("Sorted {apps_text(found.size)}.", kind: :success)
+  true
 }
 
-// An id means another category in another outline, so nothing that was chosen is kept.
-fn start_over_with(outline: Outline) {
+// It only asks if there's work to lose.
+fn may_start_over() -> Bool {
+  is_untouched = catalog.outline == sample_outline() or catalog.outline == Outline(Tree())
+  if is_untouched and not drafts.has_changes { return true }
+  var detail = "Undo brings back its categories and pins, but only until you leave this page or change the outline in another tab."
+  if drafts.has_changes { detail += " The category that you're writing will be lost." }
+  await dialog.confirm(
+    "Replace your outline?",
+    detail: detail,
+    accept: "Replace it",
+    is_destructive: true,
+  )
+}
+
+// Returns false if the person keeps their outline. An id means another category in another outline,
+// so nothing that was chosen is kept.
+fn start_over_with(outline: Outline) -> Bool {
+  if not await may_start_over() { return false }
   if catalog.replace_outline(outline) { selection.clear() }
+  true
 }
 
 fn download(text: Str, name: Str) { Files.download(File([text], name)) }

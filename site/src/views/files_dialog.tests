@@ -46,6 +46,7 @@ test "the downloads have every app's home, and an outline that can be opened aga
   expect lines.size == 10 and lines[6] == "Pantry,Pantry,Plan meals,cooking,Games › Chess,yes"
 
   tab.click("Start empty")
+  tab.click("Replace it")
   expect outline_rows(tab) == "All apps 9"
   tab.click("Files")
   choose_file(tab, "json", tab.downloads()[1].text())
@@ -80,6 +81,11 @@ test "replacing someone's own outline asks first" {
   tab.click("Cancel")
   tab.reload()
   expect outline_rows(tab) == shop_rows
+
+  tab.click("Files")
+  choose_file(tab, "json", json.encode(shop_outline([:remove(1)])))
+  tab.click("Replace it")
+  expect outline_rows(tab) == "All apps 9, Audio 2, Podcasts 0" and tab.count(css(".files")) == 0
 }
 
 type Work = in_a_form | saved | with_no_room
