@@ -84,3 +84,13 @@ test "the bar of what's lost is drawn to scale" {
   widths = tab.bounding_boxes(css(".bar span")).map(box => box.width)
   expect widths.size == 2 and (widths[1] - 2.0 * widths[0]).abs() < 1.0
 }
+
+test "an empty category is reported inside one that has only pinned apps" {
+  tab = open_shop([
+    :remove(3),
+    :redefine(5, "Picks", Condition.tagged("pick")),
+    :pin("Pantry", 5),
+    :add(5, "Fax", Condition.tagged("fax")),
+  ])
+  expect tab.texts(css(".all-clear, .finding strong")) == ["Fax matches nothing"]
+}
