@@ -136,3 +136,16 @@ test "the findings are those of a slow search, in the same order" (
     expect problems(outline, apps) == slow_problems(outline, apps)
   }
 }
+
+test "every empty category has a finding, or is inside one that's starved or matches nothing" (
+  categories: [CategorySketch],
+  sketches: [AppSketch],
+  pins: [(u8, u8)],
+) {
+  (outline, apps) = (outline_from(categories, pins), apps_from(sketches + every_sketch))
+  blamed = problems(outline, apps).filter(it => it.1 != :crowded).map(it => it.0)
+  in_use = apps.flat_map(app => lineage(outline.tree, outline.home_of(app)))
+  for category in outline.tree.categories {
+    expect in_use.has(category.id) or lineage(outline.tree, category.id).any(id => blamed.has(id))
+  }
+}
