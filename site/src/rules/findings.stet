@@ -119,17 +119,20 @@ pub fn is_starved(category: Category, intake: Intake) -> Bool {
   intake.lost() > intake.received and (intake.received == 0 or not category.condition.is_empty())
 }
 
-// Where a whole branch is empty, only its top is at fault. A shelf of pinned apps is fine.
+// Where a whole branch is empty or starved, only its top is at fault. A shelf of pinned apps is
+// fine.
 fn is_unmatched(
   category: Category,
   outline: Outline,
   shelving: Shelving,
   intakes: Map<Id, Intake>,
 ) -> Bool {
-  is_parent_fed = category.parent == root or intakes[category.parent].received > 0
-  is_parent_fed
-    and intakes[category.id].wanted() == 0
-    and shelving.count_within(outline.tree.branch(category.id)) == 0
+  if intakes[category.id].wanted() != 0 { return false }
+  if shelving.count_within(outline.tree.branch(category.id)) != 0 { return false }
+  if category.parent == root { return true }
+  above = intakes[category.parent]
+  above.received > 0
+    or above.wanted() == 0 and shelving.count_within(outline.tree.branch(category.parent)) > 0
 }
 
 fn crowded_shelves(outline: Outline, shelving: Shelving) -> List<Id> {

@@ -95,7 +95,7 @@ fn slow_problems(outline: Outline, apps: [App]) -> List<(Id, Problem)> {
   tree = outline.tree
   free = apps.filter(app => not outline.pins.has(app.id))
   homes = apps.map(app => outline.pins.get(app.id) else slow_route(tree, app).last() else root)
-  var starved = List<(Id, Problem)>(), unmatched = List<(Id, Problem)>()
+  var starved = List<(Id, Problem)>(), unmatched = List<(Id, Problem)>(), hand_picked = List<Id>()
   for category in tree.categories {
     reaching = free.filter(app => slow_route(tree, app).has(category.parent))
     wanted = reaching.filter(app => category.condition.accepts(app))
@@ -106,9 +106,12 @@ fn slow_problems(outline: Outline, apps: [App]) -> List<(Id, Problem)> {
     }
 
     is_in_use = homes.any(home => lineage(tree, home).has(category.id))
+    if wanted.is_empty() and is_in_use { hand_picked.push(category.id) }
     if wanted.is_empty()
         and not is_in_use
-        and (category.parent == root or not reaching.is_empty()) {
+        and (category.parent == root
+          or not reaching.is_empty()
+          or hand_picked.has(category.parent)) {
       unmatched.push((category.id, :unmatched))
     }
   }
