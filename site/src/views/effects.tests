@@ -1,4 +1,5 @@
 import test_tabs { css, open_tab }
+import ../rules/conditions { Condition }
 import ../shop { open_shop, row }
 
 test "a long list of movers is folded, and can be opened" with test_tabs {
@@ -55,4 +56,13 @@ test "a preview names the findings that would come and go, but not a deleted cat
   tab.click("In")
   expect tab.texts(css(".consequences li"))
     == ["Podcasts would no longer be starved.", "Podcasts would match nothing."]
+}
+
+test "two categories of one name are told apart without a pointer" with test_tabs {
+  tab = open_shop([:split(4, ["podcast"]), :redefine(5, "Podcast", Condition.tagged("podcast"))])
+  tab.click(row(5))
+  tab.click("Move above Audio")
+  expect tab.texts(css(".flow-card .ends")) == ["Audio › Podcast → Podcast 1 app"]
+  expect tab.texts(css(".consequences li"))
+    == ["Podcast would no longer be starved.", "Audio › Podcast would match nothing."]
 }

@@ -1,5 +1,6 @@
-import test_tabs { css }
-import ../shop { open_shop, outline_rows, row, shop_rows }
+import json
+import test_tabs { css, wait }
+import ../shop { open_shop, outline_rows, row, shop_outline, shop_rows }
 
 with test_tabs
 
@@ -29,4 +30,14 @@ test "a branch with pins can't be deleted until each is unpinned" {
   expect tab.texts(css(".outline-row .delta")) == ["−5", "−3", "−1"]
   tab.click("Delete it")
   expect outline_rows(tab) == "All apps 9, Audio 3, Podcasts 0"
+}
+
+test "a category that another tab has deleted isn't called Unsorted" {
+  tab = open_shop()
+  tab.click(row(2))
+  tab.click("Delete")
+  tab.store(:unsent, "outline", json.encode(shop_outline([:remove(2)])))
+  wait(1s)
+  expect tab.texts(css(".panel h2, .panel p"))
+    == ["Delete a missing category", "It has already gone."]
 }
