@@ -2,9 +2,18 @@
 import ./categories { Id, root }
 import ./tree { Tree }
 
-// A shelf's name as an app's home. The apps that stay at the root are the unsorted ones.
+// A shelf's name as an app's home. It's given in full if another category has the same one.
 pub fn shelf_name(tree: Tree, shelf: Id) -> Text {
-  name = tree.get(shelf)?.name else "Unsorted"
+  name = short_name(tree, shelf)
+  is_shared = tree.categories.any(it => it.id != shelf and it.name == name)
+  if is_shared { full_name(tree, shelf) } else { name }
+}
+
+// The apps that stay at the root are the unsorted ones. A panel may still be about a category that
+// another tab has deleted.
+pub fn short_name(tree: Tree, shelf: Id) -> Text {
+  if shelf == root { return "Unsorted" }
+  name = tree.get(shelf)?.name else "a missing category"
 
   // A new category is previewed before it has a name.
   if name.is_empty() { "Unnamed" } else { name }
@@ -27,7 +36,7 @@ pub fn lineage(tree: Tree, shelf: Id) -> List<Id> {
 // Such as "Games › Puzzles", which tells apart two categories of the same name.
 pub fn full_name(tree: Tree, shelf: Id) -> Text {
   if shelf == root { return shelf_name(tree, root) }
-  lineage(tree, shelf).map(id => shelf_name(tree, id)).join(" › ")
+  lineage(tree, shelf).map(id => short_name(tree, id)).join(" › ")
 }
 
 // Every shelf in the order that an outline is read, with each category's children right after it.

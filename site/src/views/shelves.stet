@@ -2,7 +2,7 @@
 import browser
 import ../rules/bookcase { Bookcase, Plank, Point }
 import ../rules/categories { Id }
-import ../rules/names { full_name, reading_order, shelf_name }
+import ../rules/names { full_name, reading_order, short_name }
 import ../state/catalog
 import ../state/changes
 import ../state/selection
@@ -160,7 +160,7 @@ view Label(plank: Plank, pitch: F64) {
     data-tip={tip_for(@shelf)}
     on.click={selection.show_shelf(@shelf)}
   >
-    <span class="name">{shelf_name(changes.tree_with_additions, @shelf)}</span>
+    <span class="name">{short_name(changes.tree_with_additions, @shelf)}</span>
     if @delta == 0 {
       <span class="count" class.over={@count > @limit}>{@count.with_commas()}</span>
     } else {
