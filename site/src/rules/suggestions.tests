@@ -101,3 +101,18 @@ test "no single tag halves a shelf better than the one that's found" (sketches: 
     expect Split(with_limit(1), apps, root, [other]).evenness() <= evenness
   }
 }
+
+// There are more tags here than the search keeps at a step, so it has to keep the right ones.
+test "the tag that halves a shelf is found among many that don't" (sizes: [u8; 10]) {
+  var apps = List<App>()
+  for at in 0..20 {
+    var tags: List<Text> = if at % 2 == 0 { ["half"] } else { [] }
+    for number, size in sizes {
+      if at < Int(size) % 20 { tags.push("t{number}") }
+    }
+
+    apps.push(App("{at}", "", "", tags))
+  }
+
+  expect suggest(with_limit(10), apps, root)[0].sizes() == [10, 10]
+}
