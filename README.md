@@ -10,6 +10,21 @@ move. It runs in the browser with no server, and saves your work there.
 
 It's written in Stet, whose pages are experimental. It has only been tried in Chromium.
 
+## Questions for the owner
+
+- **May a suggested split make starved categories?** Its counts are exact, but an earlier sibling may
+  take most of a tag's apps. At a limit of 50, the sample's first split of Unsorted adds six
+  categories, and four are starved at once. Avoiding such tags would give less even splits.
+- **Should "ß" match "ss", and "İ" match "i"?** They don't, so "FUSSBALL" isn't "Fußball", though
+  typing either offers both. Folding them would also join different words, such as "Maße" and "Masse".
+- **Are there descriptions in Chinese, Japanese or Thai?** They have no spaces, so a whole phrase is
+  one word, and only tags can sort them. The alternative is to match part of a word in those scripts.
+- **How long are real descriptions?** The browser keeps about 5 MB, so 3,000 apps with 1 KB each open,
+  and with 2 KB each are refused. If the browser is killed within a minute of opening them, the file
+  may have to be opened again. Keeping them in IndexedDB would mend both, but they'd load after the page.
+- **Will anything but a person edit in two tabs at once?** If both save within a few milliseconds, one
+  change is lost with no warning. Preventing that takes a lock, which every edit would wait for.
+
 ## Using it
 
 The first visit has 3,000 made-up apps, and an outline with some mistakes to mend.
@@ -31,17 +46,22 @@ The first visit has 3,000 made-up apps, and an outline with some mistakes to men
 - A shelf is *crowded* above a limit that you set, which starts at 150. That counts only the apps
   whose home it is, as the picture does. A row of the outline counts its whole branch.
 - A category *matches nothing* if no unpinned app that reaches its parent meets its condition, and none
-  is pinned in its branch. It isn't reported if its parent is a category that gets no apps itself.
+  is pinned in its branch. It isn't reported if its parent is a category whose whole branch is empty,
+  or that loses every app to earlier siblings.
 - An app that no top category accepts stays at the root, which is called Unsorted.
 - A category can't be deleted while an app is pinned in its branch. Pins belong to the outline, so
   opening another outline replaces them, and opening other apps keeps them, by each app's id.
 - Tags and words ignore case. A word matches a whole word of the description, so "card" isn't "cards".
-  Other spellings differ, such as "ß" and "ss", or "é" as one character and as two.
+  Accents count, but not how they're encoded. An emoji ends a word, and a soft hyphen doesn't.
+- An outline's file is refused if it has an unknown field, or a term that isn't one tag or one word.
 - A split adds up to 12 subcategories after any that are there. Splits that fit the limit come first,
   and then the most even, by the smallest shelf as a share of the largest. Up to three are offered,
   leaving out any that isn't half as even as the first.
 - Tabs share one outline. A change is refused if another tab has saved one that this tab hasn't shown
   yet, and another tab's change ends this one's Undo history.
+- A form can't be saved if Undo or another tab has changed its category's name or condition.
+- The page asks before replacing an outline that has your work in it. The browser asks before you
+  leave a half-written category, or changes that it had no room to save.
 
 ## The rules, and how they're checked
 
@@ -63,6 +83,7 @@ return, so it doesn't rule out a panic or running out of memory.
 - **An edit is refused just when** it names a missing category, would edit, move or delete the root,
   moves a category into its own branch or beside one that isn't another child of that parent, or
   deletes a branch with a pin (`refusals_have_reasons`).
+- **Saving a form loses no name or condition but those that it began with** (`Draft.change_to`).
 - **No edit makes a cycle, an orphan or a pin to a missing category** (`Tree`, `Outline`).
 - **Every theft is found, at any depth.** Each unpinned app that reaches a category's parent and meets
   its condition is counted once, for that category or for the earlier sibling that takes it
@@ -74,8 +95,8 @@ return, so it doesn't rule out a panic or running out of memory.
   from another shelf (`suggest`, `promise_is_kept`).
 - **A split is suggested just when some tag divides the shelf:** a tag that isn't left out, that an
   unpinned app there has, and that some app there lacks. There are at most three, in the order given
-  above, and each has from 1 to 12 such tags (`suggest`). That the search goes as far as 12 and leaves
-  no shelf empty is only tested. It's a heuristic, so a more even split may exist.
+  above, and each has from 1 to 12 such tags (`suggest`). That the search finds even splits, goes as
+  far as 12 and leaves no shelf empty is only tested. It's a heuristic, so a more even split may exist.
 - **An app's explained path is its route.** At each level it names the children that refused it, the
   one that took it, and the later ones that would have (`explain`). The reasons' words are only tested.
 - **A preview's movers are exactly the apps whose homes would change,** each listed once and in one
@@ -87,8 +108,7 @@ The compiler checks that only the Files dialog calls `replace_outline` without g
 
 Some rules are **checked at run time.** An outline from a file or from storage is checked for cycles,
 orphans and pins to missing categories as it's read, and a file of apps for repeated ids. Each save
-checks that no other tab has changed the outline, but a browser has no lock on its storage, so if two
-tabs save within a few milliseconds, one change may be lost.
+checks that no other tab has changed the outline, apart from in the last few milliseconds.
 
 The rest is **only tested**: the files, Undo, two tabs at once, which edit each control makes, and all
 that the page draws. Generated tests compare routes, runs of edits and findings with slow, plain

@@ -53,7 +53,8 @@ pub view FilesDialog(on.close) {
     <section>
       <h3>"Apps"</h3>
       <p>
-        "Open a CSV file with the columns name, description and tags, and perhaps id. It takes the place of "
+        "Open a CSV file with the columns name, description and tags, and perhaps id. "
+        "Commas or semicolons separate an app's tags. The file takes the place of "
         "the {apps_text(catalog.apps.size)} here now. The download adds each app's category."
       </p>
       <div class="row">
