@@ -37,17 +37,23 @@ const categories: List<Change> = [
   :add(0, "Podcasts", Condition.tagged("podcast")),
 ]
 
-pub fn shop_outline(changes: List<Change> = []) -> Outline {
+pub fn shop_outline(changes: List<Change> = []) -> Outline { outline_after(categories + changes) }
+
+fn outline_after(changes: [Change]) -> Outline {
   var built = Outline(Tree())
-  for change in categories + changes { built = built.after(change) else panic("it's refused") }
+  for change in changes { built = built.after(change) else panic("it's refused") }
   built
 }
 
 pub fn open_shop(changes: List<Change> = []) -> BrowserTab {
+  open_catalog(entries, shop_outline(changes))
+}
+
+pub fn open_catalog(apps: List<Entry>, outline: Outline) -> BrowserTab {
   tab = open_blank_tab()
-  tab.store(:local, "apps", json.encode(entries))
+  tab.store(:local, "apps", json.encode(apps))
   tab.visit("/")
-  tab.store(:unsent, "outline", json.encode(shop_outline(changes)))
+  tab.store(:unsent, "outline", json.encode(outline))
   tab.reload()
   tab
 }
@@ -67,4 +73,23 @@ pub fn row(id: Int) -> Text { css(`[data-shelf="` + "{id}" + `"]`) }
 pub fn open_app(tab: BrowserTab, name: Str) {
   tab.type("Find an app", name)
   tab.press("enter")
+}
+
+// A second catalog, in which Games takes three of the five apps that are tagged offline.
+pub const ten_apps: List<Entry> = [
+  entry("Blocks", "", "game offline"),
+  entry("Cards", "", "game offline"),
+  entry("Dice", "", "game offline"),
+  entry("Atlas", "", "offline"),
+  entry("Jotter", "", "offline"),
+  entry("Hum", "", "audio"),
+  entry("Radio", "", "audio"),
+  entry("Tape", "", "audio"),
+  entry("Clock", "", ""),
+  entry("Torch", "", ""),
+]
+
+pub fn games_outline(changes: List<Change> = []) -> Outline {
+  games: List<Change> = [:add(0, "Games", Condition.tagged("game")), :set_shelf_limit(5)]
+  outline_after(games + changes)
 }

@@ -66,6 +66,12 @@ test "a tag that would only set the pinned apps apart isn't suggested" {
   expect suggest(pinned, catalog_of([(1, "game rare"), (2, "game")]), root).is_empty()
 }
 
+test "a tag isn't put after one that would take most of its apps" {
+  found = suggest(with_limit(5), catalog_of([(4, "game puzzle"), (3, "game"), (3, "")]), root)
+  expect found.all(split => split.tags != ["puzzle", "game"])
+  expect found[0].tags == ["puzzle"] and found[0].sizes() == [4, 6]
+}
+
 test "a skipped tag is never suggested" {
   found = suggest(with_limit(6), games, root, skipped: ["solo", "card"])
   expect found.map(split => split.tags) == [["dice"]]

@@ -1,6 +1,8 @@
 import json
 import test_tabs { BrowserTab, css, open_tab, wait }
-import ../shop { open_shop, outline_rows, row, shop_outline, shop_rows }
+import ../shop {
+  games_outline, open_catalog, open_shop, outline_rows, row, shop_outline, shop_rows, ten_apps,
+}
 
 with test_tabs
 
@@ -101,4 +103,36 @@ test "a suggestion isn't still previewed once another tab has accepted it" {
   ])))
   wait(1s)
   expect tab.texts(css(".plank", showing: "Ads")) == ["Ads 1"]
+}
+
+fn accepting_leaves_no_findings(tab: BrowserTab, offer: Str) -> Bool {
+  tab.click(offer)
+  tab.click("Close")
+  tab.is_visible("Nothing is starved, crowded or empty.")
+}
+
+test "a tag isn't offered if an earlier category takes most of its apps" {
+  tab = open_catalog(ten_apps, games_outline())
+  tab.click(row(0))
+  expect tab.texts(css(".offer li")) == ["#audio 3", "The rest stay 4"]
+  expect accepting_leaves_no_findings(tab, "Split into 2 shelves")
+}
+
+test "if each tag that divides a shelf would be starved, the page says so and offers nothing" {
+  tab = open_catalog(ten_apps, games_outline())
+  tab.click(row(0))
+  tab.click(css("{first_offer} [aria-label='Leave out #audio']"))
+  expect tab.count(css(".offer")) == 0
+  expect tab.has_text(css(".panel"), "The tags that divide these apps would be starved")
+  tab.click("Use every tag")
+  expect tab.texts(css(".offer li")) == ["#audio 3", "The rest stay 4"]
+}
+
+test "a tag is offered if it would lose just half of its unpinned apps" {
+  tab = open_catalog(ten_apps, games_outline([:pin("Dice", 1)]))
+  tab.click(row(0))
+  expect tab.count(css(".offer")) == 2 and promised(tab) == ["#audio 3", "The rest stay 4"]
+  expect tab.texts(css(".offer:last-of-type li")).sorted()
+    == ["#audio 3", "#offline 2", "The rest stay 2"]
+  expect accepting_leaves_no_findings(tab, "Split into 3 shelves")
 }
