@@ -226,21 +226,21 @@ pub proof fn thefts_add_up(category: Category, outline: Outline, apps: [App], in
   }
 }
 
+// Starved, as README.md defines it.
+pub spec fn starves(category: Category, outline: Outline, apps: [App]) -> Bool {
+  wanted = apps.count(app => wants(outline, category, app))
+  lost = wanted - taken_by(category.id, outline, category, apps)
+  if category.condition == Condition {} { wanted > 0 and lost == wanted } else { 2 * lost > wanted }
+}
+
 // A category is reported as starved just when README.md says that it is.
 pub proof fn starving_is_found(category: Category, outline: Outline, apps: [App]) {
   require outline.tree.categories.has(category)
   require intakes(outline, apps) returns _
   require findings(outline, Shelving(outline, apps), intakes(outline, apps)) returns _
-
-  spec wanted = apps.count(app => wants(outline, category, app))
-  spec lost = wanted - taken_by(category.id, outline, category, apps)
   claim findings(outline, Shelving(outline, apps), intakes(outline, apps))
       .has(Finding { shelf: category.id, problem: :starved })
-    == if category.condition == Condition {} {
-      wanted > 0 and lost == wanted
-    } else {
-      2 * lost > wanted
-    }
+    == starves(category, outline, apps)
 
   intake = intakes(outline, apps).get(category.id) else return
   thefts_add_up(category, outline, apps, intake)

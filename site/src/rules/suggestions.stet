@@ -3,6 +3,7 @@
 // promise.
 import ./apps { App }
 import ./categories { Id }
+import ./findings { starves }
 import ./outline { Outline }
 import ./splits { Split, only_residents_count }
 
@@ -75,6 +76,24 @@ pub fn suggest(outline: Outline, apps: [App], shelf: Id, skipped: [Text] = []) -
   }
 
   best_of(found, outline.shelf_limit)
+}
+
+// Whatever is starved after a suggestion is accepted was already there, and already starved.
+pub proof fn advice_starves_nothing(
+  outline: Outline,
+  apps: [App],
+  shelf: Id,
+  skipped: [Text],
+  split: Split,
+) {
+  require outline.tree.has(shelf)
+  require suggest(outline, apps, shelf, skipped: skipped) returns _
+  require suggest(outline, apps, shelf, skipped: skipped).has(split)
+  require outline.after(split.change()) returns _
+  claim outline.after(split.change()) is some(next) and every category in next.tree.categories {
+    starves(category, next, apps)
+      == (outline.tree.categories.has(category) and starves(category, outline, apps))
+  }
 }
 
 spec fn is_on_any(movable: [List<Text>], tag: Text) -> Bool {

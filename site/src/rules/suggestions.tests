@@ -1,5 +1,7 @@
 import ./categories { root }
-import ./sketches { AppSketch, apps_from }
+import ./findings { Finding, findings, intakes }
+import ./shelving { Shelving }
+import ./sketches { AppSketch, CategorySketch, Letter, apps_from, outline_from }
 import ./tree { Tree }
 
 // Each row is a number of apps, and the tags that they all have.
@@ -121,4 +123,37 @@ test "the tag that halves a shelf is found among many that don't" (sizes: [u8; 1
   }
 
   expect suggest(with_limit(10), apps, root)[0].sizes() == [10, 10]
+}
+
+fn starved_in(outline: Outline, apps: [App]) -> List<Finding> {
+  found = findings(outline, Shelving(outline, apps), intakes(outline, apps))
+  found.filter(it => it.problem == :starved)
+}
+
+fn is_harmless(outline: Outline, apps: [App], shelf: Id, tags: [Text]) -> Bool {
+  accepted = outline.after(:split(shelf, tags)) else panic("the shelf exists")
+  starved_in(accepted, apps) == starved_in(outline, apps)
+}
+
+test "no offer starves a category, and there's one just when a tag divides a shelf harmlessly" (
+  categories: [CategorySketch],
+  sketches: [AppSketch],
+  pins: [(u8, u8)],
+  left_out: Letter?,
+) {
+  (outline, apps) = (outline_from(categories, pins), apps_from(sketches))
+  tags = Letter.all.map(letter => "{letter.name}")
+  skipped = tags.filter(tag => tag == left_out?.name)
+  for shelf in 0..min(outline.tree.next_id, 4) {
+    offers = suggest(outline, apps, shelf, skipped: skipped)
+    expect offers.all(split => is_harmless(outline, apps, shelf, split.tags))
+
+    here = apps.filter(app => outline.home_of(app) == shelf)
+    dividing = tags.filter(
+      tag => not skipped.has(tag)
+        and here.any(app => app.tags.has(tag) and not outline.is_pinned(app))
+        and here.any(app => not app.tags.has(tag))
+    )
+    expect offers.is_empty() == not dividing.any(tag => is_harmless(outline, apps, shelf, [tag]))
+  }
 }
