@@ -12,9 +12,6 @@ It's written in Stet, whose pages are experimental. It has only been tried in Ch
 
 ## Questions for the owner
 
-- **May a suggested split make starved categories?** Its counts are exact, but an earlier sibling may
-  take most of a tag's apps. At a limit of 50, the sample's first split of Unsorted adds six
-  categories, and four are starved at once. Avoiding such tags would give less even splits.
 - **Should "ß" match "ss", and "İ" match "i"?** They don't, so "FUSSBALL" isn't "Fußball", though
   typing either offers both. Folding them would also join different words, such as "Maße" and "Masse".
 - **Are there descriptions in Chinese, Japanese or Thai?** They have no spaces, so a whole phrase is
@@ -57,6 +54,8 @@ The first visit has 3,000 made-up apps, and an outline with some mistakes to men
 - A split adds up to 12 subcategories after any that are there. Splits that fit the limit come first,
   and then the most even, by the smallest shelf as a share of the largest. Up to three are offered,
   leaving out any that isn't half as even as the first.
+- No suggested split adds a category that would be starved, by old siblings or by others of the split.
+  If each tag that divides a shelf would be starved, nothing is offered, and the page says why.
 - Tabs share one outline. A change is refused if another tab has saved one that this tab hasn't shown
   yet, and another tab's change ends this one's Undo history.
 - A form can't be saved if Undo or another tab has changed its category's name or condition.

@@ -1,6 +1,6 @@
-// Searches for tags that divide a shelf evenly. The search only chooses tags. The counts that
-// people see come from `Split.new`, so a mistake here could give a poor split, but not a false
-// promise.
+// Searches for tags that divide a shelf evenly, and starve no category. The search only chooses
+// tags. The counts that people see come from `Split.new`, so a mistake here could give a poor
+// split, but not a false promise.
 import ./apps { App }
 import ./categories { Id }
 import ./findings { starves }
@@ -20,6 +20,13 @@ data Attempt { tags: List<Text> = [], left: List<Size>, error: F64 = 0.0 }
 spec fn Attempt.is_within(self, movable: [List<Text>]) -> Bool {
   (every tag in @tags { is_on_any(movable, tag) }) and every at in @left { at < movable.size }
 }
+
+// For each tag, how many apps a new child of the shelf would want if it asked for that tag. They
+// include those that its earlier siblings take.
+data Demand { by_tag: Map<Text, Int> }
+
+// Whether a category for this tag escapes starving if it gets `count` apps.
+fn Demand.is_met(self, tag: Text, count: Int) -> Bool { 2 * count >= (@by_tag.get(tag) else 0) }
 
 // A tag divides a shelf if it would take some app from it, and some app there lacks it.
 pub spec fn divides(tag: Text, outline: Outline, apps: [App], shelf: Id) -> Bool {
@@ -58,6 +65,7 @@ pub fn suggest(outline: Outline, apps: [App], shelf: Id, skipped: [Text] = []) -
     is_on_any(movable, tag) == (divides(tag, outline, apps, shelf) and not skipped.has(tag))
   }
 
+  demand = demand_at(outline, apps, shelf)
   var found = List<Split>()
   for tag_count in 1..most_new_shelves + 1 {
     invariant every split in found { split == Split(outline, apps, shelf, split.tags) }
@@ -70,12 +78,21 @@ pub fn suggest(outline: Outline, apps: [App], shelf: Id, skipped: [Text] = []) -
       if tag_count > 1 and is_on_any(movable, tag) { not found.is_empty() }
     }
 
-    tags = most_even_tags(movable, residents.size, tag_count) else continue
+    tags = most_even_tags(movable, demand, residents.size, tag_count) else continue
     proof only_residents_count(outline, apps, shelf, tags)
     found.push(Split(outline, residents, shelf, tags))
   }
 
   best_of(found, outline.shelf_limit)
+}
+
+// Whether any tag but the `skipped` divides a shelf. If one does and nothing is suggested, it's
+// because each would be starved.
+pub fn is_divisible(outline: Outline, apps: [App], shelf: Id, skipped: [Text] = []) -> Bool {
+  claim result == any tag: Text { divides(tag, outline, apps, shelf) and not skipped.has(tag) }
+
+  residents = apps.filter(app => outline.home_of(app) == shelf)
+  usable_tags(outline, residents, skipped).any(tags => not tags.is_empty())
 }
 
 // Whatever is starved after a suggestion is accepted was already there, and already starved.
@@ -135,6 +152,13 @@ fn usable_tags(outline: Outline, residents: [App], skipped: [Text]) -> List<List
   movable
 }
 
+fn demand_at(outline: Outline, apps: [App], shelf: Id) -> Demand {
+  arriving = apps
+    .filter(app => not outline.is_pinned(app) and outline.tree.route(app).has(shelf))
+    .map(app => app.tags)
+  Demand { by_tag: count_tags(arriving, List.filled_by(arriving.size, at => at)) }
+}
+
 // One that isn't half as even as the best is left out.
 fn best_of(take splits: List<Split>, limit: Int) -> List<Split> {
   claim result.size <= 3 and result.is_empty() == (old splits).is_empty()
@@ -153,7 +177,12 @@ fn best_of(take splits: List<Split>, limit: Int) -> List<Split> {
 }
 
 // `movable` has the tags of each app that isn't pinned, and `total` counts the pinned ones too.
-fn most_even_tags(movable: [List<Text>], total: Int, tag_count: Int) -> List<Text>? {
+fn most_even_tags(
+  movable: [List<Text>],
+  demand: Demand,
+  total: Int,
+  tag_count: Int,
+) -> List<Text>? {
   proved require every tags in movable { tags.all_distinct(tag => tag) }
   proved require tag_count >= 1 and total >= movable.size
   claim if result is some(tags) {
@@ -185,7 +214,7 @@ fn most_even_tags(movable: [List<Text>], total: Int, tag_count: Int) -> List<Tex
         }
       }
 
-      longer.append(extend(attempt, movable, pinned, ideal))
+      longer.append(extend(attempt, movable, demand, pinned, ideal))
     }
 
     shelves_to_come = tag_count - step
@@ -201,7 +230,13 @@ fn most_even_tags(movable: [List<Text>], total: Int, tag_count: Int) -> List<Tex
 }
 
 // The attempt with each of the tags whose shelves would be nearest to the ideal size.
-fn extend(attempt: Attempt, movable: [List<Text>], pinned: Int, ideal: F64) -> List<Attempt> {
+fn extend(
+  attempt: Attempt,
+  movable: [List<Text>],
+  demand: Demand,
+  pinned: Int,
+  ideal: F64,
+) -> List<Attempt> {
   proved require every tags in movable { tags.all_distinct(tag => tag) }
   proved require attempt.is_within(movable)
   claim every it in result {
@@ -216,9 +251,12 @@ fn extend(attempt: Attempt, movable: [List<Text>], pinned: Int, ideal: F64) -> L
 
   counts = count_tags(movable, attempt.left)
 
-  // A tag that takes every app only renames the shelf.
+  // A tag that takes every app only renames the shelf. Later tags can't change what this one gets,
+  // so it's already known whether it would be starved.
   var choices = counts.map((tag, count) => (least_error(count, 1, ideal), tag, count))
-  choices.retain(((_, _, count)) => count < attempt.left.size + pinned)
+  choices.retain(
+    ((_, tag, count)) => count < attempt.left.size + pinned and demand.is_met(tag, count)
+  )
   choices.sort_by(((error, tag, _)) => (error, tag[..]))
   choices.truncate(beam_width)
   choices.map(((error, tag, _)) => Attempt {

@@ -103,7 +103,8 @@ test "a suggestion counts the whole catalog, and leaves no shelf empty" (
 
 test "no single tag halves a shelf better than the one that's found" (sketches: [AppSketch]) {
   apps = apps_from(sketches)
-  tags = most_even_tags(apps.map(app => app.tags), apps.size, 1) else return
+  demand = demand_at(with_limit(1), apps, root)
+  tags = most_even_tags(apps.map(app => app.tags), demand, apps.size, 1) else return
   evenness = Split(with_limit(1), apps, root, tags).evenness()
   for other in ["a", "b", "c", "d"] {
     expect Split(with_limit(1), apps, root, [other]).evenness() <= evenness
@@ -154,6 +155,7 @@ test "no offer starves a category, and there's one just when a tag divides a she
         and here.any(app => app.tags.has(tag) and not outline.is_pinned(app))
         and here.any(app => not app.tags.has(tag))
     )
+    expect is_divisible(outline, apps, shelf, skipped: skipped) == not dividing.is_empty()
     expect offers.is_empty() == not dividing.any(tag => is_harmless(outline, apps, shelf, [tag]))
   }
 }

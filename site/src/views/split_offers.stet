@@ -2,7 +2,7 @@
 import icons { Icon }
 import ../rules/categories { Id }
 import ../rules/splits { Split }
-import ../rules/suggestions { suggest }
+import ../rules/suggestions { is_divisible, suggest }
 import ../state/catalog
 import ../state/changes
 import ./marks { ProblemIcon }
@@ -45,7 +45,14 @@ view Suggestions(shelf: Id, on.accept) {
     </p>
   }
   if @splits.is_empty() {
-    <p class="muted">"No tag divides these apps. Try a subcategory that asks for a word."</p>
+    <p class="muted">
+      if is_divisible(catalog.outline, catalog.apps, shelf, skipped: @skipped) {
+        "The tags that divide these apps would be starved, since earlier categories take most of their apps. "
+      } else {
+        "No tag divides these apps. "
+      }
+      "Try a subcategory that asks for a word."
+    </p>
   }
   for split in @splits key split.tags {
     <Offer split={split} on.skip={@skipped.push(value)} on.accept={on.accept()}/>
