@@ -92,10 +92,13 @@ return, so it doesn't rule out a panic or running out of memory.
   (`unmatched_is_unused`). That all of those are reported, and the findings' order, are only tested.
 - **A suggested split gives exactly the counts that it promised,** pins included, and moves no app
   from another shelf (`suggest`, `promise_is_kept`).
-- **A split is suggested just when some tag divides the shelf:** a tag that isn't left out, that an
-  unpinned app there has, and that some app there lacks. There are at most three, in the order given
-  above, and each has from 1 to 12 such tags (`suggest`). That the search finds even splits, goes as
-  far as 12 and leaves no shelf empty is only tested. It's a heuristic, so a more even split may exist.
+- **Accepting a suggested split starves no category,** new or old (`advice_starves_nothing`).
+- **A split is suggested just when some tag divides the shelf, and wouldn't be starved if it were added
+  alone.** To divide it, a tag mustn't be left out, an unpinned app there has to have it, and some app
+  there has to lack it. There are at most three offers, in the order given above, and each has from 1
+  to 12 tags that divide the shelf (`suggest`, `starving_is_foreseen`, `is_divisible`). That the search
+  finds even splits, goes as far as 12 and leaves no shelf empty is only tested, as is the reason that
+  the page gives for offering nothing. It's a heuristic, so a more even split may exist.
 - **An app's explained path is its route.** At each level it names the children that refused it, the
   one that took it, and the later ones that would have (`explain`). The reasons' words are only tested.
 - **A preview's movers are exactly the apps whose homes would change,** each listed once and in one

@@ -5,7 +5,11 @@ import ./apps { App }
 import ./categories { Id }
 import ./findings { starves }
 import ./outline { Outline }
+import ./proofs/list_facts { counts_agree, filter_twice }
 import ./splits { Split, only_residents_count }
+import ./starving { goes_to, starving_is_foreseen, would_get, would_starve, would_want }
+
+part proofs/suggestions
 
 const most_suggestions = 3
 const most_new_shelves = 12
@@ -25,8 +29,7 @@ spec fn Attempt.is_within(self, movable: [List<Text>]) -> Bool {
 // include those that its earlier siblings take.
 data Demand { by_tag: Map<Text, Int> }
 
-// Whether a category for this tag escapes starving if it gets `count` apps.
-fn Demand.is_met(self, tag: Text, count: Int) -> Bool { 2 * count >= (@by_tag.get(tag) else 0) }
+fn Demand.of(self, tag: Text) -> Int { @by_tag.get(tag) else 0 }
 
 // A tag divides a shelf if it would take some app from it, and some app there lacks it.
 pub spec fn divides(tag: Text, outline: Outline, apps: [App], shelf: Id) -> Bool {
@@ -50,13 +53,24 @@ pub fn suggest(outline: Outline, apps: [App], shelf: Id, skipped: [Text] = []) -
   claim result.size <= 3 and every split in result { 1 <= split.tags.size <= 12 }
   claim every at in 1..result.size { is_no_worse(result[at - 1], result[at], outline.shelf_limit) }
 
-  // Only tags that divide the shelf are used, and if there's any such tag, something is suggested.
+  // Only tags that divide the shelf are used, and none is put where it would be starved.
   claim every split in result {
     every tag in split.tags { divides(tag, outline, apps, shelf) and not skipped.has(tag) }
   }
 
+  claim every split in result {
+    every part, tag in split.tags {
+      not would_starve(tag, split.tags[..part], outline, apps, shelf)
+    }
+  }
+
+  // If any tag would do by itself, something is suggested.
   claim every tag: Text {
-    if divides(tag, outline, apps, shelf) and not skipped.has(tag) { not result.is_empty() }
+    if divides(tag, outline, apps, shelf)
+        and not skipped.has(tag)
+        and not would_starve(tag, [], outline, apps, shelf) {
+      not result.is_empty()
+    }
   }
 
   residents = apps.filter(app => outline.home_of(app) == shelf)
@@ -74,13 +88,31 @@ pub fn suggest(outline: Outline, apps: [App], shelf: Id, skipped: [Text] = []) -
       every tag in split.tags { is_on_any(movable, tag) }
     }
 
+    invariant every split in found { demand.is_met(split.tags, movable) }
     invariant every tag: Text {
-      if tag_count > 1 and is_on_any(movable, tag) { not found.is_empty() }
+      if tag_count > 1 and will_do(tag, movable, demand, residents.size) { not found.is_empty() }
     }
 
     tags = most_even_tags(movable, demand, residents.size, tag_count) else continue
     proof only_residents_count(outline, apps, shelf, tags)
     found.push(Split(outline, residents, shelf, tags))
+  }
+
+  prove every split in found {
+    every part, tag in split.tags {
+      not would_starve(tag, split.tags[..part], outline, apps, shelf)
+    }
+  } by {
+    shares_agree(tag, split.tags[..part], outline, apps, shelf, movable)
+  }
+
+  prove every tag: Text {
+    if is_on_any(movable, tag) and not would_starve(tag, [], outline, apps, shelf) {
+      will_do(tag, movable, demand, residents.size)
+    }
+  } by {
+    if is_on_any(movable, tag) { shares_agree(tag, [], outline, apps, shelf, movable) }
+    count_same(movable, own => goes_to(tag, [], own), own => own.has(tag))
   }
 
   best_of(found, outline.shelf_limit)
@@ -92,7 +124,13 @@ pub fn is_divisible(outline: Outline, apps: [App], shelf: Id, skipped: [Text] = 
   claim result == any tag: Text { divides(tag, outline, apps, shelf) and not skipped.has(tag) }
 
   residents = apps.filter(app => outline.home_of(app) == shelf)
-  usable_tags(outline, residents, skipped).any(tags => not tags.is_empty())
+  movable = usable_tags(outline, residents, skipped)
+  prove every tag: Text {
+    is_on_any(movable, tag) == (divides(tag, outline, apps, shelf) and not skipped.has(tag))
+  }
+
+  prove every tags in movable { tags.is_empty() or is_on_any(movable, tags[0]) }
+  movable.any(tags => not tags.is_empty())
 }
 
 // Whatever is starved after a suggestion is accepted was already there, and already starved.
@@ -111,6 +149,9 @@ pub proof fn advice_starves_nothing(
     starves(category, next, apps)
       == (outline.tree.categories.has(category) and starves(category, outline, apps))
   }
+
+  next = outline.after(split.change()) else return
+  starving_is_foreseen(outline, next, apps, shelf, split.tags)
 }
 
 spec fn is_on_any(movable: [List<Text>], tag: Text) -> Bool {
@@ -120,7 +161,7 @@ spec fn is_on_any(movable: [List<Text>], tag: Text) -> Bool {
 // For each app that isn't pinned, the tags that a split may use. One that every app here has would
 // only set the pinned ones apart.
 fn usable_tags(outline: Outline, residents: [App], skipped: [Text]) -> List<List<Text>> {
-  claim result.size <= residents.size
+  claim result.size <= residents.size and is_movable_of(outline, residents, result)
   claim every tags in result { tags.all_distinct(tag => tag) }
   claim every tag: Text {
     is_on_any(result, tag)
@@ -145,6 +186,10 @@ fn usable_tags(outline: Outline, residents: [App], skipped: [Text]) -> List<List
         }
     }
 
+    invariant movable == residents[..at]
+      .filter(it => not outline.is_pinned(it))
+      .map(it => it.tags.filter(tag => not skipped.has(tag) and not shared.has(tag)))
+
     if outline.is_pinned(app) { continue }
     movable.push(app.tags.filter(tag => not skipped.has(tag) and not shared.has(tag)))
   }
@@ -153,10 +198,19 @@ fn usable_tags(outline: Outline, residents: [App], skipped: [Text]) -> List<List
 }
 
 fn demand_at(outline: Outline, apps: [App], shelf: Id) -> Demand {
-  arriving = apps
-    .filter(app => not outline.is_pinned(app) and outline.tree.route(app).has(shelf))
-    .map(app => app.tags)
-  Demand { by_tag: count_tags(arriving, List.filled_by(arriving.size, at => at)) }
+  claim every tag: Text { result.of(tag) == would_want(tag, outline, apps, shelf) }
+
+  var by_tag = Map<Text, Int>()
+  for done, app in apps {
+    invariant every tag: Text {
+      (by_tag.get(tag) else 0) == would_want(tag, outline, apps[..done], shelf)
+    }
+
+    if outline.is_pinned(app) or not outline.tree.route(app).has(shelf) { continue }
+    tally(edit by_tag, app.tags)
+  }
+
+  Demand { by_tag }
 }
 
 // One that isn't half as even as the best is left out.
@@ -186,11 +240,13 @@ fn most_even_tags(
   proved require every tags in movable { tags.all_distinct(tag => tag) }
   proved require tag_count >= 1 and total >= movable.size
   claim if result is some(tags) {
-    tags.size == tag_count and every tag in tags { is_on_any(movable, tag) }
+    tags.size == tag_count
+      and demand.is_met(tags, movable)
+      and every tag in tags { is_on_any(movable, tag) }
   }
 
   claim every tag: Text {
-    if tag_count == 1 and 0 < movable.count(tags => tags.has(tag)) < total { result is not none }
+    if tag_count == 1 and will_do(tag, movable, demand, total) { result is not none }
   }
 
   ideal = F64(total) / F64(tag_count + 1)
@@ -200,18 +256,18 @@ fn most_even_tags(
 
   for step in 0..tag_count {
     invariant every attempt in attempts { attempt.tags.size == step and attempt.is_within(movable) }
+    invariant every attempt in attempts { attempt.is_sound(movable, demand) }
     invariant step > 0 or attempts.size == 1 and identical(attempts[0], start)
     invariant every tag: Text {
-      if step == 1 and 0 < movable.count(tags => tags.has(tag)) < total { not attempts.is_empty() }
+      if step == 1 and will_do(tag, movable, demand, total) { not attempts.is_empty() }
     }
 
     var longer = List<Attempt>()
     for done, attempt in attempts {
       invariant every it in longer { it.tags.size == step + 1 and it.is_within(movable) }
+      invariant every it in longer { it.is_sound(movable, demand) }
       invariant every tag: Text {
-        if step == 0 and done > 0 and 0 < movable.count(tags => tags.has(tag)) < total {
-          not longer.is_empty()
-        }
+        if step == 0 and done > 0 and will_do(tag, movable, demand, total) { not longer.is_empty() }
       }
 
       longer.append(extend(attempt, movable, demand, pinned, ideal))
@@ -238,13 +294,15 @@ fn extend(
   ideal: F64,
 ) -> List<Attempt> {
   proved require every tags in movable { tags.all_distinct(tag => tag) }
-  proved require attempt.is_within(movable)
+  proved require attempt.is_within(movable) and attempt.is_sound(movable, demand)
+  claim every it in result { it.is_sound(movable, demand) }
   claim every it in result {
     it.tags.size == attempt.tags.size + 1 and it.is_within(movable)
   }
 
   claim every tag: Text {
-    if 0 < attempt.left.count(at => movable[at].has(tag)) < attempt.left.size + pinned {
+    count = attempt.left.count(at => movable[at].has(tag))
+    if 0 < count < attempt.left.size + pinned and 2 * count >= demand.of(tag) {
       not result.is_empty()
     }
   }
@@ -255,15 +313,27 @@ fn extend(
   // so it's already known whether it would be starved.
   var choices = counts.map((tag, count) => (least_error(count, 1, ideal), tag, count))
   choices.retain(
-    ((_, tag, count)) => count < attempt.left.size + pinned and demand.is_met(tag, count)
+    ((_, tag, count)) => count < attempt.left.size + pinned and 2 * count >= demand.of(tag)
   )
   choices.sort_by(((error, tag, _)) => (error, tag[..]))
   choices.truncate(beam_width)
-  choices.map(((error, tag, _)) => Attempt {
+  prove every (_, tag, count) in choices {
+    is_on_any(movable, tag)
+      and count == attempt.left.count(at => movable[at].has(tag))
+      and 2 * count >= demand.of(tag)
+  }
+
+  longer = choices.map(((error, tag, _)) => Attempt {
     tags: attempt.tags + [tag],
     left: attempt.left.filter(at => not movable[at].has(tag)),
     error: attempt.error + error,
   })
+
+  prove every rank, it in longer { it.is_sound(movable, demand) } by {
+    one_more_tag(choices[rank].1, attempt, it, movable, demand)
+  }
+
+  longer
 }
 
 // How many of the apps at these positions have each tag.
@@ -282,19 +352,27 @@ fn count_tags(movable: [List<Text>], positions: [Size]) -> Map<Text, Int> {
       (counts.get(tag) else 0) == positions[..done].count(at => movable[at].has(tag))
     }
 
-    spec before = counts
-    for seen, tag in movable[position] {
-      invariant every other, _ in counts { is_on_any(movable, other) }
-      invariant every other: Text {
-        (counts.get(other) else 0)
-          == (before.get(other) else 0) + Int(movable[position][..seen].has(other))
-      }
-
-      counts.get_or_insert(tag, 0) += 1
-    }
+    tally(edit counts, movable[position])
   }
 
   counts
+}
+
+fn tally(edit counts: Map<Text, Int>, tags: [Text]) {
+  proved require tags.all_distinct(tag => tag)
+  claim every tag, _ in counts { (old counts).has(tag) or tags.has(tag) }
+  claim every tag: Text {
+    (counts.get(tag) else 0) == ((old counts).get(tag) else 0) + Int(tags.has(tag))
+  }
+
+  for seen, tag in tags {
+    invariant every other, _ in counts { (old counts).has(other) or tags.has(other) }
+    invariant every other: Text {
+      (counts.get(other) else 0) == ((old counts).get(other) else 0) + Int(tags[..seen].has(other))
+    }
+
+    counts.get_or_insert(tag, 0) += 1
+  }
 }
 
 // The error of sharing these apps equally among some shelves, which no real tags can beat.

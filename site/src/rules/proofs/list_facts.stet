@@ -25,3 +25,18 @@ pub proof fn first_of_filter<T: Exact>(
     first_of_filter(items[..items.size - 1], first, second, both)
   }
 }
+
+pub proof fn counts_agree<T: Exact, U: Exact>(
+  items: [T],
+  others: [U],
+  test: fn(T) -> Bool,
+  other_test: fn(U) -> Bool,
+) {
+  require items.size == others.size,
+    every at, item in items { test(item) == other_test(others[at]) }
+  claim items.count(test) == others.count(other_test)
+
+  if not items.is_empty() {
+    counts_agree(items[..items.size - 1], others[..others.size - 1], test, other_test)
+  }
+}

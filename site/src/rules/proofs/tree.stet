@@ -1,4 +1,5 @@
-// Why a move leaves every category's children in the right order.
+// Why a move leaves every category's children in the right order, and what a split does to a
+// descent.
 part of tree
 
 // What `Tree.move` knows once it has found the branch and the gap, and has joined the pieces.
@@ -118,5 +119,52 @@ proof fn rest_keeps_order(
     prove every it in front { it.id != place.before }
     prove back.is_empty() or back[0].id == place.before
     prove (others.find_where(it => it.id == place.before) else others.size) == front.size
+  }
+}
+
+// A split changes no app's descent until it has ended at the shelf that's split.
+pub proof fn split_extends_descent(before: Tree, after: Tree, shelf: Id, tags: [Text], app: App) {
+  require is_split(before, after, shelf, tags), before.has(shelf)
+  claim every id: Id {
+    if before.has(id) { after.is_reached(id, app) == before.is_reached(id, app) }
+  } by {
+    if before.has(id) {
+      passes_in_front(after.categories, before.categories.size, id, app)
+    }
+  }
+
+  claim every it in before.categories {
+    if it.condition.accepts(app) {
+      first_match(after.categories, it.parent, app)
+        == first_match(before.categories, it.parent, app)
+    }
+  }
+
+  claim every part in 0..tags.size {
+    (before.is_reached(shelf, app)
+        and first_match(after.categories, shelf, app) == before.next_id + part)
+      == (before.destination(app) == shelf and app.first_tag_among(tags) == part)
+  }
+
+  ends_where_none_accepts(before.categories, shelf, app)
+}
+
+proof fn passes_in_front(categories: [Category], kept: Size, shelf: Id, app: App) {
+  require kept <= categories.size, every at in kept..categories.size { categories[at].id != shelf }
+  claim passes(categories, shelf, app) == passes(categories[..kept], shelf, app)
+
+  if kept < categories.size {
+    passes_in_front(categories[..categories.size - 1], kept, shelf, app)
+  }
+}
+
+proof fn ends_where_none_accepts(categories: [Category], shelf: Id, app: App) {
+  require is_in_order(categories), every it in categories { it.id != root and it.id != it.parent }
+  claim (descend(categories, app) == shelf)
+    == (passes(categories, shelf, app) and every it in categories { not takes(it, shelf, app) })
+  claim if passes(categories, shelf, app) { lists(categories, shelf) }
+
+  if not categories.is_empty() {
+    ends_where_none_accepts(categories[..categories.size - 1], shelf, app)
   }
 }
