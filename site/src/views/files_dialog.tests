@@ -1,7 +1,10 @@
 import json
-import test_tabs { BrowserTab, css, role, wait }
+import test_tabs { BrowserTab, css, open_tab, role, wait }
 import ../rules/conditions { Condition }
-import ../shop { open_shop, outline_rows, row, shop_outline, shop_rows }
+import ../shop {
+  games_outline, open_app, open_catalog, open_shop, outline_rows, row, shop_outline, shop_rows,
+  ten_apps,
+}
 
 with test_tabs
 
@@ -20,6 +23,52 @@ test "someone's own apps are sorted by the outline, and keep their pins" {
   expect tab.is_visible("Sorted 2 apps.")
   tab.reload()
   expect outline_rows(tab) == "All apps 2, Games 0, Board 0, Chess 0, Audio 1, Podcasts 1"
+}
+
+// It's 4,000 characters long, and only the last app's ends in "zugzwang".
+fn long_description(number: Int) -> Text {
+  ending = if number == 3000 { " zugzwang" } else { " checkmate" }
+  "{number} {"Play chess against a friend or the clock. ".repeat(100)}"[..4000 - ending.size]
+    + ending
+}
+
+test "3,000 apps with long descriptions are whole after a reload, in another tab and in the download" {
+  set_time_limit(240s)
+  tab = open_catalog(ten_apps, games_outline([
+    :add(0, "Zugzwang", Condition { all_of: [:word("zugzwang")] }),
+  ]))
+  lines = List.filled_by(3000, at => "{at + 1},App {at + 1},{long_description(at + 1)}")
+  tab.click("Files")
+  choose_file(tab, "csv", "id,name,description\n{lines.join("\n")}")
+  expect tab.is_visible("Sorted 3,000 apps.")
+  sorted = "All apps 3,000, Games 0, Zugzwang 1"
+  expect outline_rows(tab) == sorted
+  tab.reload()
+  expect outline_rows(tab) == sorted
+
+  other = open_tab("/")
+  expect outline_rows(other) == sorted
+  other.click("Files")
+  other.click("Download apps")
+  downloaded = other.downloads()[0].text().lines().map(line => "{line}")
+  expect downloaded.size == 3001 and downloaded[3000] == "{lines[2999]},,Zugzwang,no"
+  expect every at in 0..2999 { downloaded[at + 1] == "{lines[at]},,Unsorted,no" }
+}
+
+test "what an older version saved still opens, and doesn't come back once it's replaced" {
+  tab = open_tab("/")
+  tab.store(:local, "apps", json.encode(ten_apps))
+  tab.store(:unsent, "outline", json.encode(games_outline([:pin("Dice", 1)])))
+  tab.reload()
+  expect tab.texts(css(".plank")) == ["Unsorted 7", "Games 3"]
+  open_app(tab, "Dice")
+  expect tab.texts(css(".home")) == ["Pinned to Games"]
+
+  tab.click("Files")
+  tab.click("Use the sample apps")
+  tab.click("Use the sample")
+  tab.reload()
+  expect tab.texts(css(".source")) == ["3,000 apps, all made up"]
 }
 
 test "a bad file, or one that there's no room for, changes nothing and says why" {
