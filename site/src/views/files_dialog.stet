@@ -95,6 +95,11 @@ pub view FilesDialog(on.close) {
 }
 
 fn open_apps(text: Str) -> Bool {
+  // The page only says that the apps are sorted once the browser has said that they're on disk.
+  claim before toasts.show() {
+    last Storage.set_file(_, file) returned true and file is not none
+  }
+
   found = read_apps(text)
   if not catalog.replace_apps(found) { fail BadFile { reason: "This browser has no room for it." } }
   toasts.show("Sorted {apps_text(found.size)}.", kind: :success)

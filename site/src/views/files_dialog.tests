@@ -71,6 +71,63 @@ test "what an older version saved still opens, and doesn't come back once it's r
   expect tab.texts(css(".source")) == ["3,000 apps, all made up"]
 }
 
+// Each catalog has its own number of apps, which tells them apart on the page.
+table Catalog | label: Str {
+  sample      | "3,000 apps, all made up"
+  older       | "10 apps"
+  small       | "2 apps"
+  large       | "3 apps"
+}
+
+// The large one is more than a browser keeps as text.
+fn change_to(tab: BrowserTab, catalog: Catalog) {
+  tab.click("Files")
+  match catalog {
+    :sample => {
+      tab.click("Use the sample apps")
+      tab.click("Use the sample")
+    }
+    :older => panic("only an older version saves these")
+    :small => choose_file(tab, "csv", two_apps)
+    :large => choose_file(tab, "csv", "{two_apps}Long,{"long".repeat(1_500_000)},\n")
+  }
+}
+
+test "whatever apps were there, a change reaches every tab and outlasts a crash, or changes nothing" {
+  set_time_limit(240s)
+  before = each(Catalog.sample, Catalog.older, Catalog.small)
+  (wanted, is_full) = each(
+    (Catalog.sample, false),
+    (Catalog.sample, true),
+    (Catalog.small, false),
+    (Catalog.large, false),
+    (Catalog.large, true),
+  )
+  if wanted == before { return }
+  tab = open_tab("/")
+  tab.store(:unsent, "outline", json.encode(games_outline()))
+  if before == :older { tab.store(:local, "apps", json.encode(ten_apps)) }
+  if before == :small { change_to(tab, before) }
+  other = open_tab("/")
+  text_on_disk = tab.stored(:local, "apps")
+
+  tab.set_storage_full(is_full)
+  change_to(tab, wanted)
+  is_refused = is_full and wanted != :sample
+  expect (tab.count(css(".alert", showing: "no room")) == 1) == is_refused
+  expected = if is_refused { before.label } else { wanted.label }
+  wait(1s)
+  expect [tab, other].all(it => it.texts(css(".source")) == [expected])
+  tab.reload()
+  expect tab.texts(css(".source")) == [expected]
+
+  // A crash takes back the last minute's writes of text.
+  if is_full { return }
+  tab.store(:local, "apps", text_on_disk, is_heard: false)
+  tab.reload()
+  expect tab.texts(css(".source")) == [expected]
+}
+
 test "a bad file, or one that there's no room for, changes nothing and says why" {
   tab = open_shop()
   tab.click("Files")
