@@ -16,9 +16,6 @@ It's written in Stet, whose pages are experimental. It has only been tried in Ch
   typing either offers both. Folding them would also join different words, such as "Maße" and "Masse".
 - **Are there descriptions in Chinese, Japanese or Thai?** They have no spaces, so a whole phrase is
   one word, and only tags can sort them. The alternative is to match part of a word in those scripts.
-- **How long are real descriptions?** The browser keeps about 5 MB, so 3,000 apps with 1 KB each open,
-  and with 2 KB each are refused. If the browser is killed within a minute of opening them, the file
-  may have to be opened again. Keeping them in IndexedDB would mend both, but they'd load after the page.
 - **Will anything but a person edit in two tabs at once?** If both save within a few milliseconds, one
   change is lost with no warning. Preventing that takes a lock, which every edit would wait for.
 
@@ -56,6 +53,11 @@ The first visit has 3,000 made-up apps, and an outline with some mistakes to men
   leaving out any that isn't half as even as the first.
 - No suggested split adds a category that would be starved, by old siblings or by others of the split.
   If each tag that divides a shelf would be starved, nothing is offered, and the page says why.
+- Apps load a moment after the page, which says so, and shows no others meanwhile. Once it says that a
+  file's apps are sorted, they're on disk, and outlast a crash. A file that the browser can't keep is
+  refused, and the apps that were there stay. If the saved apps can't be read, the sample is shown,
+  with a warning.
+- Apps that an older version of the page saved are used until others, or the sample, are chosen.
 - Tabs share one outline. A change is refused if another tab has saved one that this tab hasn't shown
   yet, and another tab's change ends this one's Undo history.
 - A form can't be saved if Undo or another tab has changed its category's name or condition.

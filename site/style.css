@@ -12,6 +12,7 @@
 
 .app { display: grid; grid-template: auto minmax(0, 1fr) / minmax(0, 1fr); height: 100dvh }
 .app > main { min-height: 0; margin: 0; padding: 0; max-width: none }
+.loading { display: grid; place-content: center; height: 100%; margin: 0 }
 
 .pane { display: flex; flex-direction: column; height: 100%; min-width: 0; min-height: 0 }
 .pane > header { display: flex; flex: none; align-items: center; gap: 8px; height: 48px; padding: 0 12px 0 16px }

@@ -71,7 +71,13 @@ view Page() {
   >
     <TopBar/>
     <main>
-      if @is_narrow { <Stacked/> } else { <SideBySide/> }
+      if catalog.is_loading {
+        <p class="loading muted" role="status">"Loading the apps…"</p>
+      } else if @is_narrow {
+        <Stacked/>
+      } else {
+        <SideBySide/>
+      }
     </main>
     <dialog.ConfirmDialog/>
     <toasts.ToastList/>

@@ -7,7 +7,7 @@
 //   Podcasts #podcast  (none, since Audio takes Earshot)
 //   Unsorted           Drizzle, Pantry
 import json
-import test_tabs { BrowserTab, css, open_blank_tab }
+import test_tabs { BrowserTab, css, open_tab }
 import ./rules/conditions { Condition }
 import ./rules/outline { Change, Outline }
 import ./rules/tree { Tree }
@@ -50,9 +50,8 @@ pub fn open_shop(changes: List<Change> = []) -> BrowserTab {
 }
 
 pub fn open_catalog(apps: List<Entry>, outline: Outline) -> BrowserTab {
-  tab = open_blank_tab()
-  tab.store(:local, "apps", json.encode(apps))
-  tab.visit("/")
+  tab = open_tab("/")
+  tab.store_file("apps.json", json.encode(apps))
   tab.store(:unsent, "outline", json.encode(outline))
   tab.reload()
   tab

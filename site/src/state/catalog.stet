@@ -1,4 +1,5 @@
 // The apps and the outline, which are saved in the browser, and all that follows from them.
+import browser
 import json { Json }
 import storage
 import extra/undo
@@ -15,9 +16,20 @@ import ../sample/sample_outline { sample_outline }
 pub data Entry { id: Text, name: Text, description: Text, tags: List<Text> }
 pub Entry is Json
 
-// Until someone opens a file of their own apps, there are no entries, and the page shows the
-// sample.
-live saved_entries = storage.slot("apps", List<Entry>(), shows_notice: false)
+// The entries are one file, so they're replaced whole or not at all. Until someone opens their own
+// apps there are none, and the page shows the sample.
+const entries_key = "apps.json"
+
+type Saved = loading | found(List<Entry>) | unreadable
+
+var saved_entries = Saved.loading
+
+live other_tabs = storage.watch(entries_key, on.outside_change: load_entries())
+
+// An older version of the page kept the entries here. They only count while there's no file, since
+// a crash can bring them back after they've been cleared.
+live older_entries =
+  storage.slot("apps", List<Entry>(), shows_notice: false, on.outside_change: load_entries())
 
 // Undo mustn't erase what was done in another tab.
 live saved_outline = storage.slot(
@@ -30,12 +42,21 @@ live saved_outline = storage.slot(
 
 var history = undo.History<Outline>.new(max_steps: 200)
 
-pub live is_sample = @saved_entries.value.is_empty()
+pub live is_loading = @saved_entries is :loading
 
-pub live apps = if @is_sample {
+pub live is_sample = match @saved_entries {
+  :loading => false
+  :found(entries) => entries.is_empty()
+  :unreadable => true
+}
+
+// Nothing that reads these is drawn while they're loading (app.stet).
+pub live apps: List<App> = if @is_sample {
   sample_apps()
+} else if @saved_entries is :found(entries) {
+  entries.map(it => App(it.id, it.name, it.description, it.tags))
 } else {
-  @saved_entries.value.map(it => App(it.id, it.name, it.description, it.tags))
+  []
 }
 
 pub live outline = @saved_outline.value
@@ -43,24 +64,64 @@ pub live tree = @outline.tree
 pub live shelving = Shelving(@outline, @apps)
 pub live intakes = findings.intakes(@outline, @apps)
 pub live problems = findings.findings(@outline, @shelving, @intakes)
-pub live is_unreadable = @saved_outline.is_unreadable or @saved_entries.is_unreadable
+pub live is_unreadable = @saved_outline.is_unreadable or @saved_entries is :unreadable
 pub live is_unsaved = @saved_outline.has_failed
 pub live can_undo = @history.can_undo()
 pub live can_redo = @history.can_redo()
 
-// An empty list brings back the sample. Returns false, and changes nothing, if they can't be saved.
-pub fn replace_apps(opened: [App]) -> Bool {
-  before = copy @saved_entries.value
-  @saved_entries.set(opened.map(it => Entry {
-    id: it.id,
-    name: it.name,
-    description: it.description,
-    tags: it.tags,
-  }))
+task load_at_first { load_entries() }
 
-  if not @saved_entries.has_failed { return true }
-  @saved_entries.set(before)
-  false
+action load_entries() {
+  restart if running
+
+  @saved_entries = await read_entries()
+}
+
+fn read_entries() -> Saved {
+  // Another tab clears these once it has stored a file, so they're read before looking for one.
+  older = if @older_entries.is_unreadable {
+    Saved.unreadable
+  } else {
+    :found(copy @older_entries.value)
+  }
+
+  match await Storage.get_file(entries_key) {
+    :found(file) => {
+      text = await Files.read_text(file) else return :unreadable
+      :found(json.decode_saved<List<Entry>>(text) catch _ { return :unreadable })
+    }
+    :missing => older
+    :failed(_) => if older == :found([]) { :unreadable } else { older }
+  }
+}
+
+// Returns true once they're on disk and in use. If they can't be saved, nothing changes.
+pub fn replace_apps(opened: [App]) -> Bool {
+  entries =
+    opened.map(it => Entry { id: it.id, name: it.name, description: it.description, tags: it.tags })
+
+  if not await Storage.set_file(entries_key, File([json.encode(entries)], entries_key)) {
+    return false
+  }
+
+  await take_up_file()
+  true
+}
+
+// A full device may refuse even a file with no entries, and then the old one is just removed.
+pub fn use_sample_apps() -> Bool {
+  if await replace_apps([]) { return true }
+  if not await Storage.set_file(entries_key, none) { return false }
+  await take_up_file()
+  true
+}
+
+// The file is read back, since another tab may have just stored its own. Older entries that can't
+// be read are left, in case someone can mend them.
+fn take_up_file() {
+  if not @older_entries.is_unreadable { _ = Storage.set(:local, "apps", none) }
+  load_entries()
+  await until not load_entries.running
 }
 
 // Each of these is one step for Undo, and returns whether it was taken.

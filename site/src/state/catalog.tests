@@ -145,6 +145,7 @@ test "terms that an older version saved in another spelling keep their apps, and
     tags: ["me\u{301}te\u{301}o"],
   }
 
+  tab.store_file("apps.json", none)
   tab.store(:local, "apps", json.encode([drizzle]))
   tab.reload()
   expect outline_rows(tab).ends_with("Weather 1")

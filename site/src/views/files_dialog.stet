@@ -42,7 +42,11 @@ pub view FilesDialog(on.close) {
       accept: "Use the sample",
       is_destructive: true,
     ) {
-      _ = catalog.replace_apps([])
+      @problem = if await catalog.use_sample_apps() {
+        ""
+      } else {
+        "This browser wouldn't remove your apps."
+      }
     }
   }
 
@@ -61,7 +65,7 @@ pub view FilesDialog(on.close) {
         <uploads.FileButton
           accept=".csv,.tsv,text/csv"
           multiple={false}
-          on.files={await open(value, text => open_apps(text))}
+          on.files={await open(value, text => await open_apps(text))}
         >
           <Icon name={icons.upload}/>"Open apps"
         </uploads.FileButton>
@@ -101,7 +105,10 @@ fn open_apps(text: Str) -> Bool {
   }
 
   found = read_apps(text)
-  if not catalog.replace_apps(found) { fail BadFile { reason: "This browser has no room for it." } }
+  if not await catalog.replace_apps(found) {
+    fail BadFile { reason: "This browser has no room for it." }
+  }
+
   toasts.show("Sorted {apps_text(found.size)}.", kind: :success)
   true
 }

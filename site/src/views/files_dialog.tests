@@ -116,6 +116,9 @@ test "whatever apps were there, a change reaches every tab and outlasts a crash,
   is_refused = is_full and wanted != :sample
   expect (tab.count(css(".alert", showing: "no room")) == 1) == is_refused
   expected = if is_refused { before.label } else { wanted.label }
+
+  // Tabs tell each other of a file by saving a text, which they can't if there's no room at all.
+  if is_full and before == :small and wanted == :sample { other.reload() }
   wait(1s)
   expect [tab, other].all(it => it.texts(css(".source")) == [expected])
   tab.reload()
@@ -126,6 +129,26 @@ test "whatever apps were there, a change reaches every tab and outlasts a crash,
   tab.store(:local, "apps", text_on_disk, is_heard: false)
   tab.reload()
   expect tab.texts(css(".source")) == [expected]
+}
+
+test "until someone's apps have loaded, the page says so, and shows no others and no way to download" {
+  tab = open_tab("/")
+  change_to(tab, :small)
+  always(
+    () => match tab.texts(css(".loading, .source")) {
+      ["Loading the apps…"] => tab.count(css(".outline-row, .finding, input, button:enabled")) == 0
+      shown => shown == ["2 apps"]
+    },
+    () => tab.reload(),
+  )
+}
+
+test "saved apps that can't be read give way to the sample, with a warning" {
+  tab = open_shop()
+  tab.store_file("apps.json", `[{"id":"cut short`)
+  tab.reload()
+  expect tab.has_text(css(".alert"), "can't be read, so the sample is shown in its place")
+  expect tab.texts(css(".source")) == ["3,000 apps, all made up"]
 }
 
 test "a bad file, or one that there's no room for, changes nothing and says why" {

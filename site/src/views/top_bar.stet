@@ -14,7 +14,7 @@ pub view TopBar() {
 
   <header class="top-bar">
     <h1>"Categories That Fill Themselves"</h1>
-    <AppSearch/>
+    if not catalog.is_loading { <AppSearch/> }
     <button
       class="icon ghost"
       aria-label="Undo"
@@ -33,7 +33,12 @@ pub view TopBar() {
     >
       <Icon name={icons.redo_2}/>
     </button>
-    <button class="ghost" aria-label="Files" on.click={@shows_files = true}>
+    <button
+      class="ghost"
+      aria-label="Files"
+      disabled={catalog.is_loading}
+      on.click={@shows_files = true}
+    >
       <Icon name={icons.folder_open}/><span class="wide-only">"Files"</span>
     </button>
   </header>
