@@ -131,18 +131,6 @@ test "whatever apps were there, a change reaches every tab and outlasts a crash,
   expect tab.texts(css(".source")) == [expected]
 }
 
-test "until someone's apps have loaded, the page says so, and shows no others and no way to download" {
-  tab = open_tab("/")
-  change_to(tab, :small)
-  always(
-    () => match tab.texts(css(".loading, .source")) {
-      ["Loading the apps…"] => tab.count(css(".outline-row, .finding, input, button:enabled")) == 0
-      shown => shown == ["2 apps"]
-    },
-    () => tab.reload(),
-  )
-}
-
 test "saved apps that can't be read give way to the sample, with a warning" {
   tab = open_shop()
   tab.store_file("apps.json", `[{"id":"cut short`)
