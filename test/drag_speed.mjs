@@ -1,6 +1,6 @@
 #!/usr/bin/env node
-// Longer descriptions don't make a drag slower. It counts the processor time that the page's code
-// takes, which a busy machine changes much less than the time on the clock.
+// Longer descriptions don't slow a move's preview, by pointer or by keys. It counts the processor
+// time that the page takes, which a busy machine changes much less than the time on the clock.
 import assert from "node:assert/strict"
 import { Browser } from "./browser.mjs"
 import { appsFile, outlineFile } from "./catalogs.mjs"
@@ -47,14 +47,34 @@ async function timeDrag() {
   return time
 }
 
-await tab.openFile("json", outlineFile(25))
-const times = []
-for (const length of [130, 1000]) {
-  await tab.openFile("csv", appsFile(3000, length))
-  times.push(await timeDrag())
+async function timeKeys() {
+  const press = (key, modifiers) => tab.send("Input.dispatchKeyEvent", { type: "keyDown", key, modifiers })
+  const altAndShift = 9
+  await tab.run(() => document.querySelector("[data-shelf='1']").click())
+  await tab.run(() => document.querySelector(".outline-rows[tabindex='0'], .outline-rows [tabindex='0']").focus())
+  const time = await timeSteps(() => press("ArrowDown", altAndShift))
+  for (const _ of ["the move", "the category"]) await press("Escape")
+  return time
 }
 
-const [short, long] = times
-console.log(`A step takes ${short.toFixed(0)} ms, and ${long.toFixed(0)} with long descriptions.`)
-assert(long < 1.5 * short)
+// With every category at the top, each is asked about every app.
+const outlines = { nested: outlineFile(25), flat: outlineFile(175) }
+
+async function timeMoves(length) {
+  await tab.openFile("csv", appsFile(3000, length))
+  const times = {}
+  for (const [shape, file] of Object.entries(outlines)) {
+    await tab.openFile("json", file)
+    times[`a drag in a ${shape} outline`] = await timeDrag()
+    times[`a key in a ${shape} outline`] = await timeKeys()
+  }
+  return times
+}
+
+const [short, long] = [await timeMoves(130), await timeMoves(4000)]
+for (const move in short) {
+  console.log(`${move}: ${short[move].toFixed(0)} ms, and ${long[move].toFixed(0)} with long descriptions`)
+}
+
+assert.deepEqual(Object.keys(short).filter(move => long[move] > 1.5 * short[move]), [])
 process.exit(0)
