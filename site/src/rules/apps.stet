@@ -8,7 +8,7 @@ pub type App {
   pub readonly name: Text,
   pub readonly description: Text,
   pub readonly tags: List<Text>,
-  pub readonly words: List<Text>,
+  pub readonly words: Set<Text>,
 }
   claim @tags.all_distinct(tag => tag)
 
@@ -18,7 +18,7 @@ pub fn App.new(id: Str, name: Str, description: Str, tags: [Text]) -> App {
     name,
     description,
     tags: distinct(tags.map(tag => tidy_tag(tag)).filter(tag => not tag.is_empty())),
-    words: distinct(words_of(description)),
+    words: Set.of(words_of(description)),
   }
 }
 
@@ -88,7 +88,7 @@ test "tags and words are kept once each, whatever their case" {
     "Game", " #game ", "", "sci fi",
   ])
   expect app.tags == ["game", "sci fi"]
-  expect app.words == ["turn", "based", "chess", "and", "more", "échecs"]
+  expect app.words.keys() == ["turn", "based", "chess", "and", "more", "échecs"]
 }
 
 test tidy_tag {

@@ -1,3 +1,4 @@
+import ./answers { Answers }
 import ./names { reading_order }
 import ./outline { Outline }
 import ./sketches { AppSketch, CategorySketch, apps_from, tree_from }
@@ -16,7 +17,8 @@ test "each app has a dot of its own, over the shelf that it would be on" (
 ) {
   apps = apps_from(sketches)
   grown = tree_from(before + added)
-  (now, next) = (Shelving(Outline(tree_from(before)), apps), Shelving(Outline(grown), apps))
+  (now, next) =
+    (Shelving(Outline(tree_from(before)), Answers(apps)), Shelving(Outline(grown), Answers(apps)))
   built = Bookcase(reading_order(grown), now, next, F64(width))
   for position, spot in built.spots {
     expect built.app_at(spot) == position
@@ -31,7 +33,7 @@ test "each app has a dot of its own, over the shelf that it would be on" (
 
 test "a very full shelf widens as far as the page, and then grows taller" {
   apps = apps_from(List.filled(3000, AppSketch { a: true, b: false, c: false, d: false }))
-  unsorted = Shelving(Outline(tree_from([])), apps)
+  unsorted = Shelving(Outline(tree_from([])), Answers(apps))
   built = Bookcase([0], unsorted, unsorted, 600.0)
   expect built.planks[0].width == 600.0
   expect built.spots.all(spot => 0.0 < spot.y < built.planks[0].base)

@@ -1,4 +1,5 @@
 // What's wrong with an outline: categories that are starved, crowded or matched by nothing.
+import ./answers { Answers }
 import ./apps { App }
 import ./categories { Category, Id, root }
 import ./conditions { Condition }
@@ -61,30 +62,37 @@ pub spec fn is_intake_of(
 }
 
 // The intake of every category.
-pub fn intakes(outline: Outline, apps: [App]) -> Map<Id, Intake> {
+pub fn intakes(outline: Outline, answers: Answers) -> Map<Id, Intake> {
+  spec apps = answers.apps
   claim every category in outline.tree.categories {
     result.get(category.id) is some(intake) and is_intake_of(category, outline, apps, intake)
   }
 
-  routes = apps.map(app => if outline.is_pinned(app) { [] } else { outline.tree.route(app) })
+  var routes = answers.routes(outline.tree)
+  for position, app in answers.apps {
+    if outline.is_pinned(app) { routes[position].clear() }
+  }
+
   var found = Map<Id, Intake>()
   for at, category in outline.tree.categories {
     invariant every done in outline.tree.categories[..at] {
       found.get(done.id) is some(intake) and is_intake_of(done, outline, apps, intake)
     }
 
-    found[category.id] = intake_of(category, outline, apps, routes)
+    found[category.id] = intake_of(category, outline, answers, routes)
   }
 
   found
 }
 
-fn intake_of(category: Category, outline: Outline, apps: [App], routes: [List<Id>]) -> Intake {
+fn intake_of(category: Category, outline: Outline, answers: Answers, routes: [List<Id>]) -> Intake {
+  spec apps = answers.apps
   proved require routes.size == apps.size
   proved require every position, route in routes { is_route_of(apps[position], outline, route) }
   proved require outline.tree.categories.has(category)
   claim is_intake_of(category, outline, apps, result)
 
+  accepted = answers.to(category.condition)
   var takers = Map<Id, Int>()
   for position, route in routes {
     invariant every taker: Id {
@@ -94,7 +102,7 @@ fn intake_of(category: Category, outline: Outline, apps: [App], routes: [List<Id
     invariant every _, count in takers { count > 0 }
 
     step = route.find(category.parent) else continue
-    if category.condition.accepts(apps[position]) { takers.get_or_insert(route[step + 1], 0) += 1 }
+    if accepted[position] { takers.get_or_insert(route[step + 1], 0) += 1 }
   }
 
   thieves = outline.tree.categories.filter(
@@ -234,34 +242,40 @@ pub spec fn starves(category: Category, outline: Outline, apps: [App]) -> Bool {
 }
 
 // A category is reported as starved just when README.md says that it is.
-pub proof fn starving_is_found(category: Category, outline: Outline, apps: [App]) {
+pub proof fn starving_is_found(category: Category, outline: Outline, answers: Answers) {
+  spec apps = answers.apps
+
   require outline.tree.categories.has(category)
-  require intakes(outline, apps) returns _
-  require findings(outline, Shelving(outline, apps), intakes(outline, apps)) returns _
-  claim findings(outline, Shelving(outline, apps), intakes(outline, apps))
+  require intakes(outline, answers) returns _
+  require findings(outline, Shelving(outline, answers), intakes(outline, answers)) returns _
+
+  claim findings(outline, Shelving(outline, answers), intakes(outline, answers))
       .has(Finding { shelf: category.id, problem: :starved })
     == starves(category, outline, apps)
 
-  intake = intakes(outline, apps).get(category.id) else return
+  intake = intakes(outline, answers).get(category.id) else return
   thefts_add_up(category, outline, apps, intake)
 }
 
 // The page suggests deleting a category that matches nothing, so it mustn't say that of one in use.
-pub proof fn unmatched_is_unused(category: Category, outline: Outline, apps: [App]) {
+pub proof fn unmatched_is_unused(category: Category, outline: Outline, answers: Answers) {
+  spec apps = answers.apps
+
   require outline.tree.categories.has(category)
-  require intakes(outline, apps) returns _
-  require findings(outline, Shelving(outline, apps), intakes(outline, apps)) returns _
-  require findings(outline, Shelving(outline, apps), intakes(outline, apps))
+  require intakes(outline, answers) returns _
+  require findings(outline, Shelving(outline, answers), intakes(outline, answers)) returns _
+  require findings(outline, Shelving(outline, answers), intakes(outline, answers))
     .has(Finding { shelf: category.id, problem: :unmatched })
+
   claim every app in apps { not wants(outline, category, app) }
   claim every app in apps {
     not outline.tree.branch(category.id).has(outline.home_of(app))
   }
 
-  intake = intakes(outline, apps).get(category.id) else return
+  intake = intakes(outline, answers).get(category.id) else return
   thefts_add_up(category, outline, apps, intake)
-  shelving = Shelving(outline, apps)
-  prove is_unmatched(category, outline, shelving, intakes(outline, apps))
+  shelving = Shelving(outline, answers)
+  prove is_unmatched(category, outline, shelving, intakes(outline, answers))
   prove shelving.count_within(outline.tree.branch(category.id)) == 0
   prove every home in shelving.homes { not outline.tree.branch(category.id).has(home) }
   prove every at, app in apps { shelving.homes[at] == outline.home_of(app) }

@@ -12,7 +12,7 @@ fn changed(outline: Outline, change: Change) -> Outline {
 }
 
 fn problems(outline: Outline, apps: [App]) -> List<(Id, Problem)> {
-  findings(outline, Shelving(outline, apps), intakes(outline, apps))
+  findings(outline, Shelving(outline, Answers(apps)), intakes(outline, Answers(apps)))
     .map(it => (it.shelf, it.problem))
 }
 
@@ -22,7 +22,7 @@ test "a theft is put down to the sibling that takes the app" {
     tagged("podcast"),
   ]
   thefts = [Theft { thief: 1, count: 2 }, Theft { thief: 2, count: 1 }]
-  expect intakes(shop, apps)[3] == Intake { received: 1, thefts }
+  expect intakes(shop, Answers(apps))[3] == Intake { received: 1, thefts }
 }
 
 test "losing half isn't starving, and losing more is" {
@@ -56,11 +56,11 @@ test "what a category wants is what it gets as the first of its siblings" (
   sketches: [AppSketch],
 ) {
   (outline, apps) = (Outline(tree_from(categories)), apps_from(sketches + every_sketch))
-  all_intakes = intakes(outline, apps)
+  all_intakes = intakes(outline, Answers(apps))
   for category in outline.tree.categories {
     intake = all_intakes[category.id]
     branch = outline.tree.branch(category.id)
-    expect intake.received == Shelving(outline, apps).count_within(branch)
+    expect intake.received == Shelving(outline, Answers(apps)).count_within(branch)
 
     eldest = outline.tree.children(category.parent)[0].id
     for rival in [eldest, intake.thefts.first()?.thief else eldest] {
@@ -70,7 +70,7 @@ test "what a category wants is what it gets as the first of its siblings" (
         changed(outline, move_above(category, rival))
       }
 
-      expect intake.wanted() == Shelving(moved, apps).count_within(branch)
+      expect intake.wanted() == Shelving(moved, Answers(apps)).count_within(branch)
     }
   }
 }
@@ -78,7 +78,7 @@ test "what a category wants is what it gets as the first of its siblings" (
 test "a theft is found however deep it is, and is only put down to the level where it happens" {
   deep = Outline(tree_of([(0, "a"), (1, "b"), (2, "c"), (3, "d"), (3, "e"), (2, "f"), (6, "e")]))
   apps = [tagged("a b c d e"), tagged("a b c e f"), tagged("a b c d e f"), tagged("b c d e")]
-  found = intakes(deep, apps)
+  found = intakes(deep, Answers(apps))
   expect found[5] == Intake { received: 1, thefts: [Theft { thief: 4, count: 2 }] }
   expect found[6] == Intake { received: 0, thefts: [Theft { thief: 3, count: 2 }] }
   expect found[7] == Intake {}

@@ -1,3 +1,4 @@
+import ./answers { Answers }
 import ./shelving { Shelving }
 import ./sketches { CategorySketch, Letter, condition_from, tagged, tree_of }
 
@@ -41,7 +42,8 @@ test "saved pins have to name a category that exists" {
 }
 
 test "a shelf holds its own apps, and a branch holds those under it too" {
-  shelving = Shelving(shop, [chess, tagged("game"), tagged("news"), tagged("board game music")])
+  shelving =
+    Shelving(shop, Answers([chess, tagged("game"), tagged("news"), tagged("board game music")]))
   expect shelving.homes == [3, 1, 0, 3]
   expect shelving.positions_on(3) == [0, 3]
   expect shelving.count(1) == 1 and shelving.count_within(shop.tree.branch(1)) == 3

@@ -1,5 +1,5 @@
 // What a change to the outline would do to the apps.
-import ./apps { App }
+import ./answers { Answers }
 import ./categories { Id }
 import ./outline { Outline }
 import ./shelving { Shelving }
@@ -19,7 +19,8 @@ pub type Preview {
 // The movers that would go from one shelf to another.
 pub data Flow { from: Id, to: Id, positions: List<Size> }
 
-pub fn Preview.new(now: Outline, next: Outline, apps: [App]) -> Preview {
+pub fn Preview.new(now: Outline, next: Outline, answers: Answers) -> Preview {
+  spec apps = answers.apps
   claim result.outline == next and result.before.homes.size == apps.size
   claim every position, app in apps {
     result.movers.has(position) == (now.home_of(app) != next.home_of(app))
@@ -27,9 +28,9 @@ pub fn Preview.new(now: Outline, next: Outline, apps: [App]) -> Preview {
       and result.after.homes[position] == next.home_of(app)
   }
 
-  (before, after) = (Shelving(now, apps), Shelving(next, apps))
+  (before, after) = (Shelving(now, answers), Shelving(next, answers))
   var movers = List<Size>()
-  for position in 0..apps.size {
+  for position in 0..answers.apps.size {
     if before.homes[position] != after.homes[position] { movers.push(position) }
   }
 

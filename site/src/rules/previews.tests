@@ -7,7 +7,7 @@ test "a category that moves into another loses the apps that its new parent turn
   apps = ["podcast", "audio podcast", "audio", "podcast audio", "video podcast"].map(
     tags => tagged(tags)
   )
-  preview = Preview(now, next, apps)
+  preview = Preview(now, next, Answers(apps))
   expect preview.flows() == [
     Flow { from: 1, to: 2, positions: [1, 3] },
     Flow { from: 2, to: 0, positions: [0] },

@@ -1,5 +1,6 @@
 // Where each app of a catalog lives. A shelf is the root or a category, and holds only the apps
 // whose home it is, and not those in the categories under it.
+import ./answers { Answers }
 import ./apps { App }
 import ./categories { Category, Id, is_in_order, lists, root }
 import ./outline { Outline }
@@ -7,13 +8,26 @@ import ./outline { Outline }
 // `homes` has a shelf for each app, in the catalog's order.
 pub type Shelving { pub readonly homes: List<Id> }
 
-pub fn Shelving.new(outline: Outline, apps: [App]) -> Shelving {
+// How many apps have this shelf as their home.
+pub spec fn count_on(outline: Outline, apps: [App], shelf: Int) -> Int {
+  apps.map(app => outline.home_of(app)).count(home => home == shelf)
+}
+
+pub fn Shelving.new(outline: Outline, answers: Answers) -> Shelving {
+  spec apps = answers.apps
   claim result.homes == apps.map(app => outline.home_of(app))
+  claim every shelf: Id { result.count(shelf) == count_on(outline, apps, shelf) }
 
   // No app is lost, and none is counted twice.
   claim result.count(root) + outline.tree.categories.sum(it => result.count(it.id)) == apps.size
 
-  homes = apps.map(app => outline.home_of(app))
+  routes = answers.routes(outline.tree)
+  homes = List.filled_by(routes.size, position => {
+    outline.pins.get(answers.apps[position].id)
+      else routes[position].last()
+      else panic("a route begins at the root")
+  })
+
   proof counts_add_up(outline.tree.categories, homes)
   Shelving { homes }
 }

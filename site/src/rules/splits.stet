@@ -2,7 +2,7 @@
 import ./apps { App }
 import ./categories { Id }
 import ./outline { Change, Outline }
-import ./shelving { Shelving }
+import ./shelving { count_on }
 
 // Each tag becomes a new last child of `shelf`, and `counts` says how many apps each one will get.
 // Only `Split.new` can make one, so the counts are never anyone's estimate.
@@ -71,7 +71,7 @@ pub proof fn promise_is_kept(outline: Outline, apps: [App], shelf: Id, tags: [Te
   require outline.after(split.change()) returns _
 
   spec accepted = outline.after(split.change())
-  claim accepted is some(next) and Shelving(next, apps).count(shelf) == split.staying
+  claim accepted is some(next) and count_on(next, apps, shelf) == split.staying
   claim accepted is some(next) and every part, count in split.counts {
     count_on(next, apps, outline.tree.next_id + part) == count
   }
@@ -88,11 +88,6 @@ pub proof fn promise_is_kept(outline: Outline, apps: [App], shelf: Id, tags: [Te
   } by {
     part_fills(outline, next, apps, shelf, tags, part, outline.tree.next_id + part)
   }
-}
-
-// This is `Shelving.count`, for an id that a claim has worked out.
-spec fn count_on(outline: Outline, apps: [App], shelf: Int) -> Int {
-  Shelving(outline, apps).homes.count(home => home == shelf)
 }
 
 // If the apps that end up on `target` are those that a part takes, the two counts agree.

@@ -1,3 +1,5 @@
+import ./answers { Answers }
+import ./shelving { Shelving }
 import ./sketches { AppSketch, CategorySketch, Letter, apps_from, outline_from, tagged, tree_of }
 
 test "an app with two of the tags counts for the first, and a pinned app stays" {
@@ -26,7 +28,7 @@ test "the promised counts are those that the new categories get" (
   split = Split(before, apps, shelf, letters.map(letter => "{letter.name}"))
   after = before.after(split.change()) else panic("the shelf exists")
   added = after.tree.children(shelf).filter(child => not before.tree.has(child.id))
-  shelving = Shelving(after, apps)
+  shelving = Shelving(after, Answers(apps))
   expect added.map(child => shelving.count(child.id)) == split.counts
   expect shelving.count(shelf) == split.staying
 }

@@ -1,3 +1,4 @@
+import ./answers { Answers }
 import ./categories { root }
 import ./findings { Finding, findings, intakes }
 import ./shelving { Shelving }
@@ -127,7 +128,7 @@ test "the tag that halves a shelf is found among many that don't" (sizes: [u8; 1
 }
 
 fn starved_in(outline: Outline, apps: [App]) -> List<Finding> {
-  found = findings(outline, Shelving(outline, apps), intakes(outline, apps))
+  found = findings(outline, Shelving(outline, Answers(apps)), intakes(outline, Answers(apps)))
   found.filter(it => it.problem == :starved)
 }
 

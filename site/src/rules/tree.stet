@@ -62,16 +62,31 @@ spec fn passes(categories: [Category], shelf: Id, app: App) -> Bool {
     or not categories.is_empty() and passes(categories[..categories.size - 1], shelf, app)
 }
 
+// Each step is to the first child that accepts the app, and it stops only where none does.
+pub spec fn Tree.is_route(self, route: [Id], app: App) -> Bool {
+  route.first() == root
+    and route.last() == @destination(app)
+    and (every step in 1..route.size {
+      first_match(@categories, route[step - 1], app) == route[step]
+    })
+    and first_match(@categories, @destination(app), app) is none
+    and every shelf: Id { route.has(shelf) == @is_reached(shelf, app) }
+}
+
 // Every place that the app passes, from the root down.
 pub fn Tree.route(self, app: App) -> List<Id> {
-  // Each step is to the first child that accepts the app, and it stops only where none does.
-  claim result.first() == root and result.last() == @destination(app)
-  claim every step in 1..result.size {
-    first_match(@categories, result[step - 1], app) == result[step]
+  claim @is_route(result, app)
+
+  @route_by(app, at => @categories[at].condition.accepts(app))
+}
+
+// `is_accepted` says whether the category at a position in the list accepts the app.
+pub fn Tree.route_by(self, app: App, is_accepted: fn(Size) -> Bool) -> List<Id> {
+  proved require every at, category in @categories {
+    is_accepted(at) == category.condition.accepts(app)
   }
 
-  claim first_match(@categories, @destination(app), app) is none
-  claim every shelf: Id { result.has(shelf) == @is_reached(shelf, app) }
+  claim @is_route(result, app)
 
   var route: List<Id> = [root], here = root
   for at, category in @categories {
@@ -85,7 +100,7 @@ pub fn Tree.route(self, app: App) -> List<Id> {
       first_match(@categories, route[step - 1], app) == route[step]
     }
 
-    if category.parent == here and category.condition.accepts(app) {
+    if category.parent == here and is_accepted(at) {
       prove first_match(@categories, here, app) == category.id
       prove every earlier in 0..=at { @categories[earlier].parent != category.id }
       here = category.id

@@ -4,6 +4,7 @@ import json { Json }
 import storage
 import extra/undo
 import widgets/toasts
+import ../rules/answers { Answers }
 import ../rules/apps { App }
 import ../rules/catalog_files { read_saved_outline }
 import ../rules/findings
@@ -61,8 +62,13 @@ pub live apps: List<App> = if @is_sample {
 
 pub live outline = @saved_outline.value
 pub live tree = @outline.tree
-pub live shelving = Shelving(@outline, @apps)
-pub live intakes = findings.intakes(@outline, @apps)
+
+// They're in an order that a move doesn't change, so the answers outlast one.
+live conditions = @tree.categories.sorted_by(it => it.id).map(it => it.condition)
+
+pub live answers = Answers(@apps, conditions: @conditions)
+pub live shelving = Shelving(@outline, @answers)
+pub live intakes = findings.intakes(@outline, @answers)
 pub live problems = findings.findings(@outline, @shelving, @intakes)
 pub live is_unreadable = @saved_outline.is_unreadable or @saved_entries is :unreadable
 pub live is_unsaved = @saved_outline.has_failed

@@ -45,7 +45,7 @@ pub live tree_with_additions = if @preview is some(it)
 }
 
 fn preview_of(considered: read Change?) -> Preview? {
-  Preview(catalog.outline, try catalog.outline.after(try considered), catalog.apps)
+  Preview(catalog.outline, try catalog.outline.after(try considered), catalog.answers)
 }
 
 pub fn hue(shelf: Id) -> Int? { hue_of(@tree_with_additions, shelf) }

@@ -25,7 +25,7 @@ pub view Effects(preview: Preview, shelves: Set<Id>) {
 }
 
 view Consequences(preview: Preview) {
-  live later = findings(preview.outline, preview.after, intakes(preview.outline, catalog.apps))
+  live later = findings(preview.outline, preview.after, intakes(preview.outline, catalog.answers))
   live mended =
     catalog.problems.filter(it => not @later.has(it) and preview.outline.tree.has(it.shelf))
   live caused = @later.filter(it => not catalog.problems.has(it))
