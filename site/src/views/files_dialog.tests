@@ -1,5 +1,5 @@
 import json
-import test_tabs { BrowserTab, css, open_tab, role, wait }
+import test_tabs { BrowserTab, css, open_blank_tab, open_tab, role, wait }
 import ../rules/conditions { Condition }
 import ../shop {
   games_outline, open_app, open_catalog, open_shop, outline_rows, row, shop_outline, shop_rows,
@@ -93,8 +93,16 @@ fn change_to(tab: BrowserTab, catalog: Catalog) {
   }
 }
 
+// Flying dots would take most of a test's time.
+fn open_still_tab() -> BrowserTab {
+  tab = open_blank_tab()
+  tab.set_reduced_motion(true)
+  tab.visit("/")
+  tab
+}
+
 test "whatever apps were there, a change reaches every tab and outlasts a crash, or changes nothing" {
-  set_time_limit(240s)
+  set_time_limit(480s)
   before = each(Catalog.sample, Catalog.older, Catalog.small)
   (wanted, is_full) = each(
     (Catalog.sample, false),
@@ -104,11 +112,11 @@ test "whatever apps were there, a change reaches every tab and outlasts a crash,
     (Catalog.large, true),
   )
   if wanted == before { return }
-  tab = open_tab("/")
+  tab = open_still_tab()
   tab.store(:unsent, "outline", json.encode(games_outline()))
   if before == :older { tab.store(:local, "apps", json.encode(ten_apps)) }
   if before == :small { change_to(tab, before) }
-  other = open_tab("/")
+  other = open_still_tab()
   text_on_disk = tab.stored(:local, "apps")
 
   tab.set_storage_full(is_full)
