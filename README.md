@@ -5,19 +5,10 @@ description words, and the apps file themselves. Every app is a dot on a shelf, 
 move. It runs in the browser with no server, and saves your work there.
 
     stet run --watch    # serves it at http://127.0.0.1:8080
-    stet test           # runs the tests, which need Node 22.15 or later and Chromium
+    stet test --scripts # runs the tests, which need Node 22.15 or later and Chromium
     stet prove          # proves the claims
 
 It's written in Stet, whose pages are experimental. It has only been tried in Chromium.
-
-## Questions for the owner
-
-- **Should "ß" match "ss", and "İ" match "i"?** They don't, so "FUSSBALL" isn't "Fußball", though
-  typing either offers both. Folding them would also join different words, such as "Maße" and "Masse".
-- **Are there descriptions in Chinese, Japanese or Thai?** They have no spaces, so a whole phrase is
-  one word, and only tags can sort them. The alternative is to match part of a word in those scripts.
-- **Will anything but a person edit in two tabs at once?** If both save within a few milliseconds, one
-  change is lost with no warning. Preventing that takes a lock, which every edit would wait for.
 
 ## Using it
 
@@ -64,6 +55,14 @@ The first visit has 3,000 made-up apps, and an outline with some mistakes to men
 - The page asks before replacing an outline that has your work in it. The browser asks before you
   leave a half-written category, or changes that it had no room to save.
 
+## Limits
+
+- "ß" isn't "ss", and "İ" isn't "i", so "FUSSBALL" doesn't match "Fußball". Typing "ß" or "ss" offers both.
+- Text without spaces, such as Chinese, Japanese or Thai, is one word per phrase, so sort it by tags.
+- Two tabs that save the outline within a few milliseconds may lose one change, with no warning.
+- If the browser's 5 MB for text is full, another open tab only shows new apps after a reload.
+- Once apps have been opened here, or the sample chosen, any that an older version saves are ignored.
+
 ## The rules, and how they're checked
 
 These are **proved** for every outline and catalog, in site/src/rules. A proof is about calls that
@@ -100,12 +99,19 @@ return, so it doesn't rule out a panic or running out of memory.
   there has to lack it. There are at most three offers, in the order given above, and each has from 1
   to 12 tags that divide the shelf (`suggest`, `starving_is_foreseen`, `is_divisible`). That the search
   finds even splits, goes as far as 12 and leaves no shelf empty is only tested, as is the reason that
-  the page gives for offering nothing. It's a heuristic, so a more even split may exist.
+  the page gives for offering nothing. It's a heuristic, so it may miss a split that's more
+  even, or that fits the limit.
 - **An app's explained path is its route.** At each level it names the children that refused it, the
   one that took it, and the later ones that would have (`explain`). The reasons' words are only tested.
 - **A preview's movers are exactly the apps whose homes would change,** each listed once and in one
   flow. "Would arrive" and "would leave" count those that cross into and out of the branch (`Preview`).
   That the page asks about the right branch is only tested.
+- **Answers that are worked out ahead, to keep a drag quick, are those that the conditions give**
+  (`Answers`). That a drag is no slower with longer descriptions is only tested.
+
+It's also proved that **the page only says that apps are sorted after the browser has said that a file
+is on disk** (`open_apps`). That the file has all of them, and that a refusal keeps the old apps, is
+only tested.
 
 The compiler checks that only the Files dialog calls `replace_outline` without going through
 `Outline.after` (app.stet).
@@ -116,7 +122,9 @@ checks that no other tab has changed the outline, apart from in the last few mil
 
 The rest is **only tested**: the files, Undo, two tabs at once, which edit each control makes, and all
 that the page draws. Generated tests compare routes, runs of edits and findings with slow, plain
-versions. Page tests read back the figures, bars and dots of a catalog that was sorted by hand.
+versions. Page tests read back the figures, bars and dots of a catalog that was sorted by hand. The
+scripts in test/ give the built page 3,000 descriptions of 4,000 characters, and then kill the browser,
+watch the page load and time a drag.
 
 ## The code
 
