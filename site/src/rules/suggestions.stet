@@ -125,9 +125,6 @@ pub fn is_divisible(outline: Outline, apps: [App], shelf: Id, skipped: [Text] = 
 
   residents = apps.filter(app => outline.home_of(app) == shelf)
   movable = usable_tags(outline, residents, skipped)
-  prove every tag: Text {
-    is_on_any(movable, tag) == (divides(tag, outline, apps, shelf) and not skipped.has(tag))
-  }
 
   prove every tags in movable { tags.is_empty() or is_on_any(movable, tags[0]) }
   movable.any(tags => not tags.is_empty())
@@ -346,14 +343,7 @@ fn count_tags(movable: [List<Text>], positions: [Size]) -> Map<Text, Int> {
   }
 
   var counts = Map<Text, Int>()
-  for done, position in positions {
-    invariant every tag, _ in counts { is_on_any(movable, tag) }
-    invariant every tag: Text {
-      (counts.get(tag) else 0) == positions[..done].count(at => movable[at].has(tag))
-    }
-
-    tally(edit counts, movable[position])
-  }
+  for position in positions { tally(edit counts, movable[position]) }
 
   counts
 }

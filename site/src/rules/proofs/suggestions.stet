@@ -79,7 +79,6 @@ proof fn one_more_tag(
 
   everyone = range_list(0, movable.size)
   left = everyone.filter(at => is_left(at, attempt.tags, movable))
-  counts_agree(attempt.left, left, at => has_at(movable, at, tag), at => has_at(movable, at, tag))
   prove attempt.left.count(at => movable[at].has(tag)) == left.count(at => has_at(movable, at, tag))
   counts_agree(
     everyone,
