@@ -22,6 +22,9 @@ The first visit has 3,000 made-up apps, and an outline with some mistakes to men
 - **Edit or add a category** with the terms that an app needs all of, any of and none of.
 - **Files** opens your own apps from CSV, downloads them with their categories, and passes an outline
   to another volunteer. Undo takes back any change to the outline.
+- **Open a newer CSV over your own apps** to review the update: what's new, gone, moved and edited,
+  and what becomes of the shelves and the findings. You can keep a moved app where it is, and drop a
+  gone app's pin or hand it to a new app. Nothing changes until you accept, and Undo takes it back.
 
 ## Where the brief is silent
 
@@ -54,6 +57,27 @@ The first visit has 3,000 made-up apps, and an outline with some mistakes to men
 - A form can't be saved if Undo or another tab has changed its category's name or condition.
 - The page asks before replacing an outline that has your work in it. The browser asks before you
   leave a half-written category, or changes that it had no room to save.
+
+## Updates
+
+- Over the sample, a file opens at once. Over your own apps it's reviewed first, and Cancel, Escape or
+  a reload drops the review.
+- Apps are matched by id. One is *new* if it's only in the file, *gone* if it isn't in the file, and
+  *moved* if its home would differ. Otherwise it's *edited* if its name, description or set of tags
+  differs, and else *unchanged*. Tags' order and case don't count, but a name's and a description's
+  exact text does. A pinned app is never moved, and if all are unchanged there's nothing to accept.
+- A move is put down to the first category that the app is tried against whose answer changed, and to
+  those of that category's terms that the app gained or lost.
+- Keeping a moved app pins it where it is. A gone app's pin stays, unless it's dropped or handed to a
+  new app that has no pin, which can be handed only one. The shelves, counts and findings follow these
+  choices, and the groups don't.
+- If the outline or the apps change, the review is worked out again and says so. A choice that no
+  longer applies is forgotten, and doesn't come back if the change is undone.
+- Accepting takes the apps and the choices together, or neither if the browser can't keep them. It's
+  one step for Undo and Redo, which are whole or refused in the same way. While one of these is being
+  saved, this tab refuses changes to the outline.
+- Once the sample or another tab has replaced the apps, Undo and Redo stop short of any update. The
+  outline's edits on this side of it can still be undone.
 
 ## Limits
 
