@@ -109,7 +109,7 @@ spec fn is_tree_after(before: Tree, change: Change, after: Tree) -> Bool {
 }
 
 // Returns the outline after a change, or none if the change isn't allowed. Every edit comes through
-// here, and so does every preview.
+// here, and so does its preview.
 pub fn Outline.after(self, change: Change) -> Outline? {
   claim (result is not none) == @allows(change)
   claim if result is some(next) and change is :pin(app_id, shelf) { next.pins.get(app_id) == shelf }
@@ -150,6 +150,20 @@ pub fn Outline.after(self, change: Change) -> Outline? {
     :pin(app_id, shelf) => next.pins[app_id] = shelf
     :unpin(app_id) => _ = next.pins.swap_remove(app_id)
     :set_shelf_limit(limit) => next.shelf_limit = limit
+  }
+
+  next
+}
+
+// What an update of the apps does to the pins, by the apps' ids.
+pub data PinChanges { made: Map<Text, Id> = Map(), removed: Set<Text> = Set() }
+
+// No pin is made in a category that's missing, as one is if another tab has just deleted it.
+pub fn Outline.with_pins(self, changes: PinChanges) -> Outline {
+  var next = copy self
+  for app_id in changes.removed { _ = next.pins.swap_remove(app_id) }
+  for app_id, shelf in changes.made {
+    if @tree.has(shelf) { next.pins[app_id] = shelf }
   }
 
   next
