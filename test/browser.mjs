@@ -100,8 +100,23 @@ class Tab {
     }
   }
 
-  // Chooses a file in the Files dialog, which closes once the file has been opened.
+  // Opens a file, and accepts its review if it has one.
   async openFile(extension, text) {
+    await this.chooseFile(extension, text)
+    if (await this.run(() => !!document.querySelector(".review"))) await this.accept()
+  }
+
+  async accept() {
+    await this.run(() => document.querySelector(".review .primary").click())
+    await this.until(() => {
+      const refusal = document.querySelector(".review .alert.danger")
+      if (refusal) throw new Error(refusal.innerText)
+      return !document.querySelector(".review")
+    })
+  }
+
+  // Chooses a file in the Files dialog, which closes once the file has been read.
+  async chooseFile(extension, text) {
     const file = path.join(fs.mkdtempSync(`${folder}/file-`), `mine.${extension}`)
     fs.writeFileSync(file, text)
     await this.run(() => document.querySelector("[aria-label=Files]").click())

@@ -8,10 +8,12 @@ import ./state/catalog
 import ./state/changes
 import ./state/drafts
 import ./state/selection
+import ./state/update
 import ./views/catalog_pane { CatalogPane }
 import ./views/details { Details }
 import ./views/files_dialog
 import ./views/outline_pane { OutlinePane }
+import ./views/review_dialog { ReviewDialog }
 import ./views/top_bar { TopBar }
 
 // Only the Files dialog may put a whole outline in place of this one, pins and all. Any other
@@ -79,6 +81,7 @@ view Page() {
         <SideBySide/>
       }
     </main>
+    if update.is_open { <ReviewDialog/> }
     <dialog.ConfirmDialog/>
     <toasts.ToastList/>
     <tooltips.Tooltips/>

@@ -7,7 +7,7 @@
 //   Podcasts #podcast  (none, since Audio takes Earshot)
 //   Unsorted           Drizzle, Pantry
 import json
-import test_tabs { BrowserTab, css, open_tab }
+import test_tabs { BrowserTab, css, open_blank_tab, open_tab, wait }
 import ./rules/conditions { Condition }
 import ./rules/outline { Change, Outline }
 import ./rules/tree { Tree }
@@ -57,6 +57,14 @@ pub fn open_catalog(apps: List<Entry>, outline: Outline) -> BrowserTab {
   tab
 }
 
+// Flying dots would take most of a test's time.
+pub fn open_still_tab() -> BrowserTab {
+  tab = open_blank_tab()
+  tab.set_reduced_motion(true)
+  tab.visit("/")
+  tab
+}
+
 // Each row of the outline, as its name and its count.
 pub fn outline_rows(tab: BrowserTab) -> Text {
   counts = tab.texts(css(".outline-row .count"))
@@ -72,6 +80,18 @@ pub fn row(id: Int) -> Text { css(`[data-shelf="` + "{id}" + `"]`) }
 pub fn open_app(tab: BrowserTab, name: Str) {
   tab.type("Find an app", name)
   tab.press("enter")
+}
+
+// The Files dialog has to be open.
+pub fn choose_file(tab: BrowserTab, kind: Str, text: Str) {
+  tab.add_file("mine.{kind}", "text/plain", text.bytes)
+  tab.type(css("input[accept*={kind}]"), "mine.{kind}")
+  wait(1s)
+}
+
+pub fn accept(tab: BrowserTab) {
+  tab.click("Accept")
+  wait(1s)
 }
 
 // A second catalog, in which Games takes three of the five apps that are tagged offline.

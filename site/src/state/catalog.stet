@@ -64,7 +64,7 @@ pub live outline = @saved_outline.value
 pub live tree = @outline.tree
 
 // They're in an order that a move doesn't change, so the answers outlast one.
-live conditions = @tree.categories.sorted_by(it => it.id).map(it => it.condition)
+pub live conditions = @tree.categories.sorted_by(it => it.id).map(it => it.condition)
 
 pub live answers = Answers(@apps, conditions: @conditions)
 pub live shelving = Shelving(@outline, @answers)

@@ -11,6 +11,7 @@ import ../sample/sample_outline { sample_outline }
 import ../state/catalog
 import ../state/drafts
 import ../state/selection
+import ../state/update
 import ./marks { CloseButton, apps_text }
 
 pub view FilesDialog(on.close) {
@@ -59,7 +60,9 @@ pub view FilesDialog(on.close) {
       <p>
         "Open a CSV file with the columns name, description and tags, and perhaps id. "
         "Commas or semicolons separate an app's tags. The file takes the place of "
-        "the {apps_text(catalog.apps.size)} here now. The download adds each app's category."
+        "the {apps_text(catalog.apps.size)} here now"
+        if not catalog.is_sample { ", once you've reviewed what would change" }
+        ". The download adds each app's category."
       </p>
       <div class="row">
         <uploads.FileButton
@@ -105,6 +108,11 @@ fn open_apps(text: Str) -> Bool {
   }
 
   found = read_apps(text)
+  if not catalog.is_sample {
+    update.begin(found)
+    return true
+  }
+
   if not await catalog.replace_apps(found) {
     fail BadFile { reason: "This browser has no room for it." }
   }

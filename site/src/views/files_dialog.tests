@@ -1,28 +1,30 @@
 import json
-import test_tabs { BrowserTab, css, open_blank_tab, open_tab, role, wait }
+import test_tabs { BrowserTab, css, open_tab, role, wait }
 import ../rules/conditions { Condition }
 import ../shop {
-  games_outline, open_app, open_catalog, open_shop, outline_rows, row, shop_outline, shop_rows,
-  ten_apps,
+  accept, choose_file, games_outline, open_app, open_catalog, open_shop, open_still_tab,
+  outline_rows, row, shop_outline, shop_rows, ten_apps,
 }
 
 with test_tabs
 
 const two_apps = "name,description,tags\nKingside,Play chess,game\nHum,,audio\n"
 
-fn choose_file(tab: BrowserTab, kind: Str, text: Str) {
-  tab.add_file("mine.{kind}", "text/plain", text.bytes)
-  tab.type(css("input[accept*={kind}]"), "mine.{kind}")
-  wait(1s)
-}
-
 test "someone's own apps are sorted by the outline, and keep their pins" {
   tab = open_shop([:pin("Kingside", 5)])
   tab.click("Files")
   choose_file(tab, "csv", two_apps)
-  expect tab.is_visible("Sorted 2 apps.")
+  accept(tab)
+  expect tab.is_visible("Updated the apps.")
   tab.reload()
   expect outline_rows(tab) == "All apps 2, Games 0, Board 0, Chess 0, Audio 1, Podcasts 1"
+}
+
+test "over the sample, a file opens at once" {
+  tab = open_tab("/")
+  tab.click("Files")
+  choose_file(tab, "csv", two_apps)
+  expect tab.is_visible("Sorted 2 apps.") and tab.texts(css(".source")) == ["2 apps"]
 }
 
 // It's 4,000 characters long, and only the last app's ends in "zugzwang".
@@ -40,7 +42,8 @@ test "3,000 apps with long descriptions are whole after a reload, in another tab
   lines = List.filled_by(3000, at => "{at + 1},App {at + 1},{long_description(at + 1)}")
   tab.click("Files")
   choose_file(tab, "csv", "id,name,description\n{lines.join("\n")}")
-  expect tab.is_visible("Sorted 3,000 apps.")
+  accept(tab)
+  expect tab.is_visible("Updated the apps.")
   sorted = "All apps 3,000, Games 0, Zugzwang 1"
   expect outline_rows(tab) == sorted
   tab.reload()
@@ -91,14 +94,8 @@ fn change_to(tab: BrowserTab, catalog: Catalog) {
     :small => choose_file(tab, "csv", two_apps)
     :large => choose_file(tab, "csv", "{two_apps}Long,{"long".repeat(1_500_000)},\n")
   }
-}
 
-// Flying dots would take most of a test's time.
-fn open_still_tab() -> BrowserTab {
-  tab = open_blank_tab()
-  tab.set_reduced_motion(true)
-  tab.visit("/")
-  tab
+  if tab.is_visible("Accept") { accept(tab) }
 }
 
 test "whatever apps were there, a change reaches every tab and outlasts a crash, or changes nothing" {
@@ -156,9 +153,20 @@ test "a bad file, or one that there's no room for, changes nothing and says why"
   expect tab.has_text(css(".alert"), "mine.json wasn't opened. It isn't an outline")
   tab.set_storage_full(true)
   choose_file(tab, "csv", two_apps + "Long,{"words ".repeat(500)},\n")
-  expect tab.texts(css(".alert")) == ["mine.csv wasn't opened. This browser has no room for it."]
-  tab.click("Close")
+  accept(tab)
+  expect tab.texts(css(".alert"))
+    == ["This browser couldn't keep the update, so nothing has changed. It may have no room."]
+  tab.click("Cancel")
   expect outline_rows(tab) == shop_rows
+}
+
+test "over the sample, a file that there's no room for is refused at once" {
+  tab = open_tab("/")
+  tab.click("Files")
+  tab.set_storage_full(true)
+  choose_file(tab, "csv", two_apps)
+  expect tab.texts(css(".alert")) == ["mine.csv wasn't opened. This browser has no room for it."]
+  expect tab.texts(css(".source")) == ["3,000 apps, all made up"]
 }
 
 test "the downloads have every app's home, and an outline that can be opened again" {
@@ -233,7 +241,10 @@ test "whatever was made, it's still there afterward unless the page asked" {
     :empty_outline => tab.click("Start empty")
     :sample_outline => tab.click("Use the sample outline")
     :outline_file => choose_file(tab, "json", json.encode(shop_outline()))
-    :apps_file => choose_file(tab, "csv", two_apps)
+    :apps_file => {
+      choose_file(tab, "csv", two_apps)
+      accept(tab)
+    }
   }
 
   if tab.is_visible("Replace your outline?") { tab.press("escape") }

@@ -50,7 +50,7 @@ view LimitField() {
   </label>
 }
 
-fn headline(finding: Finding) -> Text {
+pub fn headline(finding: Finding) -> Text {
   name = shelf_name(catalog.tree, finding.shelf)
   match finding.problem {
     :starved => "{name} is starved"

@@ -1,0 +1,96 @@
+// The apps of one of a review's groups, as a table to search.
+import fields
+import icons { Icon }
+import extra/data_table
+import ../rules/categories { Id }
+import ../rules/comparison { Edits, Turn }
+import ../rules/conditions { Term }
+import ../rules/names { full_name, reading_order, shelf_name }
+import ../rules/review { Group }
+import ../state/catalog
+import ../state/update
+
+// `now` and `after` are the shelves' names. `change` says why it moves, or what was edited.
+data Line { id: Text, name: Text, now: Text = "", after: Text = "", change: Text = "" }
+Line is fields.Fields
+
+fn line_for(id: Str, names: Map<Id, Text>) -> Line {
+  report = update.review.reports[id]
+  line = Line {
+    id,
+    name: report.name,
+    now: names[report.home],
+    after: names[update.review.next_home(id)],
+  }
+
+  match report.fate {
+    :moved(_, turn) => Line { ..line, change: reason(turn) }
+    :edited(edits) => Line { ..line, change: edited_parts(edits) }
+    else => line
+  }
+}
+
+// Such as "It gained #game, so Games now accepts it."
+fn reason(turn: Turn) -> Text {
+  var changes = List<Text>()
+  if not turn.gained.is_empty() { changes.push("gained {labels(turn.gained)}") }
+  if not turn.lost.is_empty() { changes.push("lost {labels(turn.lost)}") }
+  answer = if turn.now_accepts { "accepts" } else { "refuses" }
+  "It {changes.join(" and ")}, so {shelf_name(catalog.tree, turn.category)} now {answer} it."
+}
+
+fn labels(terms: [Term]) -> Text { terms.map(term => term.label()).join(", ") }
+
+fn edited_parts(edits: Edits) -> Text {
+  parts = [("name", edits.name), ("description", edits.description), ("tags", edits.tags)]
+  parts.filter(it => it.1).map(it => "{it.0}").join(", ")
+}
+
+fn columns_for(group: Group) -> List<data_table.Column> {
+  headings: List<(Text, Text)> = match group {
+    :arrived => [("after", "Would land in")]
+    :gone => [("now", "Shelf")]
+    :moved => [("now", "From"), ("after", "To"), ("change", "Why")]
+    :edited | :unchanged => [("now", "Shelf"), ("change", "What changed")]
+  }
+
+  [data_table.column("name", "App", cell_class: "wrap", also_shows: ["id"])]
+    + headings.map(((field, label)) => data_table.column(field, label, cell_class: "wrap"))
+}
+
+pub view ReviewTable(group: Group) {
+  live names = Map.of(reading_order(catalog.tree), shelf => (shelf, full_name(catalog.tree, shelf)))
+  live lines = update.review.members(group).map(id => line_for(id, @names))
+  live columns = columns_for(group)
+  live table = data_table.table(@lines, line => line.id, @columns, is_paged: false)
+
+  <div class="tools">
+    <data_table.Search table={@table} label="Search this list"/>
+  </div>
+  <data_table.Table
+    table={@table}
+    label="{group.label} apps"
+    class="review-rows"
+    empty="There are none."
+  >
+    view cell(line, field) {
+      match field {
+        "name" => <AppName line={line}/>
+        "now" => <ShelfName name={line.now} is_pinned={catalog.outline.pins.has(line.id)}/>
+        "after" => <ShelfName name={line.after} is_pinned={update.next_outline.pins.has(line.id)}/>
+        else => "{line.change}"
+      }
+    }
+  </data_table.Table>
+}
+
+// Two apps may have the same name, and then only their ids tell them apart.
+view AppName(line: Line) {
+  <strong class="app-name">{line.name}</strong>
+  if line.id != line.name { " "<small class="muted">"({line.id})"</small> }
+}
+
+view ShelfName(name: Str, is_pinned: Bool) {
+  if is_pinned { <Icon name={icons.pin} class="pin"/>"Pinned to " }
+  {name}
+}
