@@ -2,19 +2,16 @@
 import json
 import test_tabs { BrowserTab, css }
 import ./rules/catalog_files { read_apps }
-import ./rules/outline { Change }
+import ./rules/outline { Change, Outline }
 import ./rules/weeks { last_week, weekly_outline }
 import ./shop { choose_file, open_still_tab }
-import ./state/catalog { Entry }
+import ./state/catalog { Entry, entries_of }
 
-pub fn entries_of(file: Str) -> List<Entry> {
-  read_apps(file)
-    .map(it => Entry { id: it.id, name: it.name, description: it.description, tags: it.tags })
-}
+pub fn entries_in(file: Str) -> List<Entry> { entries_of(read_apps(file)) }
 
 pub fn open_last_week(changes: List<Change> = []) -> BrowserTab {
   tab = open_still_tab()
-  tab.store_file("apps.json", json.encode(entries_of(last_week)))
+  tab.store_file("apps.json", json.encode(entries_in(last_week)))
   tab.store(:unsent, "outline", json.encode(weekly_outline(changes)))
   tab.reload()
   tab
@@ -55,4 +52,20 @@ pub fn downloads(tab: BrowserTab) -> List<Text> {
   tab.click("Download outline")
   tab.press("escape")
   tab.downloads()[earlier..].map(file => file.text())
+}
+
+// Ticks a moved app's box, or clears it.
+pub fn keep(tab: BrowserTab, name: Str) {
+  show_group(tab, "Moved")
+  tab.click("Keep {name} where it is")
+}
+
+pub fn stored_outline(tab: BrowserTab) -> Outline? {
+  json.try_decode<Outline>(try tab.stored(:unsent, "outline"))
+}
+
+// Each saved pin, as an app's id and a shelf.
+pub fn pins(tab: BrowserTab) -> Text {
+  outline = stored_outline(tab) else panic("it's readable")
+  outline.pins.map((id, shelf) => "{id} {shelf}").sorted().join(", ")
 }

@@ -114,13 +114,9 @@ pub fn read_outline(text: Str) -> Outline {
   with_tidy_terms(found)
 }
 
-pub fn read_saved_outline(text: Str) -> Outline? {
-  with_tidy_terms(try json.try_decode<Outline>(text))
-}
-
 // A file that was written by hand may ask for "#Game", and an older version of the page may have
 // saved a term in another spelling.
-fn with_tidy_terms(outline: Outline) -> Outline {
+pub fn with_tidy_terms(outline: Outline) -> Outline {
   var tidy = copy outline
   for category in outline.tree.categories {
     condition = category.condition.tidied()

@@ -157,6 +157,14 @@ pub fn Outline.after(self, change: Change) -> Outline? {
 
 // What an update of the apps does to the pins, by the apps' ids.
 pub data PinChanges { made: Map<Text, Id> = Map(), removed: Set<Text> = Set() }
+pub PinChanges is Json
+
+pub fn PinChanges.between(before: Outline, after: Outline) -> PinChanges {
+  PinChanges {
+    made: after.pins.filter((app_id, shelf) => before.pins.get(app_id) != shelf),
+    removed: Set.of(before.pins.keys().filter(app_id => not after.pins.has(app_id))),
+  }
+}
 
 // No pin is made in a category that's missing, as one is if another tab has just deleted it.
 pub fn Outline.with_pins(self, changes: PinChanges) -> Outline {

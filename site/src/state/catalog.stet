@@ -1,14 +1,16 @@
 // The apps and the outline, which are saved in the browser, and all that follows from them.
 import browser
+import format
 import json { Json }
+import page
 import storage
 import extra/undo
 import widgets/toasts
 import ../rules/answers { Answers }
 import ../rules/apps { App }
-import ../rules/catalog_files { read_saved_outline }
 import ../rules/findings
-import ../rules/outline { Change, Outline }
+import ../rules/outline { Change, Outline, PinChanges }
+import ../rules/saved_outline { Pending, SavedOutline }
 import ../rules/shelving { Shelving }
 import ../sample/sample_apps { sample_apps }
 import ../sample/sample_outline { sample_outline }
@@ -25,6 +27,12 @@ type Saved = loading | found(List<Entry>) | unreadable
 
 var saved_entries = Saved.loading
 
+// The name of the file that those came from, which pending pins may be waiting for.
+var file_name = ""
+
+// Whether this tab is saving an update.
+pub var is_updating = false
+
 live other_tabs = storage.watch(entries_key, on.outside_change: load_entries())
 
 // An older version of the page kept the entries here. They only count while there's no file, since
@@ -32,14 +40,18 @@ live other_tabs = storage.watch(entries_key, on.outside_change: load_entries())
 live older_entries =
   storage.slot("apps", List<Entry>(), shows_notice: false, on.outside_change: load_entries())
 
-// Undo mustn't erase what was done in another tab.
 live saved_outline = storage.slot(
   "outline",
-  sample_outline(),
-  from_text: read_saved_outline,
+  SavedOutline(sample_outline()),
+  from_text: SavedOutline.read,
   area: :unsent,
-  on.outside_change: @history.clear(),
 )
+
+// The saved outline that goes with the apps in use. While other apps are being read or written, it
+// stays as it was, so that half of an update is never shown.
+pub var outline = sample_outline()
+
+live is_at_rest = not @is_updating and not load_entries.running
 
 var history = undo.History<Outline>.new(max_steps: 200)
 
@@ -60,7 +72,6 @@ pub live apps: List<App> = if @is_sample {
   []
 }
 
-pub live outline = @saved_outline.value
 pub live tree = @outline.tree
 
 // They're in an order that a move doesn't change, so the answers outlast one.
@@ -80,10 +91,31 @@ task load_at_first { load_entries() }
 action load_entries() {
   restart if running
 
-  @saved_entries = await read_entries()
+  await until not @is_updating
+  (@saved_entries, @file_name) = await read_entries()
+  take_up_outline()
 }
 
-fn read_entries() -> Saved {
+task follow_outline {
+  restart on @saved_outline.value
+
+  await until @is_at_rest
+  take_up_outline()
+}
+
+// Pins are left pending if a tab is closed just as its update is saved.
+fn take_up_outline() {
+  name = copy @file_name
+  if @saved_outline.value.waits_for(name) { @saved_outline.change(saved => saved.settle(name)) }
+  if @saved_outline.value.outline.value == @outline { return }
+
+  // Undo mustn't erase what was done in another tab.
+  @history.clear()
+  @outline = @saved_outline.value.outline.value
+}
+
+// The entries, and the name of their file if they're in one.
+fn read_entries() -> (Saved, Text) {
   // Another tab clears these once it has stored a file, so they're read before looking for one.
   older = if @older_entries.is_unreadable {
     Saved.unreadable
@@ -92,24 +124,29 @@ fn read_entries() -> Saved {
   }
 
   match await Storage.get_file(entries_key) {
-    :found(file) => {
-      text = await Files.read_text(file) else return :unreadable
-      :found(json.decode_saved<List<Entry>>(text) catch _ { return :unreadable })
-    }
-    :missing => older
-    :failed(_) => if older == :found([]) { :unreadable } else { older }
+    :found(file) => (await entries_in(file), Files.name(file))
+    :missing => (older, "")
+    :failed(_) => (if older == :found([]) { :unreadable } else { older }, "")
   }
+}
+
+fn entries_in(file: File) -> Saved {
+  text = await Files.read_text(file) else return :unreadable
+  :found(json.decode_saved<List<Entry>>(text) catch _ { return :unreadable })
+}
+
+pub fn entries_of(listed: [App]) -> List<Entry> {
+  listed.map(it => Entry { id: it.id, name: it.name, description: it.description, tags: it.tags })
+}
+
+// Returns true once they're on disk.
+fn write_entries(entries: [Entry], name: Str) -> Bool {
+  await Storage.set_file(entries_key, File([json.encode(entries)], name))
 }
 
 // Returns true once they're on disk and in use. If they can't be saved, nothing changes.
 pub fn replace_apps(opened: [App]) -> Bool {
-  entries =
-    opened.map(it => Entry { id: it.id, name: it.name, description: it.description, tags: it.tags })
-
-  if not await Storage.set_file(entries_key, File([json.encode(entries)], entries_key)) {
-    return false
-  }
-
+  if not await write_entries(entries_of(opened), page.uuid()) { return false }
   await take_up_file()
   true
 }
@@ -122,12 +159,83 @@ pub fn use_sample_apps() -> Bool {
   true
 }
 
-// The file is read back, since another tab may have just stored its own. Older entries that can't
-// be read are left, in case someone can mend them.
+// The file is read back, since another tab may have just stored its own.
 fn take_up_file() {
-  if not @older_entries.is_unreadable { _ = Storage.set(:local, "apps", none) }
+  clear_older_entries()
   load_entries()
   await until not load_entries.running
+}
+
+// Those that can't be read are left, in case someone can mend them.
+fn clear_older_entries() {
+  if not @older_entries.is_unreadable { _ = Storage.set(:local, "apps", none) }
+}
+
+// An update is `refused` by the browser, or `outdated` by a change that this tab hadn't shown.
+pub type Outcome = taken | refused | outdated
+
+// Takes other apps, together with an outline that differs from this one only in its pins.
+pub fn accept_update(opened: [App], next: Outline) -> Outcome {
+  outcome = await save_update(entries_of(opened), next)
+  if outcome == :taken { @history.clear() }
+  outcome
+}
+
+// How long another tab is given to finish an update. After that, it's taken to have been closed.
+const longest_update = 5s
+
+// Unless the update is taken, nothing changes. rules/saved_outline says why it's never half saved.
+fn save_update(entries: List<Entry>, next: Outline) -> Outcome {
+  (shown_entries, shown) = (copy @saved_entries, copy @outline)
+  await until @is_at_rest
+  @is_updating = true
+  _ending = on_exit(() => @is_updating = false)
+  await race(
+    () => { await until @saved_outline.value.pending is none },
+    () => await sleep(longest_update),
+  )
+
+  (found, _) = await read_entries()
+  if found != shown_entries {
+    if found is :unreadable { return :refused }
+    load_entries()
+    return :outdated
+  }
+
+  @saved_outline.read_again()
+  if @saved_outline.value.outline.value != shown { return :outdated }
+  name = page.uuid()
+  pending = Pending { file_name: name, changes: PinChanges.between(shown, next) }
+  is_saved = (next == shown or save_pending(pending)) and await write_entries(entries, name)
+  if not is_saved {
+    withdraw_pending(name)
+    return :refused
+  }
+
+  if next != shown { settle_pending(pending, next) }
+  (@saved_entries, @file_name, @outline) = (:found(entries), name, next)
+  clear_older_entries()
+  :taken
+}
+
+fn save_pending(pending: Pending) -> Bool {
+  @saved_outline.change(saved => saved.pending = copy pending)
+  not @saved_outline.has_failed
+}
+
+fn withdraw_pending(name: Str) {
+  if not @saved_outline.value.waits_for(name) { return }
+  @saved_outline.change(saved => if saved.waits_for(name) { saved.pending = none })
+}
+
+// An edit that another tab has made meanwhile is kept. Otherwise the pins get the order that they
+// have in `next`, so that after Undo the outline's download is as it was.
+fn settle_pending(pending: Pending, next: Outline) {
+  @saved_outline.change(saved => {
+    settled = saved.outline.value.with_pins(pending.changes)
+    saved.outline = format.Flat(if settled == next { copy next } else { settled })
+    if saved.waits_for(pending.file_name) { saved.pending = none }
+  })
 }
 
 // Each of these is one step for Undo, and returns whether it was taken.
@@ -159,12 +267,14 @@ pub fn redo_change() {
 fn save(next: Outline) -> Bool {
   shown = copy @outline
   is_saved = @saved_outline.change(saved => {
-    if saved != shown { return false }
-    saved = copy next
+    if saved.outline.value != shown { return false }
+    saved.outline = format.Flat(copy next)
     true
   })
 
-  if not is_saved {
+  if is_saved {
+    @outline = next
+  } else {
     @history.clear()
     toasts.show("Another tab has changed the outline. Have a look, and try again.", kind: :warning)
   }

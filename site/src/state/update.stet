@@ -4,11 +4,14 @@ import ../rules/answers { Answers }
 import ../rules/apps { App }
 import ../rules/comparison { compare }
 import ../rules/forecast { Forecast }
-import ../rules/review { Review }
+import ../rules/review { Choice, Review }
 import ./catalog
 
 // It's empty unless a review is open, since a file with no apps is refused.
 var opened = List<App>()
+
+// The choices so far, by the apps' ids.
+var wanted = Map<Text, Choice>()
 
 // Whether the outline or the apps have changed since the review began.
 pub var is_reworked = false
@@ -21,18 +24,22 @@ pub live is_open = not @opened.is_empty()
 live reports = if @is_open { compare(catalog.outline, catalog.apps, @opened) } else { Map() }
 live answers = Answers(@opened, conditions: catalog.conditions)
 
-pub live review = Review(catalog.outline, @reports, Map())
+pub live review = Review(catalog.outline, @reports, @wanted)
 pub live next_outline = @review.next_outline()
 pub live forecast = Forecast(catalog.outline, catalog.answers, @next_outline, @answers)
 
 task follow_changes {
   restart on catalog.outline, catalog.apps
 
-  if @is_open { @is_reworked = true }
+  @is_reworked = @is_open
+
+  // A choice that no longer applies doesn't come back with a later change.
+  @wanted = @review.choices
 }
 
 pub fn begin(take apps: List<App>) {
   @opened = apps
+  @wanted = Map()
   @is_reworked = false
   @is_refused = false
 }
@@ -41,15 +48,30 @@ pub fn cancel() {
   if not accept.running { @opened = [] }
 }
 
+pub fn choose(id: Str, choice: Choice) {
+  if not accept.running { @wanted[id] = choice }
+}
+
+pub fn take_back(id: Str) {
+  if not accept.running { _ = @wanted.swap_remove(id) }
+}
+
+pub fn keep_all(is_kept: Bool) {
+  for id in @review.members(:moved) {
+    if is_kept { choose(id, :keep) } else { take_back(id) }
+  }
+}
+
 pub action accept() {
   skip if running
 
   @is_refused = false
-  if not await catalog.replace_apps(copy @opened) {
-    @is_refused = true
-    return
+  match await catalog.accept_update(copy @opened, copy @next_outline) {
+    :taken => {
+      toasts.show("Updated the apps.", kind: :success)
+      @opened = []
+    }
+    :refused => @is_refused = true
+    :outdated => @is_reworked = true
   }
-
-  toasts.show("Updated the apps.", kind: :success)
-  @opened = []
 }

@@ -4,7 +4,7 @@ import ../rules/tree { Place }
 import ../rules/weeks { last_week, this_week, weekly_outline }
 import ../shop { accept }
 import ../weekly {
-  appearing, clearing, counts, downloads, entries_of, groups, listed, open_last_week, recounts,
+  appearing, clearing, counts, downloads, entries_in, groups, listed, open_last_week, recounts,
   review,
 }
 
@@ -17,8 +17,8 @@ test "a review lists what's new, gone, moved and edited, and what becomes of the
   expect listed(tab, "New") == ["Hazel (h) | Unsorted", "Ivy (i) | Music"]
   expect listed(tab, "Gone") == ["Elm (e) | Pinned to Games", "Gum (g) | Unsorted"]
   expect listed(tab, "Moved") == [
-    "Alder (a) | Games › Chess | Games | It lost “chess”, so Chess now refuses it.",
-    "Cedar (c) | Music | Games | It gained #game, so Games now accepts it.",
+    "Alder (a) | Games › Chess | Games | It lost “chess”, so Chess now refuses it. | Keep",
+    "Cedar (c) | Music | Games | It gained #game, so Games now accepts it. | Keep",
   ]
   expect listed(tab, "Edited") == ["Dogwood (d) | Pinned to Music | tags"]
   expect recounts(tab) == ["Games 3 → 4 +1", "Games › Chess 1 → 0 −1"]
@@ -89,7 +89,7 @@ test "a review is worked out again when the outline or the apps change, and says
     wait(1s)
     expect groups(tab) == "New 2, Gone 2, Moved 1, Edited 2, Unchanged 2"
   } else {
-    tab.store_file("apps.json", json.encode(entries_of(this_week)[..3]))
+    tab.store_file("apps.json", json.encode(entries_in(this_week)[..3]))
     wait(1s)
     expect groups(tab) == "New 4, Gone 0, Moved 0, Edited 0, Unchanged 3"
   }

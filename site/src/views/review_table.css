@@ -1,3 +1,5 @@
 .tools { display: flex; flex-wrap: wrap; align-items: center; gap: 8px }
 .review-rows { min-height: 0; overflow: auto; overflow-wrap: anywhere }
 .pin { display: inline; margin-inline-end: 4px; vertical-align: -2px }
+.kept { margin-inline-start: auto }
+.aside { display: block }

@@ -54,8 +54,14 @@ fn columns_for(group: Group) -> List<data_table.Column> {
     :edited | :unchanged => [("now", "Shelf"), ("change", "What changed")]
   }
 
+  choices: List<data_table.Column> = match group {
+    :moved => [data_table.column("choice", "Your choice", sortable: false, has_data: false)]
+    else => []
+  }
+
   [data_table.column("name", "App", cell_class: "wrap", also_shows: ["id"])]
     + headings.map(((field, label)) => data_table.column(field, label, cell_class: "wrap"))
+    + choices
 }
 
 pub view ReviewTable(group: Group) {
@@ -66,6 +72,7 @@ pub view ReviewTable(group: Group) {
 
   <div class="tools">
     <data_table.Search table={@table} label="Search this list"/>
+    if group == :moved { <KeepAll/> }
   </div>
   <data_table.Table
     table={@table}
@@ -77,7 +84,8 @@ pub view ReviewTable(group: Group) {
       match field {
         "name" => <AppName line={line}/>
         "now" => <ShelfName name={line.now} is_pinned={catalog.outline.pins.has(line.id)}/>
-        "after" => <ShelfName name={line.after} is_pinned={update.next_outline.pins.has(line.id)}/>
+        "after" => <Destination line={line}/>
+        "choice" => <KeepBox line={line}/>
         else => "{line.change}"
       }
     }
@@ -93,4 +101,35 @@ view AppName(line: Line) {
 view ShelfName(name: Str, is_pinned: Bool) {
   if is_pinned { <Icon name={icons.pin} class="pin"/>"Pinned to " }
   {name}
+}
+
+view Destination(line: Line) {
+  <ShelfName name={line.after} is_pinned={update.next_outline.pins.has(line.id)}/>
+  if update.review.choices.has(line.id)
+      and update.review.reports.get(line.id)?.fate is some(:moved(to, _)) {
+    " "<small class="muted aside">"instead of {full_name(catalog.tree, to)}"</small>
+  }
+}
+
+view KeepBox(line: Line) {
+  <label>
+    <input
+      type="checkbox"
+      aria-label="Keep {line.name} where it is"
+      checked={update.review.choices.has(line.id)}
+      on.change={if checked { update.choose(line.id, :keep) } else { update.take_back(line.id) }}
+    />
+    "Keep"
+  </label>
+}
+
+view KeepAll() {
+  live moved = update.review.members(:moved).size
+  live kept = update.review.choices.count((_, choice) => choice == :keep)
+
+  <span class="muted kept">"{@kept.with_commas()} kept by a pin"</span>
+  <button class="small" disabled={@kept == @moved} on.click={update.keep_all(true)}>
+    "Keep all"
+  </button>
+  <button class="small" disabled={@kept == 0} on.click={update.keep_all(false)}>"Keep none"</button>
 }

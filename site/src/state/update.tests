@@ -1,0 +1,135 @@
+import json
+import test_tabs { css, wait }
+import ../rules/outline { Change, PinChanges }
+import ../rules/saved_outline { Pending, SavedOutline }
+import ../rules/tree { Place }
+import ../rules/weeks { last_week, this_week, weekly_outline }
+import ../shop { accept, open_still_tab }
+import ../weekly {
+  appearing, counts, downloads, groups, keep, listed, open_last_week, pins, recounts, review,
+  stored_outline, show_group,
+}
+
+with test_tabs
+
+const music_first = Change.move(3, Place { parent: 0, before: 1 })
+
+test "a kept app is still listed as moved, and the shelves and the findings follow" {
+  tab = open_last_week()
+  review(tab, this_week)
+  keep(tab, "Cedar")
+  expect groups(tab) == "New 2, Gone 2, Moved 2, Edited 1, Unchanged 2"
+  expect listed(tab, "Moved")[1]
+    .starts_with("Cedar (c) | Music | Pinned to Music instead of Games |")
+  expect recounts(tab) == ["Games › Chess 1 → 0 −1", "Music 2 → 3 +1"]
+  expect appearing(tab) == ["Chess matches nothing"]
+
+  keep(tab, "Cedar")
+  expect recounts(tab) == ["Games 3 → 4 +1", "Games › Chess 1 → 0 −1"]
+  tab.click("Keep all")
+  expect recounts(tab) == ["Games 3 → 2 −1", "Music 2 → 3 +1"] and appearing(tab).is_empty()
+  tab.click("Keep none")
+  accept(tab)
+  expect stored_outline(tab) == weekly_outline()
+}
+
+test "choices don't outlast their review" {
+  tab = open_last_week()
+  review(tab, this_week)
+  keep(tab, "Cedar")
+  tab.click("Cancel")
+  review(tab, this_week)
+  expect recounts(tab) == ["Games 3 → 4 +1", "Games › Chess 1 → 0 −1"]
+}
+
+test "when another tab changes the outline, only the choices that still apply are kept" {
+  set_time_limit(120s)
+  tab = open_last_week()
+  review(tab, this_week)
+  for name in ["Alder", "Cedar"] { keep(tab, name) }
+  tab.store(:unsent, "outline", json.encode(weekly_outline([music_first])))
+  wait(1s)
+  expect tab.has_text(css(".review .alert"), "have changed")
+  expect tab.texts(css(".review .app-name")) == ["Alder"]
+    and tab.is_checked("Keep Alder where it is")
+  expect listed(tab, "Edited")
+    == ["Cedar (c) | Music | tags", "Dogwood (d) | Pinned to Music | tags"]
+  if each(true, false) {
+    accept(tab)
+    expect counts(tab) == "1 3 2 1" and pins(tab) == "a 2, d 3, e 1"
+  } else {
+    tab.store(:unsent, "outline", json.encode(weekly_outline()))
+    wait(1s)
+    show_group(tab, "Moved")
+    expect not tab.is_checked("Keep Cedar where it is")
+  }
+}
+
+test "a review isn't accepted over an outline that it hasn't shown" {
+  tab = open_last_week()
+  review(tab, this_week)
+  tab.store(:unsent, "outline", json.encode(weekly_outline([music_first])), is_heard: false)
+  accept(tab)
+  expect tab.has_text(css(".review .alert"), "have changed")
+  expect groups(tab) == "New 2, Gone 2, Moved 1, Edited 2, Unchanged 2"
+  accept(tab)
+  expect counts(tab) == "1 3 3 0"
+}
+
+test "an update that the browser can't keep leaves the review open, and can be tried again" {
+  set_time_limit(120s)
+  tab = open_last_week()
+  before = downloads(tab)
+  review(tab, this_week)
+  keep(tab, "Cedar")
+  tab.set_storage_full(true)
+  accept(tab)
+  expect tab.texts(css("[role=alert]"))
+    == ["This browser couldn't keep the update, so nothing has changed. It may have no room."]
+  expect tab.is_checked("Keep Cedar where it is") and counts(tab) == "1 3 1 2"
+  other = open_still_tab()
+  expect downloads(other) == before
+  if each(true, false) {
+    tab.set_storage_full(false)
+    accept(tab)
+    expect [tab, other].all(it => counts(it) == "1 3 0 3") and pins(tab) == "c 3, d 3, e 1"
+  } else {
+    tab.reload()
+    expect tab.browser_messages().is_empty() and downloads(tab) == before
+  }
+}
+
+test "an edit that the browser had no room for isn't lost to an update" {
+  tab = open_last_week()
+  tab.set_storage_full(true)
+  tab.type("Most apps on one shelf", "50")
+  tab.press("enter")
+  review(tab, this_week)
+  keep(tab, "Cedar")
+  accept(tab)
+  expect tab.has_text(css(".review .alert"), "couldn't keep the update")
+  tab.set_storage_full(false)
+  accept(tab)
+  expect stored_outline(tab) == weekly_outline([:set_shelf_limit(50), :pin("c", 3)])
+}
+
+test "if a tab was closed in the middle of an update, its pins count just if its apps were saved" {
+  set_time_limit(120s)
+  tab = open_last_week()
+  review(tab, this_week)
+  were_saved = each(true, false)
+  if were_saved { accept(tab) }
+  file_name = if were_saved { tab.stored_file("apps.json")?.name else "" } else { "never saved" }
+  pending = Pending { file_name, changes: PinChanges { made: Map.of_pairs([("c", 3)]) } }
+  left = SavedOutline { ..SavedOutline(weekly_outline()), pending }
+  tab.store(:unsent, "outline", json.encode(left), is_heard: false)
+  tab.reload()
+  expect counts(tab) == if were_saved { "1 3 0 3" } else { "1 3 1 2" }
+
+  // Nor does the next update lose them, or bring them in.
+  review(tab, if were_saved { last_week } else { this_week })
+  accept(tab)
+  wait(5s)
+  expect counts(tab) == if were_saved { "1 3 1 2" } else { "1 4 0 2" }
+  expect pins(tab) == if were_saved { "c 3, d 3, e 1" } else { "d 3, e 1" }
+}
