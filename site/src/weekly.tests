@@ -60,6 +60,12 @@ pub fn keep(tab: BrowserTab, name: Str) {
   tab.click("Keep {name} where it is")
 }
 
+pub fn hand_pin(tab: BrowserTab, donor: Str, heir: Str) {
+  show_group(tab, "Gone")
+  tab.type("Hand the pin of {donor} to", heir)
+  tab.press("enter")
+}
+
 pub fn stored_outline(tab: BrowserTab) -> Outline? {
   json.try_decode<Outline>(try tab.stored(:unsent, "outline"))
 }

@@ -26,6 +26,7 @@ live answers = Answers(@opened, conditions: catalog.conditions)
 
 pub live review = Review(catalog.outline, @reports, @wanted)
 pub live next_outline = @review.next_outline()
+pub live free_heirs = @review.members(:arrived).filter(id => @review.can_inherit(id))
 pub live forecast = Forecast(catalog.outline, catalog.answers, @next_outline, @answers)
 
 task follow_changes {

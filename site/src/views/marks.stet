@@ -48,6 +48,12 @@ pub fn apps_text(count: Int) -> Text {
   if count == 1 { "1 app" } else { "{count.with_commas()} apps" }
 }
 
+// Two apps may have the same name, and then only their ids tell them apart.
+pub view AppName(id: Str, name: Str) {
+  <strong class="app-name">{name}</strong>
+  if id != name { " "<small class="muted">"({id})"</small> }
+}
+
 // A shelf's name, which opens its details.
 pub view ShelfLink(shelf: Id) {
   <button class="link" on.click={selection.show_shelf(shelf)}>

@@ -15,7 +15,7 @@ test "a review lists what's new, gone, moved and edited, and what becomes of the
   review(tab, this_week)
   expect groups(tab) == "New 2, Gone 2, Moved 2, Edited 1, Unchanged 2"
   expect listed(tab, "New") == ["Hazel (h) | Unsorted", "Ivy (i) | Music"]
-  expect listed(tab, "Gone") == ["Elm (e) | Pinned to Games", "Gum (g) | Unsorted"]
+  expect listed(tab, "Gone") == ["Elm (e) | Pinned to Games | Stays Drop", "Gum (g) | Unsorted | "]
   expect listed(tab, "Moved") == [
     "Alder (a) | Games › Chess | Games | It lost “chess”, so Chess now refuses it. | Keep",
     "Cedar (c) | Music | Games | It gained #game, so Games now accepts it. | Keep",

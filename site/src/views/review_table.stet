@@ -9,6 +9,8 @@ import ../rules/names { full_name, reading_order, shelf_name }
 import ../rules/review { Group }
 import ../state/catalog
 import ../state/update
+import ./marks { AppName }
+import ./pin_choice { PinChoice }
 
 // `now` and `after` are the shelves' names. `change` says why it moves, or what was edited.
 data Line { id: Text, name: Text, now: Text = "", after: Text = "", change: Text = "" }
@@ -55,7 +57,10 @@ fn columns_for(group: Group) -> List<data_table.Column> {
   }
 
   choices: List<data_table.Column> = match group {
-    :moved => [data_table.column("choice", "Your choice", sortable: false, has_data: false)]
+    :gone => [data_table.column("pin", "Its pin", sortable: false, width: 380, has_data: false)]
+    :moved => [
+      data_table.column("keep", "Your choice", sortable: false, width: 110, has_data: false),
+    ]
     else => []
   }
 
@@ -82,20 +87,17 @@ pub view ReviewTable(group: Group) {
   >
     view cell(line, field) {
       match field {
-        "name" => <AppName line={line}/>
+        "name" => <AppName id={line.id} name={line.name}/>
         "now" => <ShelfName name={line.now} is_pinned={catalog.outline.pins.has(line.id)}/>
         "after" => <Destination line={line}/>
-        "choice" => <KeepBox line={line}/>
+        "keep" => <KeepBox line={line}/>
+        "pin" => if update.review.leaves_a_pin(line.id) {
+          <PinChoice id={line.id} name={line.name}/>
+        }
         else => "{line.change}"
       }
     }
   </data_table.Table>
-}
-
-// Two apps may have the same name, and then only their ids tell them apart.
-view AppName(line: Line) {
-  <strong class="app-name">{line.name}</strong>
-  if line.id != line.name { " "<small class="muted">"({line.id})"</small> }
 }
 
 view ShelfName(name: Str, is_pinned: Bool) {
@@ -108,6 +110,9 @@ view Destination(line: Line) {
   if update.review.choices.has(line.id)
       and update.review.reports.get(line.id)?.fate is some(:moved(to, _)) {
     " "<small class="muted aside">"instead of {full_name(catalog.tree, to)}"</small>
+  }
+  if update.review.donors.get(line.id) is some(donor) {
+    " "<small class="muted aside">"from {update.review.reports[donor].name}"</small>
   }
 }
 

@@ -1,0 +1,58 @@
+import test_tabs { css }
+import ../rules/weeks { last_week, this_week }
+import ../shop { accept }
+import ../weekly {
+  appearing, counts, groups, hand_pin, keep, listed, open_last_week, pins, recounts, review,
+  show_group,
+}
+
+with test_tabs
+
+test "a gone app's pin can be handed to a new app, which lands by it" {
+  tab = open_last_week()
+  review(tab, this_week)
+  keep(tab, "Cedar")
+  hand_pin(tab, "Elm", "haz")
+  expect listed(tab, "Gone")
+    == ["Elm (e) | Pinned to Games | Handed to Hazel Take back", "Gum (g) | Unsorted | "]
+  expect listed(tab, "New") == ["Hazel (h) | Pinned to Games from Elm", "Ivy (i) | Music"]
+  expect groups(tab) == "New 2, Gone 2, Moved 2, Edited 1, Unchanged 2"
+  expect recounts(tab)
+    == ["Unsorted 1 → 0 −1", "Games 3 → 4 +1", "Games › Chess 1 → 0 −1", "Music 2 → 3 +1"]
+  foreseen = appearing(tab)
+  accept(tab)
+  expect counts(tab) == "0 4 0 3" and pins(tab) == "c 3, d 3, h 1"
+  expect tab.texts(css(".finding strong")) == foreseen
+}
+
+test "an app whose pin was dropped comes back unpinned" {
+  tab = open_last_week()
+  review(tab, this_week)
+  show_group(tab, "Gone")
+  tab.click("Drop the pin of Elm")
+  accept(tab)
+  review(tab, last_week)
+  expect listed(tab, "New") == ["Elm (e) | Unsorted", "Gum (g) | Unsorted"]
+  expect recounts(tab) == ["Unsorted 1 → 2 +1", "Games 4 → 2 −2", "Games › Chess 0 → 1 +1"]
+}
+
+test "only new apps with no pin are offered, each for one pin, and a choice can be taken back" {
+  tab = open_last_week([:pin("g", 2), :pin("i", 1)])
+  review(tab, "{this_week}\nj,Juniper,,")
+  hand_pin(tab, "Elm", "Hazel")
+  tab.press_in("Hand the pin of Gum to", "down")
+  expect tab.texts(css(".review [role=option]")) == ["Juniper (j)"]
+
+  // Escape closes the list, and not the review.
+  tab.press("escape")
+  tab.click("Take back the choice for Elm")
+  tab.press_in("Hand the pin of Gum to", "down")
+  expect tab.texts(css(".review [role=option]")) == ["Hazel (h)", "Juniper (j)"]
+  tab.press("escape")
+  tab.press_in("Drop the pin of Gum", "enter")
+  tab.press("tab")
+  expect tab.is_focused("Take back the choice for Gum")
+  tab.press("enter")
+  accept(tab)
+  expect pins(tab) == "d 3, e 1, g 2, i 1"
+}
