@@ -4,7 +4,6 @@ import format
 import json { Json }
 import page
 import storage
-import extra/undo
 import widgets/toasts
 import ../rules/answers { Answers }
 import ../rules/apps { App }
@@ -12,6 +11,7 @@ import ../rules/findings
 import ../rules/outline { Change, Outline, PinChanges }
 import ../rules/saved_outline { Pending, SavedOutline }
 import ../rules/shelving { Shelving }
+import ../rules/timeline { Direction, Timeline }
 import ../sample/sample_apps { sample_apps }
 import ../sample/sample_outline { sample_outline }
 
@@ -53,7 +53,7 @@ pub var outline = sample_outline()
 
 live is_at_rest = not @is_updating and not load_entries.running
 
-var history = undo.History<Outline>.new(max_steps: 200)
+var history = Timeline<Frozen<List<Entry>>>.new()
 
 pub live is_loading = @saved_entries is :loading
 
@@ -83,8 +83,8 @@ pub live intakes = findings.intakes(@outline, @answers)
 pub live problems = findings.findings(@outline, @shelving, @intakes)
 pub live is_unreadable = @saved_outline.is_unreadable or @saved_entries is :unreadable
 pub live is_unsaved = @saved_outline.has_failed
-pub live can_undo = @history.can_undo()
-pub live can_redo = @history.can_redo()
+pub live can_undo = @history.next_step(:back, @outline) is not none
+pub live can_redo = @history.next_step(:forward, @outline) is not none
 
 task load_at_first { load_entries() }
 
@@ -92,7 +92,12 @@ action load_entries() {
   restart if running
 
   await until not @is_updating
-  (@saved_entries, @file_name) = await read_entries()
+  found = await read_entries()
+  if found != (@saved_entries, @file_name) {
+    @history.forget_updates()
+    (@saved_entries, @file_name) = found
+  }
+
   take_up_outline()
 }
 
@@ -110,7 +115,7 @@ fn take_up_outline() {
   if @saved_outline.value.outline.value == @outline { return }
 
   // Undo mustn't erase what was done in another tab.
-  @history.clear()
+  @history = Timeline()
   @outline = @saved_outline.value.outline.value
 }
 
@@ -174,11 +179,17 @@ fn clear_older_entries() {
 // An update is `refused` by the browser, or `outdated` by a change that this tab hadn't shown.
 pub type Outcome = taken | refused | outdated
 
-// Takes other apps, together with an outline that differs from this one only in its pins.
+// Takes other apps, and an outline that differs from this one only in its pins, as one step for
+// Undo.
 pub fn accept_update(opened: [App], next: Outline) -> Outcome {
+  (before, replaced) = (copy @outline, entries_in_use())
   outcome = await save_update(entries_of(opened), next)
-  if outcome == :taken { @history.clear() }
+  if outcome == :taken { @history.record_update(before, replaced) }
   outcome
+}
+
+fn entries_in_use() -> Frozen<List<Entry>> {
+  Frozen.of(if @saved_entries is :found(entries) { copy entries } else { [] })
 }
 
 // How long another tab is given to finish an update. After that, it's taken to have been closed.
@@ -186,7 +197,8 @@ const longest_update = 5s
 
 // Unless the update is taken, nothing changes. rules/saved_outline says why it's never half saved.
 fn save_update(entries: List<Entry>, next: Outline) -> Outcome {
-  (shown_entries, shown) = (copy @saved_entries, copy @outline)
+  shown = copy @outline
+  shown_entries = (copy @saved_entries, copy @file_name)
   await until @is_at_rest
   @is_updating = true
   _ending = on_exit(() => @is_updating = false)
@@ -195,9 +207,9 @@ fn save_update(entries: List<Entry>, next: Outline) -> Outcome {
     () => await sleep(longest_update),
   )
 
-  (found, _) = await read_entries()
+  found = await read_entries()
   if found != shown_entries {
-    if found is :unreadable { return :refused }
+    if found.0 is :unreadable { return :refused }
     load_entries()
     return :outdated
   }
@@ -247,19 +259,42 @@ pub fn apply(change: Change) -> Bool {
 pub fn replace_outline(next: Outline) -> Bool {
   before = copy @outline
   if next == before { return true }
+  if @is_updating {
+    toasts.show("The apps are still being saved. Try again in a moment.", kind: :warning)
+    return false
+  }
+
   if not save(next) { return false }
-  @history.record(before)
+  @history.record_edit(before)
   true
 }
 
-pub fn undo_change() {
-  var earlier = copy @outline
-  if @history.undo(edit earlier) { _ = save(earlier) }
-}
+// Undo or Redo.
+pub action take_step(direction: Direction) {
+  queue if running
 
-pub fn redo_change() {
-  var later = copy @outline
-  if @history.redo(edit later) { _ = save(later) }
+  await until not @is_updating
+  now = copy @outline
+  step = @history.next_step(direction, now) else return
+  entries = step.apps else {
+    if save(step.outline) { @history.take_step(direction, now, none) }
+    return
+  }
+
+  replaced = entries_in_use()
+  verb = if direction == :back { "undone" } else { "redone" }
+  match await save_update(entries.value, step.outline) {
+    :taken => {
+      @history.take_step(direction, now, replaced)
+      toasts.show("The update was {verb}.")
+    }
+    :refused => toasts.show(
+      "This browser couldn't keep the apps and their pins, so the update wasn't {verb}.",
+      kind: :error,
+    )
+    :outdated =>
+      toasts.show("Another tab has made a change, so the update wasn't {verb}.", kind: :warning)
+  }
 }
 
 // A preview or a promise only holds for the outline that it was worked out from, so nothing is
@@ -275,7 +310,7 @@ fn save(next: Outline) -> Bool {
   if is_saved {
     @outline = next
   } else {
-    @history.clear()
+    @history = Timeline()
     toasts.show("Another tab has changed the outline. Have a look, and try again.", kind: :warning)
   }
 

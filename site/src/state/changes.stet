@@ -110,10 +110,10 @@ pub fn carry_out(change: Change) -> Bool {
 
 pub fn undo() {
   dismiss()
-  catalog.undo_change()
+  catalog.take_step(:back)
 }
 
 pub fn redo() {
   dismiss()
-  catalog.redo_change()
+  catalog.take_step(:forward)
 }

@@ -1,18 +1,23 @@
 import json
-import test_tabs { css, wait }
+import test_tabs { BrowserTab, css, wait }
 import ../rules/outline { Change, PinChanges }
 import ../rules/saved_outline { Pending, SavedOutline }
 import ../rules/tree { Place }
 import ../rules/weeks { last_week, this_week, weekly_outline }
 import ../shop { accept, open_still_tab }
 import ../weekly {
-  appearing, counts, downloads, groups, keep, listed, open_last_week, pins, recounts, review,
-  stored_outline, show_group,
+  appearing, counts, downloads, groups, hand_pin, keep, listed, open_last_week, pins, recounts,
+  review, stored_outline, show_group,
 }
 
 with test_tabs
 
 const music_first = Change.move(3, Place { parent: 0, before: 1 })
+
+fn set_limit(tab: BrowserTab, typed: Str) {
+  tab.type("Most apps on one shelf", typed)
+  tab.press("enter")
+}
 
 test "a kept app is still listed as moved, and the shelves and the findings follow" {
   tab = open_last_week()
@@ -102,8 +107,7 @@ test "an update that the browser can't keep leaves the review open, and can be t
 test "an edit that the browser had no room for isn't lost to an update" {
   tab = open_last_week()
   tab.set_storage_full(true)
-  tab.type("Most apps on one shelf", "50")
-  tab.press("enter")
+  set_limit(tab, "50")
   review(tab, this_week)
   keep(tab, "Cedar")
   accept(tab)
@@ -132,4 +136,82 @@ test "if a tab was closed in the middle of an update, its pins count just if its
   wait(5s)
   expect counts(tab) == if were_saved { "1 3 1 2" } else { "1 4 0 2" }
   expect pins(tab) == if were_saved { "c 3, d 3, e 1" } else { "d 3, e 1" }
+}
+
+fn update_with_choices(tab: BrowserTab) {
+  review(tab, this_week)
+  keep(tab, "Cedar")
+  hand_pin(tab, "Elm", "Hazel")
+  accept(tab)
+}
+
+fn press(tab: BrowserTab, button: Str) {
+  tab.click(button)
+  wait(1s)
+}
+
+test "an update is one step among the outline's edits, and Undo brings back the apps and the pins" {
+  set_time_limit(120s)
+  tab = open_last_week([:pin("f", 1)])
+  other = open_still_tab()
+  last = downloads(tab)
+  update_with_choices(tab)
+  updated = downloads(tab)
+  set_limit(tab, "5")
+  press(tab, "Undo")
+  expect downloads(tab) == updated
+  press(tab, "Undo")
+  expect downloads(tab) == last and tab.is_disabled("Undo")
+  press(tab, "Redo")
+  expect downloads(tab) == updated and counts(other) == "0 4 0 3"
+  press(tab, "Undo")
+  tab.reload()
+  expect downloads(tab) == last and downloads(other) == last
+}
+
+test "if the browser can't keep the old apps, Undo changes nothing, and can be tried again" {
+  set_time_limit(120s)
+  tab = open_last_week()
+  update_with_choices(tab)
+  updated = downloads(tab)
+  tab.set_storage_full(true)
+  press(tab, "Undo")
+  expect tab.has_text(
+    css(".toasts"),
+    "couldn't keep the apps and their pins, so the update wasn't undone",
+  )
+  expect downloads(tab) == updated and downloads(open_still_tab()) == updated
+  expect tab.is_disabled("Redo")
+  tab.set_storage_full(false)
+  press(tab, "Undo")
+  expect counts(tab) == "1 3 1 2" and pins(tab) == "d 3, e 1"
+}
+
+test "once the apps are replaced another way, Undo and Redo stop short of an update" {
+  set_time_limit(240s)
+  tab = open_last_week()
+  set_limit(tab, "4")
+  update_with_choices(tab)
+  set_limit(tab, "5")
+  onward = each("Undo", "Redo")
+  if onward == "Redo" {
+    for _ in 0..3 { press(tab, "Undo") }
+  }
+
+  if each(true, false) {
+    tab.click("Files")
+    tab.click("Use the sample apps")
+    tab.click("Use the sample")
+    tab.click("Close")
+  } else {
+    other = open_still_tab()
+    review(other, "id,name,tags\nz,Zelkova,")
+    accept(other)
+  }
+
+  source = tab.texts(css(".source"))
+  expect source != ["7 apps"]
+  press(tab, onward)
+  expect tab.value("Most apps on one shelf") == "4" and tab.is_disabled(onward)
+  expect tab.texts(css(".source")) == source
 }

@@ -36,7 +36,7 @@ pub view TopBar() {
     <button
       class="ghost"
       aria-label="Files"
-      disabled={catalog.is_loading}
+      disabled={catalog.is_loading or catalog.is_updating}
       on.click={@shows_files = true}
     >
       <Icon name={icons.folder_open}/><span class="wide-only">"Files"</span>
