@@ -216,6 +216,7 @@ fn save_update(entries: List<Entry>, next: Outline) -> Outcome {
 
   @saved_outline.read_again()
   if @saved_outline.value.outline.value != shown { return :outdated }
+  if @saved_outline.value.pending is some(abandoned) { withdraw_pending(copy abandoned.file_name) }
   name = page.uuid()
   pending = Pending { file_name: name, changes: PinChanges.between(shown, next) }
   is_saved = (next == shown or save_pending(pending)) and await write_entries(entries, name)

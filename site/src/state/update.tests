@@ -136,6 +136,7 @@ test "if a tab was closed in the middle of an update, its pins count just if its
   wait(5s)
   expect counts(tab) == if were_saved { "1 3 1 2" } else { "1 4 0 2" }
   expect pins(tab) == if were_saved { "c 3, d 3, e 1" } else { "d 3, e 1" }
+  expect tab.stored(:unsent, "outline") == stored_outline(tab).map(it => json.encode(it))
 }
 
 fn update_with_choices(tab: BrowserTab) {
