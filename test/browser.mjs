@@ -100,6 +100,18 @@ class Tab {
     }
   }
 
+  // Clicks the control whose text or label begins with this.
+  async click(label) {
+    await this.until(label => {
+      const control = [...document.querySelectorAll("button:enabled, input")]
+        .findLast(it => (it.ariaLabel ?? it.textContent.trim()).startsWith(label))
+      control?.click()
+      return !!control
+    }, label)
+  }
+
+  shows(text) { return this.until(text => document.body.innerText.includes(text), text) }
+
   // Opens a file, and accepts its review if it has one.
   async openFile(extension, text) {
     await this.chooseFile(extension, text)
@@ -107,7 +119,7 @@ class Tab {
   }
 
   async accept() {
-    await this.run(() => document.querySelector(".review .primary").click())
+    await this.click("Accept")
     await this.until(() => {
       const refusal = document.querySelector(".review .alert.danger")
       if (refusal) throw new Error(refusal.innerText)
@@ -119,7 +131,12 @@ class Tab {
   async chooseFile(extension, text) {
     const file = path.join(fs.mkdtempSync(`${folder}/file-`), `mine.${extension}`)
     fs.writeFileSync(file, text)
-    await this.run(() => document.querySelector("[aria-label=Files]").click())
+
+    // Until there's been a real press, the page withdraws any question that it asks.
+    for (const type of ["mousePressed", "mouseReleased"]) {
+      await this.send("Input.dispatchMouseEvent", { type, x: 2, y: 2, button: "left", clickCount: 1 })
+    }
+    await this.click("Files")
     await this.until(() => !!document.querySelector(".files"))
     const { result } = await this.send("Runtime.evaluate", {
       expression: `document.querySelector("input[accept*=${extension}]")`,

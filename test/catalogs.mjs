@@ -15,11 +15,11 @@ function description(length, random) {
   return `${text.slice(0, length - 1)}.`
 }
 
-export function appsFile(count, length) {
+export function appsFile(count, length, tag) {
   const seeds = randomFrom(1)
   const rows = Array.from({ length: count }, (_, at) => {
     const random = randomFrom(Math.ceil(seeds() * 1e9))
-    return `App ${at},${description(length, random)},t${at % 7}`
+    return `App ${at},${description(length, random)},${tag ?? `t${at % 7}`}`
   })
   return ["name,description,tags", ...rows].join("\n")
 }
@@ -37,3 +37,14 @@ export function outlineFile(topCount) {
   }))
   return JSON.stringify({ tree: { categories, next_id: 176 } })
 }
+
+export const gamesAndMusic = JSON.stringify({
+  tree: {
+    categories: [
+      { id: 1, parent: 0, name: "Games", condition: { all_of: [{ tag: "game" }] } },
+      { id: 2, parent: 1, name: "Chess", condition: { all_of: [{ word: "chess" }] } },
+      { id: 3, parent: 0, name: "Music", condition: { all_of: [{ tag: "audio" }] } },
+    ],
+    next_id: 4,
+  },
+})
