@@ -6,6 +6,7 @@ import ../rules/explanations { Level, Verdict, explain }
 import ../rules/names { full_name, reading_order, shelf_name }
 import ../state/catalog
 import ../state/selection
+import ./description { Description }
 import ./marks { CloseButton, Panel, ShelfLink, Swatch }
 
 // A longer run of refusals is folded away.
@@ -17,7 +18,7 @@ pub view AppPanel(app: App) {
 
   <Panel title={app.name}>
     view actions() { <CloseButton on.close={selection.go_back()}/> }
-    <p>{app.description}</p>
+    <Description text={app.description}/>
     <p class="terms">
       for tag in app.tags { <span class="term">"#{tag}"</span> }
     </p>

@@ -3,5 +3,5 @@
 .total { margin-inline-start: auto }
 .rows { min-height: 0; overflow: auto }
 .app-name { display: inline-flex; align-items: center; gap: 6px; font-weight: 600 }
-.description { display: block; font-weight: 400 }
+.about { font-size: 0.9em; font-weight: 400 }
 .rows :global(th:first-child) { width: 52% }

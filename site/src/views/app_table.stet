@@ -6,6 +6,7 @@ import ../rules/categories { Id, root }
 import ../rules/names { branch_name, shelf_name }
 import ../state/catalog
 import ../state/selection
+import ./description { Description }
 
 data Listing { id: Text, name: Text, description: Text, tags: Text, shelf: Text, is_pinned: Bool }
 Listing is fields.Fields
@@ -76,5 +77,5 @@ view NameCell(row: Listing) {
     {row.name}
     if row.is_pinned { <Icon name={icons.pin} aria-label="Pinned"/> }
   </button>
-  <small class="muted description">{row.description}</small>
+  <div class="muted about"><Description text={row.description}/></div>
 }
