@@ -5,7 +5,7 @@ import ./shelving { Shelving }
 
 const gap = 12.0
 const headroom = 14.0
-const label_height = 24.0
+const label_height = 36.0
 
 // A shelf gets another column once its pile would be taller than this many dots.
 const tallest_pile = 13

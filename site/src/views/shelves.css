@@ -10,13 +10,14 @@
 
 .plank {
   --edge: oklch(52% 0.1 var(--hue));
-  display: flex;
+  display: grid;
+  grid-template: 18px 14px / minmax(0, 1fr) auto;
   align-items: center;
-  gap: 4px;
-  height: 24px;
+  gap: 0 4px;
+  height: 36px;
   min-height: 0;
   margin-top: 1px;
-  padding: 0 2px;
+  padding: 1px 2px;
   border-top: 2px solid var(--edge);
   border-radius: 0 0 5px 5px;
   font-size: 12px;
@@ -24,9 +25,11 @@
 .plank.gray { --edge: oklch(52% 0 0) }
 .plank:hover { background: var(--secondary) }
 .plank[aria-pressed="true"] { background: var(--edge); color: white }
-.plank[aria-pressed="true"] .count { color: inherit }
+.plank[aria-pressed="true"] :is(.count, .top) { color: inherit }
 
-.name { flex: 1; overflow: hidden; text-align: start; text-overflow: ellipsis; white-space: nowrap }
+.name, .top { overflow: hidden; text-align: start; text-overflow: ellipsis; white-space: nowrap }
+.is-top .name { font-weight: 700 }
+.top { grid-column: 1 / -1; color: var(--muted-foreground); font-size: 11px; line-height: 14px }
 .count { color: var(--muted-foreground); font-variant-numeric: tabular-nums }
 .count.over { color: var(--warning); font-weight: 700 }
 

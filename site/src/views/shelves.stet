@@ -2,7 +2,7 @@
 import browser
 import ../rules/bookcase { Bookcase, Plank, Point }
 import ../rules/categories { Id }
-import ../rules/names { full_name, reading_order, short_name }
+import ../rules/names { full_name, lineage, reading_order, short_name }
 import ../state/catalog
 import ../state/changes
 import ../state/selection
@@ -139,6 +139,7 @@ view Label(plank: Plank, pitch: F64) {
   live delta = changes.next_shelving.count(@shelf) - @count
   live hue = changes.hue(@shelf)
   live limit = catalog.outline.shelf_limit
+  live top = lineage(changes.tree_with_additions, @shelf).first() else @shelf
 
   if @count > @limit {
     <div
@@ -152,6 +153,7 @@ view Label(plank: Plank, pitch: F64) {
     id="plank-{@shelf}"
     class="plain plank"
     class.gray={@hue is none}
+    class.is-top={@top == @shelf}
     style.--hue={@hue else 0}
     style.left="{plank.left}px"
     style.top="{plank.base}px"
@@ -165,6 +167,9 @@ view Label(plank: Plank, pitch: F64) {
       <span class="count" class.over={@count > @limit}>{@count.with_commas()}</span>
     } else {
       <Delta amount={@delta}/>
+    }
+    if @top != @shelf {
+      <span class="top">"in {short_name(changes.tree_with_additions, @top)}"</span>
     }
   </button>
 }

@@ -1,12 +1,16 @@
+import json
 import test_tabs { BrowserTab, css, open_tab, wait }
-import ../shop { open_app, open_shop }
+import ../rules/conditions { Condition }
+import ../rules/tree { Place }
+import ../shop { open_app, open_shop, shop_outline }
 
 with test_tabs
 
 // The middle of a place in a shelf's bottom row, on the canvas.
 fn place_on(tab: BrowserTab, shelf_name: Str, slot: Int) -> (F64, F64) {
   canvas = tab.bounding_box(css("canvas"))
-  plank = tab.bounding_box(css(".plank", showing: shelf_name))
+  at = tab.texts(css(".plank .name")).find(shelf_name) else panic("it's shown")
+  plank = tab.bounding_boxes(css(".plank"))[at]
   pitch = 14.0
   margin = plank.width % pitch / 2.0
   (plank.x - canvas.x + margin + (F64(slot) + 0.5) * pitch, plank.y - canvas.y - 1.0 - pitch / 2.0)
@@ -30,6 +34,22 @@ test "each shelf shows a dot for each app whose home it is" {
   expect tab.texts(css(".plank .count")) == ["2", "1", "3", "1", "2", "0"]
   expect tab.texts(css(".plank .name")).map(name => pile_on(tab, name))
     == ["oo..", "o...", "ooo.", "o...", "oo..", "...."]
+}
+
+test "a shelf names its top category, however deep it is, and follows a move" {
+  tab = open_shop([:add(3, "Openings", Condition.tagged("opening"))])
+  expect tab.texts(css(".plank")) == [
+    "Unsorted 2",
+    "Games 1",
+    "Board 3 in Games",
+    "Chess 1 in Games",
+    "Openings 0 in Games",
+    "Audio 2",
+    "Podcasts 0",
+  ]
+  tab.store(:unsent, "outline", json.encode(shop_outline([:move(2, Place { parent: 4 })])))
+  wait(1s)
+  expect tab.texts(css(".plank", showing: "Board")) == ["Board 0 in Audio"]
 }
 
 test "only a shelf that's over the limit is marked" {

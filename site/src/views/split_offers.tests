@@ -61,7 +61,7 @@ test "resting on a suggestion previews it, and leaving it doesn't make it" {
   tab.click(row(2))
   tab.click("Suggest a split")
   tab.hover(css(first_offer))
-  expect tab.texts(css(".plank", showing: "Ads")) == ["Ads +1"]
+  expect tab.texts(css(".plank", showing: "Ads")) == ["Ads +1 in Games"]
   tab.hover(css("h1"))
   expect tab.count(css(".delta")) == 0 and outline_rows(tab) == shop_rows
 }
@@ -102,7 +102,7 @@ test "a suggestion isn't still previewed once another tab has accepted it" {
     :split(2, ["ads"]),
   ])))
   wait(1s)
-  expect tab.texts(css(".plank", showing: "Ads")) == ["Ads 1"]
+  expect tab.texts(css(".plank", showing: "Ads")) == ["Ads 1 in Games"]
 }
 
 fn accepting_leaves_no_findings(tab: BrowserTab, offer: Str) -> Bool {
