@@ -82,7 +82,7 @@ pub view DragPanel(held: Drag) {
 
 // Follows the pointer with the gist of the preview, which is all that there's room for on a phone.
 pub view DragCard(held: Drag, x: F64, y: F64) {
-  <div class="drag-card" style.left="{x}px" style.top="{y}px" aria-hidden="true">
+  <div class="drag-card" style.--x="{x}px" style.top="{y}px" aria-hidden="true">
     <strong>
       <Swatch shelf={held.id}/>
       {shelf_name(catalog.tree, held.id)} if changes.preview is some(preview) {

@@ -18,6 +18,9 @@ import ./move_panel { DragCard, Direction, step }
 import ./rows { id_of, place_of, rows_of }
 
 pub view OutlinePane() {
+  // Where the rows end, which is as near as a dragged card may come, or it would cover the counts.
+  var right_edge = 0.0
+
   live content = rows_of(catalog.tree)
   live selected: Text? = selection.shelf.map(id => "{id}")
   live rows = tree_view.tree(
@@ -36,6 +39,7 @@ pub view OutlinePane() {
 
   fn lift(id: Id) {
     @drag.capture_in(scroller())
+    @right_edge = scroller().get_bounding_client_rect().right
     changes.lift(id)
   }
 
@@ -104,7 +108,7 @@ pub view OutlinePane() {
       }
     </tree_view.Rows>
     if changes.drag is some(held) {
-      <DragCard held={held} x={@drag.pointer.x} y={@drag.pointer.y}/>
+      <DragCard held={held} x={max(@drag.pointer.x, @right_edge)} y={@drag.pointer.y}/>
     }
   </section>
 }

@@ -1,4 +1,5 @@
-import test_tabs { BrowserTab, css, open_tab, wait }
+import test_tabs { BrowserTab, css, open_tab, role, wait }
+import ../rules/conditions { Condition }
 import ../shop { open_shop, outline_rows, row, shop_rows }
 
 with test_tabs
@@ -33,6 +34,28 @@ test "a drag previews each place that it passes, and the drop does what was show
   tab.pointer_up()
   expect outline_rows(tab) == "All apps 9, Games 5, Board 3, Audio 2, Chess 0, Podcasts 0"
   expect tab.count(css(".drag-card, .delta")) == 0
+}
+
+test "the dragged card covers none of the outline's counts, and stays on the screen" {
+  set_time_limit(120s)
+  tab = open_shop([
+    :redefine(
+      2,
+      "Board games, card games and other pastimes for the table",
+      Condition.tagged("board"),
+    ),
+  ])
+  width = each(1440, 900, 360)
+  tab.resize(width, 900)
+  if width == 360 { tab.click(role(:tab, "Outline")) }
+  hold(tab, 3, 2, top)
+  for x in [20.0, 120.0, 270.0] {
+    tab.point_at(row(2), x, top)
+    card = tab.bounding_box(css(".drag-card"))
+    figures = tab.bounding_boxes(css(".outline-row .count, .outline-row .delta"))
+    expect figures.size == 8 and not figures.any(it => it.overlaps(card))
+    expect 0.0 <= card.x and card.x + card.width <= F64(width)
+  }
 }
 
 test "a drag counts the apps in the dragged category's whole branch" {
