@@ -20,6 +20,9 @@ import ./views/top_bar { TopBar }
 // control has to go through `Outline.after`, whose claims say what its change may do.
 claim never uses catalog.replace_outline except [catalog.apply, files_dialog.start_over_with]
 
+// Only a review changes the apps and the pins together, and only Undo and Redo take that back.
+claim never uses catalog.accept_update except [update.accept]
+
 const stacked = [
   Pane { label: "Catalog", least: 120 },
   Pane { label: "Details", size: 300, least: 48 },

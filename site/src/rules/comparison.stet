@@ -17,13 +17,68 @@ pub type Fate = arrived | gone | moved(to: Id, turn: Turn) | edited(Edits) | unc
 // `home` is where the app lives now, or where it would land if it has just arrived.
 pub data Report { name: Text, home: Id, fate: Fate }
 
+// The groups of an app that's in both catalogs, as README.md defines them.
+pub spec fn is_report_on(before: App, after: App, outline: Outline, report: Report) -> Bool {
+  stays = outline.home_of(before) == outline.home_of(after)
+  edits = Edits {
+    name: before.name != after.name,
+    description: before.description != after.description,
+    tags: before.tags.any(tag => not after.tags.has(tag))
+      or after.tags.any(tag => not before.tags.has(tag)),
+  }
+
+  report.home == outline.home_of(before) and match report.fate {
+    :arrived | :gone => false
+    :moved(to, _) => not stays and to == outline.home_of(after)
+    :edited(told) => stays and told == edits and edits != Edits {}
+    :unchanged => stays and edits == Edits {}
+  }
+}
+
+pub spec fn is_listed(id: Str, apps: [App]) -> Bool { apps.any(app => app.id == id) }
+
+pub spec fn is_true_of(
+  id: Str,
+  report: Report,
+  outline: Outline,
+  current: [App],
+  opened: [App],
+) -> Bool {
+  match report.fate {
+    :arrived => not is_listed(id, current)
+      and opened.any(app => app.id == id and report.home == outline.home_of(app))
+    :gone => not is_listed(id, opened)
+      and current.any(app => app.id == id and report.home == outline.home_of(app))
+    else => any before in current {
+      any after in opened {
+        before.id == id and after.id == id and is_report_on(before, after, outline, report)
+      }
+    }
+  }
+}
+
 // A report on every app of either catalog, by its id. Those of the file come first, in its order.
 pub fn compare(outline: Outline, current: [App], opened: [App]) -> Map<Text, Report> {
+  claim every id: Text {
+    result.has(id) == (is_listed(id, current) or is_listed(id, opened))
+  }
+
+  claim every _, report in result { outline.tree.has(report.home) }
+  claim every id, report in result { is_true_of(id, report, outline, current, opened) }
+
   var positions = Map<Text, Size>()
-  for position, app in current { positions[app.id] = position }
+  for position, app in current {
+    invariant every id: Text { positions.has(id) == is_listed(id, current[..position]) }
+    invariant every id, found in positions { current.get(found)?.id == id }
+
+    positions[app.id] = position
+  }
 
   var reports = Map<Text, Report>()
-  for app in opened {
+  for at, app in opened {
+    invariant every id: Text { reports.has(id) == is_listed(id, opened[..at]) }
+    invariant every id, report in reports { is_true_of(id, report, outline, current, opened) }
+
     reports[app.id] = if positions.get(app.id) is some(position) {
       report_on(outline, current[position], app)
     } else {
@@ -31,7 +86,13 @@ pub fn compare(outline: Outline, current: [App], opened: [App]) -> Map<Text, Rep
     }
   }
 
-  for app in current {
+  for at, app in current {
+    invariant every id: Text {
+      reports.has(id) == (is_listed(id, opened) or is_listed(id, current[..at]))
+    }
+
+    invariant every id, report in reports { is_true_of(id, report, outline, current, opened) }
+
     if not reports.has(app.id) {
       reports[app.id] = Report { name: app.name, home: outline.home_of(app), fate: :gone }
     }
@@ -41,6 +102,8 @@ pub fn compare(outline: Outline, current: [App], opened: [App]) -> Map<Text, Rep
 }
 
 fn report_on(outline: Outline, before: App, after: App) -> Report {
+  claim is_report_on(before, after, outline, result)
+
   (home, next_home) = (outline.home_of(before), outline.home_of(after))
   edits = Edits {
     name: before.name != after.name,

@@ -160,6 +160,12 @@ pub data PinChanges { made: Map<Text, Id> = Map(), removed: Set<Text> = Set() }
 pub PinChanges is Json
 
 pub fn PinChanges.between(before: Outline, after: Outline) -> PinChanges {
+  claim if identical(before.tree, after.tree) {
+    every app_id: Text {
+      before.with_pins(result).pins.get(app_id) == after.pins.get(app_id)
+    }
+  }
+
   PinChanges {
     made: after.pins.filter((app_id, shelf) => before.pins.get(app_id) != shelf),
     removed: Set.of(before.pins.keys().filter(app_id => not after.pins.has(app_id))),
@@ -168,9 +174,32 @@ pub fn PinChanges.between(before: Outline, after: Outline) -> PinChanges {
 
 // No pin is made in a category that's missing, as one is if another tab has just deleted it.
 pub fn Outline.with_pins(self, changes: PinChanges) -> Outline {
+  claim identical(result.tree, @tree) and result.shelf_limit == @shelf_limit
+  claim every app_id: Text {
+    result.pins.get(app_id)
+      == if changes.made.get(app_id) is some(shelf) and @tree.has(shelf) {
+        some(shelf)
+      } else if changes.removed.has(app_id) {
+        none
+      } else {
+        @pins.get(app_id)
+      }
+  }
+
   var next = copy self
-  for app_id in changes.removed { _ = next.pins.swap_remove(app_id) }
+  next.pins.retain((app_id, _) => not changes.removed.has(app_id))
+  spec kept = next.pins
   for app_id, shelf in changes.made {
+    invariant identical(next.tree, @tree) and next.shelf_limit == @shelf_limit
+    invariant every other: Text {
+      next.pins.get(other)
+        == if changes.made.get(other) is some(made) and @tree.has(made) and not _rest.has(other) {
+          some(made)
+        } else {
+          kept.get(other)
+        }
+    }
+
     if @tree.has(shelf) { next.pins[app_id] = shelf }
   }
 

@@ -27,6 +27,12 @@ pub fn SavedOutline.waits_for(self, file_name: Str) -> Bool { @pending?.file_nam
 
 // Makes the pending changes, if this is the file that they were waiting for.
 pub fn SavedOutline.settle(edit self, file_name: Str) {
+  claim if (old self).pending is some(pending) and pending.file_name == file_name {
+    @pending is none and @outline.value == (old self).outline.value.with_pins(pending.changes)
+  } else {
+    identical(self, old self)
+  }
+
   if @pending is some(pending) and pending.file_name == file_name {
     self = SavedOutline(@outline.value.with_pins(pending.changes))
   }

@@ -102,21 +102,24 @@ action load_entries() {
 }
 
 task follow_outline {
-  restart on @saved_outline.value
+  restart on @saved_outline.value, @file_name
 
   await until @is_at_rest
   take_up_outline()
-}
 
-// Pins are left pending if a tab is closed just as its update is saved.
-fn take_up_outline() {
+  // Pins are left pending if a tab is closed just as its update is saved.
   name = copy @file_name
   if @saved_outline.value.waits_for(name) { @saved_outline.change(saved => saved.settle(name)) }
-  if @saved_outline.value.outline.value == @outline { return }
+}
+
+fn take_up_outline() {
+  var saved = copy @saved_outline.value
+  saved.settle(@file_name)
+  if saved.outline.value == @outline { return }
 
   // Undo mustn't erase what was done in another tab.
   @history = Timeline()
-  @outline = @saved_outline.value.outline.value
+  @outline = saved.outline.value
 }
 
 // The entries, and the name of their file if they're in one.
