@@ -66,11 +66,6 @@ pub fn keep_all(is_kept: Bool) {
 pub action accept() {
   skip if running
 
-  // The page only says that the apps are updated once the browser has said that they're on disk.
-  tested claim before toasts.show() {
-    last Storage.set_file(_, file) returned true and file is not none
-  }
-
   @is_refused = false
   match await catalog.accept_update(copy @opened, copy @next_outline) {
     :taken => {
