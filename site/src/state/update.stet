@@ -13,8 +13,8 @@ var opened = List<App>()
 // The choices so far, by the apps' ids.
 var wanted = Map<Text, Choice>()
 
-// Whether the outline or the apps have changed since the review began.
-pub var is_reworked = false
+// How often the outline or the apps have changed since the review began.
+pub var reworkings = 0
 
 // Whether the browser wouldn't keep the update when it was last accepted.
 pub var is_refused = false
@@ -32,7 +32,7 @@ pub live forecast = Forecast(catalog.outline, catalog.answers, @next_outline, @a
 task follow_changes {
   restart on catalog.outline, catalog.apps
 
-  @is_reworked = @is_open
+  @reworkings += 1
 
   // A choice that no longer applies doesn't come back with a later change.
   @wanted = @review.choices
@@ -41,7 +41,7 @@ task follow_changes {
 pub fn begin(take apps: List<App>) {
   @opened = apps
   @wanted = Map()
-  @is_reworked = false
+  @reworkings = 0
   @is_refused = false
 }
 
@@ -73,6 +73,7 @@ pub action accept() {
       @opened = []
     }
     :refused => @is_refused = true
-    :outdated => @is_reworked = true
+    :outdated =>
+      toasts.show("Another tab has made a change. Have a look, and accept again.", kind: :warning)
   }
 }

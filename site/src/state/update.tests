@@ -67,6 +67,7 @@ test "when another tab changes the outline, only the choices that still apply ar
     wait(1s)
     show_group(tab, "Moved")
     expect not tab.is_checked("Keep Cedar where it is")
+    expect tab.has_text(css(".review .alert"), "That has happened 2 times.")
   }
 }
 
@@ -75,6 +76,7 @@ test "a review isn't accepted over an outline that it hasn't shown" {
   review(tab, this_week)
   tab.store(:unsent, "outline", json.encode(weekly_outline([music_first])), is_heard: false)
   accept(tab)
+  expect tab.is_visible("Another tab has made a change. Have a look, and accept again.")
   expect tab.has_text(css(".review .alert"), "have changed")
   expect groups(tab) == "New 2, Gone 2, Moved 1, Edited 2, Unchanged 2"
   accept(tab)

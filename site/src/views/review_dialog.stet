@@ -28,9 +28,10 @@ pub view ReviewDialog() {
       <h2>"Review the update"</h2>
       if @has_changes { <p class="muted">"Nothing changes until you accept it."</p> }
     </header>
-    if update.is_reworked {
+    if update.reworkings > 0 {
       <p class="alert warning" role="status">
         "The outline or the apps have changed, so this review has been worked out again."
+        if update.reworkings > 1 { " That has happened {update.reworkings} times." }
       </p>
     }
     if @has_changes {
