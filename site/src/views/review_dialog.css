@@ -3,6 +3,7 @@
 .review.has-changes { width: min(72rem, 100% - 2rem); height: min(46rem, 100% - 2rem); max-height: none }
 .review :is(h2, h3, p), .review > :is(header, footer) { margin: 0 }
 .review > header { display: flex; flex-wrap: wrap; align-items: baseline; gap: 0 16px }
+.review h2 { outline: none }
 .review > footer { display: flex; justify-content: end; gap: 8px }
 
 .review-body { display: grid; flex: 1; grid-template: minmax(0, 1fr) / 17rem minmax(0, 1fr); gap: 20px; min-height: 0 }

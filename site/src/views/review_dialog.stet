@@ -25,7 +25,7 @@ pub view ReviewDialog() {
     on.close={update.cancel()}
   >
     <header>
-      <h2>"Review the update"</h2>
+      <h2 tabindex="-1" autofocus>"Review the update"</h2>
       if @has_changes { <p class="muted">"Nothing changes until you accept it."</p> }
     </header>
     if update.reworkings > 0 {
