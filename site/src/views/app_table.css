@@ -3,5 +3,8 @@
 .total { margin-inline-start: auto }
 .rows { min-height: 0; overflow: auto }
 .app-name { display: inline-flex; align-items: center; gap: 6px; font-weight: 600 }
-.about { font-size: 0.9em; font-weight: 400 }
 .rows :global(th:first-child) { width: 52% }
+
+/* A click on a description goes through to the link that covers its row. */
+.about { font-size: 0.9em; font-weight: 400; pointer-events: none }
+.about :global(button) { pointer-events: auto }

@@ -16,7 +16,7 @@ pub view Description(text: Str) {
     @is_cut = true
   }
 
-  <div class="description">
+  <div class="description" class.is-cut={@is_cut and not @is_open}>
     // Another text may have the same height when it's folded, so it's measured afresh.
     <div key={text} class="text" class.folded={not @is_open} on.mount={measure(element)}>
       {text}

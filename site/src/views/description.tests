@@ -41,11 +41,18 @@ test "a long description is folded, so an app's path and pin show without scroll
   expect tab.is_visible("Solve mazes") and not tab.is_visible("Read all")
 }
 
-test "the List folds a long description too, and unfolding it doesn't choose the app" {
+test "the List folds a long description too, and its text, but not its button, chooses the app" {
   tab = open_with_long_alder()
   tab.click("List")
   wait(1s)
   expect lines_of(tab, "table") < 4.0 and tab.count(css(".description button")) == 1
+
+  // This is in the description, two lines under the name.
+  tab.point_at(css(".app-name", showing: "Alder"), 20.0, 45.0)
+  tab.pointer_down()
+  tab.pointer_up()
+  expect tab.texts(css(".panel h2")) == ["Alder"]
+  tab.click("Close")
   tab.click("Read all")
   expect lines_of(tab, "table") > 30.0 and tab.texts(css(".panel h2")) == ["Findings"]
 }
