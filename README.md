@@ -2,7 +2,8 @@
 
 A web page for the volunteers behind an app catalog. Give each category a condition on tags and
 description words, and the apps file themselves. Every app is a dot on a shelf, so you can watch them
-move. It runs in the browser with no server, and saves your work there.
+move. Each shelf names its top category, or is in bold if it's at the top. It runs in the browser with
+no server, and saves your work there.
 
     stet run --watch    # serves it at http://127.0.0.1:8080
     stet test --scripts # runs the tests, which need Node 22.15 or later and Chromium
@@ -18,7 +19,8 @@ The first visit has 3,000 made-up apps, and an outline with some mistakes to men
   Escape cancels. Its Move button, or Alt, Shift and an arrow, do the same a step at a time.
 - **Open a finding.** A starved category shows which earlier siblings take its apps. A crowded shelf
   suggests splits, and × leaves a tag out of them.
-- **Click a dot, or find an app,** to read the path that it took, and to pin it to any shelf.
+- **Click a dot, or find an app,** to read the path that it took, and to pin it to any shelf. A long
+  description is folded to three lines, there and in the List, and Read all unfolds it.
 - **Edit or add a category** with the terms that an app needs all of, any of and none of.
 - **Files** opens your own apps from CSV, downloads them with their categories, and passes an outline
   to another volunteer. Undo takes back any change to the outline.
@@ -48,9 +50,9 @@ The first visit has 3,000 made-up apps, and an outline with some mistakes to men
 - No suggested split adds a category that would be starved, by old siblings or by others of the split.
   If each tag that divides a shelf would be starved, nothing is offered, and the page says why.
 - Apps load a moment after the page, which says so, and shows no others meanwhile. Once it says that a
-  file's apps are sorted, they're on disk, and outlast a crash. A file that the browser can't keep is
-  refused, and the apps that were there stay. If the saved apps can't be read, the sample is shown,
-  with a warning.
+  file's apps are sorted or updated, they're on disk, and outlast a crash. A file that the browser
+  can't keep is refused, and the apps that were there stay. If the saved apps can't be read, the sample
+  is shown, with a warning.
 - Apps that an older version of the page saved are used until others, or the sample, are chosen.
 - Tabs share one outline. A change is refused if another tab has saved one that this tab hasn't shown
   yet, and another tab's change ends this one's Undo history.
@@ -84,7 +86,14 @@ The first visit has 3,000 made-up apps, and an outline with some mistakes to men
 - "ß" isn't "ss", and "İ" isn't "i", so "FUSSBALL" doesn't match "Fußball". Typing "ß" or "ss" offers both.
 - Text without spaces, such as Chinese, Japanese or Thai, is one word per phrase, so sort it by tags.
 - Two tabs that save the outline within a few milliseconds may lose one change, with no warning.
-- If the browser's 5 MB for text is full, another open tab only shows new apps after a reload.
+- If the browser's 5 MB for text is full, an update that changes pins is refused, and another open tab
+  only shows new apps after a reload.
+- If two tabs accept updates at nearly the same moment, both may be taken, one after the other, though
+  the second was reviewed without the first. After a tab is closed in the middle of an update, the next
+  one waits five seconds for it.
+- An update's pins go to disk just ahead of its apps, but the browser doesn't say when they're there.
+  That they outlast a crash relies on its writing them first, as Chromium did in every test.
+- Undo keeps each replaced catalog in memory, until the page is left.
 - Once apps have been opened here, or the sample chosen, any that an older version saves are ignored.
 
 ## The rules, and how they're checked
@@ -99,7 +108,7 @@ return, so it doesn't rule out a panic or running out of memory.
   ignoring case and whether an app has a term are only tested.
 - **A pinned app stays put** through adding, editing, moving, splitting and deleting categories. Of
   the outline's edits, only pinning or unpinning that app moves it (`Outline.after`). Undo, Redo,
-  another tab and opening an outline bring their own pins.
+  another tab and opening an outline bring their own pins, and an update's rules are below.
 - **An edit does what it says, and nothing else.** Adding and splitting put new categories last,
   editing sets the name and the condition, a move lands at its place, and deleting takes just that
   branch. The other siblings keep their order, and no other pin changes, nor the limit
@@ -132,23 +141,38 @@ return, so it doesn't rule out a panic or running out of memory.
   That the page asks about the right branch is only tested.
 - **Answers that are worked out ahead, to keep a drag quick, are those that the conditions give**
   (`Answers`). That a drag is no slower with longer descriptions is only tested.
+- **Every app of either catalog is in exactly one of a review's groups,** and it's the one defined
+  above, with the right shelves and edited parts (`compare`, `Review.members`). The reason for a move
+  and the lists' order are only tested.
+- **The outline that a review hands over gives each app the home that was worked out for it**
+  (`review_is_kept`). A forecast lists every shelf whose count would change, with both counts, and just
+  the findings that would appear or clear (`Forecast.new`). That the page shows these, and saves that
+  outline with those apps, is only tested.
+- **A pinned or kept app stays put through an update, and no pin changes except by a choice.** Each
+  choice does just what it says, and no app is handed two pins (`review_is_kept`, `Review`,
+  `Review.next_outline`). A choice is left out only if it doesn't apply, or if its new app has been
+  handed another pin (`Review.new`).
+- **Pins that are saved ahead of an update count only with its own file of apps,** and are then just
+  the pins that it wanted (`SavedOutline.settle`, `PinChanges.between`). That an update or its Undo is
+  whole or absent also depends on the order of the browser's writes, and is only tested.
 
 It's also proved that **the page only says that apps are sorted after the browser has said that a file
-is on disk** (`open_apps`). That the file has all of them, and that a refusal keeps the old apps, is
-only tested.
+is on disk** (`open_apps`). That the file has all of them, that a refusal keeps the old apps, and that
+the same goes for an accepted update, is only tested.
 
 The compiler checks that only the Files dialog calls `replace_outline` without going through
-`Outline.after` (app.stet).
+`Outline.after`, and that only a review's Accept calls `accept_update` (app.stet).
 
 Some rules are **checked at run time.** An outline from a file or from storage is checked for cycles,
 orphans and pins to missing categories as it's read, and a file of apps for repeated ids. Each save
 checks that no other tab has changed the outline, apart from in the last few milliseconds.
 
 The rest is **only tested**: the files, Undo, two tabs at once, which edit each control makes, and all
-that the page draws. Generated tests compare routes, runs of edits and findings with slow, plain
-versions. Page tests read back the figures, bars and dots of a catalog that was sorted by hand. The
-scripts in test/ give the built page 3,000 descriptions of 4,000 characters, and then kill the browser,
-watch the page load and time a drag.
+that the page draws. Generated tests compare routes, runs of edits, findings, the reasons for moves and
+Undo's steps with slow, plain versions. Page tests read back the figures, bars and dots of a catalog
+that was sorted by hand. The scripts in test/ give the built page 3,000 descriptions of 4,000
+characters, and then review an update, kill the browser, watch the page load and time a drag. One
+refuses or stalls each of an update's writes, and watches every tab for half of it.
 
 ## The code
 
@@ -156,9 +180,11 @@ site/src/rules has plain functions and their claims, with the longer lemmas in i
 has the vars, views has the page, and sample has the made-up catalog. Each file's tests are beside it.
 
 The page uses Stet's look, tree_view, data_table, panes, undo, uploads, icons and widgets. It leaves
-three parts that nearly fit:
+four parts that nearly fit:
 
 - tree_view's `Movable` and `Sortable` only report a move at the drop, and a preview needs each place
   on the way. So the outline is built from their pieces: the tree's rows, `dragging` and `move_by`.
 - `filters` compares single values in a typed language. Volunteers here pick from lists of tags and
   words, which is `MultiSelect`'s job, and the proofs need to see inside a condition.
+- `diff_view` marks the changed words of a document. A review only says which of an app's parts
+  changed, in one row of a list that may have 3,000.
