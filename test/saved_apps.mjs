@@ -30,12 +30,20 @@ assert.deepEqual(await tab.run(() => [...states]), [
   "3,000 apps, with controls",
 ])
 
+// If the other tab's update lands first, this one's review is worked out again, and has to be
+// accepted again.
+async function update(inTab, count) {
+  await inTab.chooseFile("csv", appsFile(count, 100))
+  await inTab.click("Accept")
+  await inTab.until(() => {
+    document.querySelector(".review:has(.alert.warning) .primary")?.click()
+    return !document.querySelector(".review")
+  })
+}
+
 const other = await browser.openTab()
 for (const count of [10, 20, 30]) {
-  await Promise.all([
-    tab.openFile("csv", appsFile(count, 100)),
-    other.openFile("csv", appsFile(count + 1, 100)),
-  ])
+  await Promise.all([update(tab, count), update(other, count + 1)])
   const kept = await (await browser.openTab()).run(source)
   assert([`${count} apps`, `${count + 1} apps`].includes(kept), kept)
   for (const each of [tab, other]) {
