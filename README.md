@@ -89,8 +89,8 @@ The first visit has 3,000 made-up apps, and an outline with some mistakes to men
 - If the browser's 5 MB for text is full, an update that changes pins is refused, and another open tab
   only shows new apps after a reload.
 - If two tabs accept updates at nearly the same moment, both may be taken, one after the other, though
-  the second was reviewed without the first. After a tab is closed in the middle of an update, the next
-  one waits five seconds for it.
+  the second was reviewed without the first. Both tabs then show the second. After a tab is closed in
+  the middle of an update, the next one waits five seconds for it.
 - An update's pins go to disk just ahead of its apps, but the browser doesn't say when they're there.
   That they outlast a crash relies on its writing them first, as Chromium did in every test.
 - Undo keeps each replaced catalog in memory, until the page is left.

@@ -1,6 +1,6 @@
 #!/usr/bin/env node
 // The largest catalog outlasts a crash, no other shows while it loads, and two tabs that open apps
-// at once end up with the same ones.
+// at once end up with the same ones, even if the browser drops some of the events between them.
 import assert from "node:assert/strict"
 import { Browser } from "./browser.mjs"
 import { appsFile } from "./catalogs.mjs"
@@ -50,5 +50,35 @@ for (const count of [10, 20, 30]) {
     await each.until(text => document.querySelector(".source").innerText === text, kept)
   }
 }
+
+// Chromium doesn't tell a tab of a change to a key that it has only just written itself. The race
+// above seldom falls out that way, so these tabs never hear of a key that they've written.
+function missOwnKeys() {
+  const written = new Set()
+  const { setItem } = Storage.prototype
+  Storage.prototype.setItem = function (key, text) {
+    written.add(key)
+    setItem.call(this, key, text)
+  }
+  addEventListener("storage", event => written.has(event.key) && event.stopImmediatePropagation(), true)
+}
+
+const [first, second] = [await browser.openTab(missOwnKeys), await browser.openTab(missOwnKeys)]
+const keys = () => first.run(() => Object.keys(localStorage).sort())
+const keysBefore = await keys()
+for (const [writer, reader, count] of [[first, second, 40], [second, first, 41], [first, second, 42]]) {
+  await writer.openFile("csv", appsFile(count, 100))
+  await reader.until(text => document.querySelector(".source").innerText === text, `${count} apps`)
+}
+
+// Apps that are opened over the sample have no review, and are saved another way.
+await second.click("Files")
+await second.click("Use the sample apps")
+await second.shows("Go back to the sample apps?")
+await second.run(() => document.querySelector("dialog.confirm .danger").click())
+await first.shows("all made up")
+await first.openFile("csv", appsFile(43, 100))
+await second.until(() => document.querySelector(".source").innerText === "43 apps")
+assert.deepEqual(await keys(), keysBefore)
 
 process.exit(0)

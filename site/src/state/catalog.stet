@@ -149,7 +149,18 @@ pub fn entries_of(listed: [App]) -> List<Entry> {
 
 // Returns true once they're on disk.
 fn write_entries(entries: [Entry], name: Str) -> Bool {
-  await Storage.set_file(entries_key, File([json.encode(entries)], name))
+  await store_file(File([json.encode(entries)], name))
+}
+
+// `set_file` tells other tabs through one key that they all write, and a tab doesn't hear of a key
+// that it has only just written itself. So if two tabs stored apps at once, the one that was
+// overtaken might never know. A key that no other tab writes always reaches their `other_tabs`.
+fn store_file(file: File?) -> Bool {
+  if not await Storage.set_file(entries_key, file) { return false }
+  signal = "{entries_key}/{page.uuid()}"
+  _ = Storage.set(:local, signal, "")
+  _ = Storage.set(:local, signal, none)
+  true
 }
 
 // Returns true once they're on disk and in use. If they can't be saved, nothing changes.
@@ -162,7 +173,7 @@ pub fn replace_apps(opened: [App]) -> Bool {
 // A full device may refuse even a file with no entries, and then the old one is just removed.
 pub fn use_sample_apps() -> Bool {
   if await replace_apps([]) { return true }
-  if not await Storage.set_file(entries_key, none) { return false }
+  if not await store_file(none) { return false }
   await take_up_file()
   true
 }
