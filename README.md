@@ -19,6 +19,8 @@ The first visit has 3,000 made-up apps, and an outline with some mistakes to men
   Escape cancels. Its Move button, or Alt, Shift and an arrow, do the same a step at a time.
 - **Open a finding.** A starved category shows which earlier siblings take its apps. A crowded shelf
   suggests splits, and × leaves a tag out of them.
+- **Delete empty categories,** beside the findings, lists those that would go and those that stay, and
+  deletes them in one step once you confirm.
 - **Click a dot, or find an app,** to read the path that it took, and to pin it to any shelf. A long
   description is folded to three lines, there and in the List, and Read all unfolds it.
 - **Edit or add a category** with the terms that an app needs all of, any of and none of.
@@ -64,6 +66,8 @@ The first visit has 3,000 made-up apps, and an outline with some mistakes to men
 
 - Over the sample, a file opens at once. Over your own apps it's reviewed first, and Cancel, Escape or
   a reload drops the review.
+- A review's findings come before its shelves. On a phone each of those lists scrolls in a box of its
+  own, so that the groups' counts stay in sight.
 - Apps are matched by id. One is *new* if it's only in the file, *gone* if it isn't in the file, and
   *moved* if its home would differ. Otherwise it's *edited* if its name, description or set of tags
   differs, and else *unchanged*. Tags' order and case don't count, but a name's and a description's
@@ -80,6 +84,17 @@ The first visit has 3,000 made-up apps, and an outline with some mistakes to men
   saved, this tab refuses changes to the outline.
 - Once the sample or another tab has replaced the apps, Undo and Redo stop short of any update. The
   outline's edits on this side of it can still be undone.
+
+## Empty categories
+
+- A category is *empty* if no app's home is in its branch. Deleting them is offered whenever there's
+  one, even if none would go. Unsorted is never listed.
+- An empty category stays if it's starved, or under one that's starved, even one that holds some apps.
+  It also stays if its branch has a pin, which an app that's gone may have left, since no deletion
+  takes a pin. The first of these reasons is given, with the nearest starved category.
+- The lists follow the outline and the apps. Confirming deletes just those listed to go, and moves no
+  app. If another tab has saved an outline or apps that this one hasn't shown yet, nothing is deleted,
+  and the page says so and shows the new lists.
 
 ## Limits
 
