@@ -22,6 +22,7 @@ pub type Change =
   | redefine(id: Id, name: Text, condition: Condition)
   | move(id: Id, place: Place)
   | remove(id: Id)
+  | remove_all(ids: Set<Id>)
   | split(id: Id, tags: List<Text>)
   | pin(app_id: Text, shelf: Id)
   | unpin(app_id: Text)
@@ -60,12 +61,16 @@ pub fn Outline.allows(self, change: Change) -> Bool {
     :move(id, place) => @tree.can_move(id, place)
     // Removing a pinned app's home would move the app, so it has to be unpinned first.
     :remove(id) => id != root and @tree.has(id) and not @has_pins_within(id)
+    // Nothing goes that isn't named, so each category's children have to be named too.
+    :remove_all(ids) => ids.all(id => id != root and @tree.has(id))
+      and @tree.has_whole_branches(ids)
+      and not @pins.any((_, shelf) => ids.has(shelf))
     :unpin(_) | :set_shelf_limit(_) => true
   }
 }
 
 // No change is refused without a reason. The pins that the page lists are all that can stand in
-// the way of a removal.
+// the way of a branch's removal.
 pub proof fn refusals_have_reasons(outline: Outline, change: Change) {
   spec listed = outline.tree.categories
   claim outline.allows(change) == match change {
@@ -77,6 +82,11 @@ pub proof fn refusals_have_reasons(outline: Outline, change: Change) {
       and (place.before is none
         or listed.any(it => it.id == place.before and it.id != id and it.parent == place.parent))
     :remove(id) => listed.any(it => it.id == id) and outline.pins_within(id).is_empty()
+    :remove_all(ids) => (every id in ids { listed.any(it => it.id == id) })
+      and (every it in listed {
+        if ids.has(it.parent) { ids.has(it.id) }
+      })
+      and every _, shelf in outline.pins { not ids.has(shelf) }
     :unpin(_) | :set_shelf_limit(_) => true
   }
 }
@@ -103,6 +113,7 @@ spec fn is_tree_after(before: Tree, change: Change, after: Tree) -> Bool {
     :move(id, place) => is_moved(before, after, id, place)
     :remove(id) =>
       after.categories == before.categories.filter(it => not before.branch(id).has(it.id))
+    :remove_all(ids) => after.categories == before.categories.filter(it => not ids.has(it.id))
     :split(id, tags) => is_split(before, after, id, tags)
     :pin(_, _) | :unpin(_) | :set_shelf_limit(_) => after == before
   }
@@ -146,6 +157,7 @@ pub fn Outline.after(self, change: Change) -> Outline? {
     :redefine(id, name, condition) => next.tree.redefine(id, name, condition)
     :move(id, place) => next.tree.move(id, place)
     :remove(id) => next.tree.remove(id)
+    :remove_all(ids) => next.tree.remove_all(ids)
     :split(id, tags) => next.tree.split(id, tags)
     :pin(app_id, shelf) => next.pins[app_id] = shelf
     :unpin(app_id) => _ = next.pins.swap_remove(app_id)

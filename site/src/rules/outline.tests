@@ -28,6 +28,17 @@ test "a branch can't be removed while an app is pinned anywhere in it" {
   expect pinned.after(:remove(1)) is not none
 }
 
+test "several categories are removed together, or none is" {
+  pinned = changed(shop, [:pin(chess.id, 1)])
+  expect changed(pinned, [:remove_all(Set.of([2, 3, 4]))]).tree.categories.map(it => it.id) == [1]
+
+  // These would take a pin, a child that isn't named, a missing category and the root.
+  expect pinned.after(:remove_all(Set.of([1, 3, 4]))) is none
+  expect shop.after(:remove_all(Set.of([2, 3]))) is none
+  expect shop.after(:remove_all(Set.of([3, 9]))) is none
+  expect shop.after(:remove_all(Set.of([root, 1, 2, 3, 4]))) is none
+}
+
 test "a change that names a missing category is refused" {
   expect shop.after(:pin(chess.id, 9)) is none
   expect shop.after(:add(9, "", Condition {})) is none
@@ -99,6 +110,11 @@ fn Model.after(self, change: Change) -> Model? {
       if @row(id) is none or @pins.any((_, shelf) => @is_within(shelf, id)) { return none }
       next.rows.retain(it => not @is_within(it.id, id))
     }
+    :remove_all(ids) => {
+      for id in ids { _ = next.rows.remove(try next.row(id)) }
+      if next.rows.any(it => not next.exists(it.parent)) { return none }
+      if @pins.any((_, shelf) => not next.exists(shelf)) { return none }
+    }
     :split(id, tags) => {
       if not @exists(id) { return none }
       for tag in tags {
@@ -121,6 +137,7 @@ type Edit =
   | redefine(CategorySketch)
   | move(id: u8, parent: u8, before: u8?)
   | remove(id: u8)
+  | remove_all(first: u8, second: u8)
   | split(id: u8, first: Letter, second: Letter)
   | pin(app: Letter, shelf: u8)
   | unpin(app: Letter)
@@ -136,6 +153,8 @@ fn Edit.change(self, id_count: Int) -> Change {
       before: before.map(it => Int(it) % id_count),
     })
     :remove(id) => :remove(Int(id) % id_count)
+    :remove_all(first, second) =>
+      :remove_all(Set.of([Int(first) % id_count, Int(second) % id_count]))
     :split(id, first, second) => :split(Int(id) % id_count, [first.name, second.name])
     :pin(app, shelf) => :pin(app.name, Int(shelf) % id_count)
     :unpin(app) => :unpin(app.name)

@@ -235,6 +235,21 @@ pub fn Tree.remove(edit self, id: Id) {
   @categories = keep(@categories, category => not removed.has(category.id))
 }
 
+// Whether everything under each of these categories is among them too.
+pub fn Tree.has_whole_branches(self, ids: Set<Id>) -> Bool {
+  @categories.all(category => ids.has(category.id) or not ids.has(category.parent))
+}
+
+// Removes just these categories.
+pub fn Tree.remove_all(edit self, ids: Set<Id>) {
+  require not ids.has(root), @has_whole_branches(ids)
+  claim @categories == (old @categories).filter(category => not ids.has(category.id))
+  claim @next_id == old @next_id
+  claim every other: Id { @has(other) == ((old self).has(other) and not ids.has(other)) }
+
+  @categories = keep(@categories, category => not ids.has(category.id))
+}
+
 // Among the children of `parent`, just before the child `before`, or else last.
 pub data Place { parent: Id, before: Id? = none }
 
