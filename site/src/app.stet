@@ -8,12 +8,14 @@ import ./state/catalog
 import ./state/changes
 import ./state/drafts
 import ./state/selection
+import ./state/sweeping
 import ./state/update
 import ./views/catalog_pane { CatalogPane }
 import ./views/details { Details }
 import ./views/files_dialog
 import ./views/outline_pane { OutlinePane }
 import ./views/review_dialog { ReviewDialog }
+import ./views/sweep_dialog { SweepDialog }
 import ./views/top_bar { TopBar }
 
 // Only the Files dialog may put a whole outline in place of this one, pins and all. Any other
@@ -85,6 +87,7 @@ view Page() {
       }
     </main>
     if update.is_open { <ReviewDialog/> }
+    if sweeping.is_open { <SweepDialog lists={sweeping.lists}/> }
     <dialog.ConfirmDialog/>
     <toasts.ToastList/>
     <tooltips.Tooltips/>

@@ -4,6 +4,7 @@ import ../rules/findings { Finding }
 import ../rules/names { shelf_name }
 import ../state/catalog
 import ../state/selection
+import ../state/sweeping
 import ./marks { Panel, ProblemIcon, apps_text }
 
 pub view FindingsPanel() {
@@ -21,6 +22,11 @@ pub view FindingsPanel() {
       <p class="all-clear">
         <Icon name={icons.circle_check}/>"Nothing is starved, crowded or empty."
       </p>
+    }
+    if sweeping.is_offered {
+      <button on.click={sweeping.begin()}>
+        <Icon name={icons.trash_2}/>"Delete empty categories"
+      </button>
     }
     <ul class="findings">
       for finding in catalog.problems key (finding.shelf, finding.problem) {

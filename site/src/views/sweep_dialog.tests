@@ -1,0 +1,153 @@
+import json
+import test_tabs { BrowserTab, css, open_tab, wait }
+import ../rules/grove {
+  dogwood_alone, dogwood_in_office, grove_apps, grove_outline, podcasts_above_music,
+}
+import ../rules/outline { Change }
+import ../shop { accept, open_catalog, open_still_tab, outline_rows, row }
+import ../weekly { counts, downloads, entries_in, review, stored_outline }
+
+with test_tabs
+
+const offer = "Delete empty categories"
+
+fn open_grove(changes: List<Change> = []) -> BrowserTab {
+  tab = open_catalog(entries_in(grove_apps), grove_outline(changes))
+  tab.set_reduced_motion(true)
+  tab
+}
+
+fn ask(tab: BrowserTab) { tab.click(offer) }
+
+fn confirm(tab: BrowserTab) {
+  tab.click(css(".sweep .danger"))
+  wait(1s)
+}
+
+fn headings(tab: BrowserTab) -> List<Text> { tab.texts(css(".sweep h3")) }
+
+fn going(tab: BrowserTab) -> List<Text> { tab.texts(css(".going li")) }
+
+fn staying(tab: BrowserTab) -> List<Text> { tab.texts(css(".staying li")) }
+
+fn findings(tab: BrowserTab) -> List<Text> { tab.texts(css(".finding strong")) }
+
+const three: List<Text> = ["Games › Cards", "Office", "Office › Fax"]
+
+const podcasts: List<Text> = [
+  "Podcasts It's starved.",
+  "Podcasts › News It's under Podcasts, which is starved.",
+]
+
+test "the lists say what would go and what stays, and Cancel or Escape changes nothing" {
+  set_time_limit(120s)
+  tab = open_grove()
+  before = downloads(tab)
+  expect findings(tab) == ["Podcasts is starved", "Cards matches nothing", "Office matches nothing"]
+  ask(tab)
+  expect headings(tab) == ["3 categories would go", "2 categories would stay"]
+  expect going(tab) == three and staying(tab) == podcasts
+  expect tab.texts(css(".sweep button")) == ["Cancel", "Delete 3 categories"]
+  if each(true, false) { tab.click("Cancel") } else { tab.press("escape") }
+  expect tab.count(css(".sweep")) == 0 and downloads(tab) == before and tab.is_disabled("Undo")
+}
+
+test "confirming deletes them in one step, moves no app, and leaves nothing more to confirm" {
+  set_time_limit(120s)
+  tab = open_grove()
+  before = downloads(tab)
+  ask(tab)
+  confirm(tab)
+  expect tab.is_visible("Deleted 3 empty categories.") and tab.count(css(".sweep")) == 0
+  expect outline_rows(tab) == "All apps 4, Games 2, Chess 1, Music 1, Radio 1, Podcasts 0, News 0"
+  expect counts(tab) == "1 1 1 0 1 0 0" and findings(tab) == ["Podcasts is starved"]
+  expect stored_outline(tab) == grove_outline([:remove(3), :remove(8)])
+  after = downloads(tab)
+  expect after[0] == before[0]
+
+  tab.click("Undo")
+  expect downloads(tab) == before and tab.is_disabled("Undo")
+  tab.click("Redo")
+  tab.reload()
+  expect downloads(tab) == after
+
+  ask(tab)
+  expect headings(tab) == ["None would go", "2 categories would stay"]
+  expect going(tab).is_empty() and staying(tab) == podcasts
+  expect tab.texts(css(".sweep button")) == ["Close"]
+}
+
+test "the lists follow another tab's outline, even until none is empty" {
+  tab = open_grove()
+  ask(tab)
+  tab.store(:unsent, "outline", json.encode(grove_outline([podcasts_above_music])))
+  wait(1s)
+  expect going(tab) == three
+  expect staying(tab)
+    == ["Music It's starved.", "Music › Radio It's under Music, which is starved."]
+
+  tab.store(:unsent, "outline", json.encode(grove_outline([:remove(3), :remove(6), :remove(8)])))
+  wait(1s)
+  expect tab.texts(css(".sweep :is(h3, p, li, button)"))
+    == ["None would go", "No category is empty now.", "Close"]
+}
+
+test "the lists follow another tab's update" {
+  set_time_limit(120s)
+  tab = open_grove()
+  ask(tab)
+  other = open_still_tab()
+  review(other, dogwood_in_office)
+  accept(other)
+  expect going(tab) == ["Games › Cards", "Office › Fax"]
+  confirm(tab)
+  expect tab.is_visible("Deleted 2 empty categories.")
+  expect [tab, other].all(it => outline_rows(it).ends_with("News 0, Office 1"))
+  expect downloads(tab)[0].contains("d,Dogwood,Take notes,office,Office,no")
+}
+
+test "every category can go, and Undo brings them back before it undoes the update" {
+  set_time_limit(120s)
+  tab = open_grove()
+  before = downloads(tab)
+  review(tab, dogwood_alone)
+  accept(tab)
+  updated = downloads(tab)
+  ask(tab)
+  expect headings(tab) == ["9 categories would go"]
+    and going(tab) == [
+      "Games", "Games › Chess", "Games › Cards", "Music", "Music › Radio", "Podcasts",
+      "Podcasts › News", "Office", "Office › Fax",
+    ]
+  confirm(tab)
+  expect counts(tab) == "1" and findings(tab).is_empty() and not tab.is_visible(offer)
+
+  // The focus was on a button that has gone, and the keys still work.
+  tab.press("ctrl+z")
+  expect downloads(tab) == updated and tab.is_visible(offer)
+  tab.click("Undo")
+  wait(1s)
+  expect downloads(tab) == before
+}
+
+test "a gone app's pin keeps its shelf, and is still there afterward" {
+  tab = open_grove([:pin("gone", 9)])
+  ask(tab)
+  reason = "An app that isn't in this catalog is pinned to it, or under it."
+  expect going(tab) == ["Games › Cards"]
+  expect staying(tab) == podcasts + ["Office {reason}", "Office › Fax {reason}"]
+  confirm(tab)
+  expect tab.is_visible("Deleted 1 empty category.")
+  expect stored_outline(tab) == grove_outline([:pin("gone", 9), :remove(3)])
+}
+
+test "it isn't offered for a finding that isn't about an empty category" {
+  tab = open_grove([:remove(3), :remove(7), :remove(8), :pin("d", 6)])
+  expect findings(tab) == ["Podcasts is starved"] and not tab.is_visible(offer)
+}
+
+test "in the sample, only Fax would go" {
+  tab = open_tab("/")
+  ask(tab)
+  expect going(tab) == ["Messaging › Fax"]
+}
