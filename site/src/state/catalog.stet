@@ -190,7 +190,7 @@ fn clear_older_entries() {
   if not @older_entries.is_unreadable { _ = Storage.set(:local, "apps", none) }
 }
 
-// An update is `refused` by the browser, or `outdated` by a change that this tab hadn't shown.
+// A change is `refused` by the browser, or `outdated` by one that this tab hadn't shown.
 pub type Outcome = taken | refused | outdated
 
 // Takes other apps, and an outline that differs from this one only in its pins, as one step for
@@ -221,15 +221,7 @@ fn save_update(entries: List<Entry>, next: Outline) -> Outcome {
     () => await sleep(longest_update),
   )
 
-  found = await read_entries()
-  if found != shown_entries {
-    if found.0 is :unreadable { return :refused }
-    load_entries()
-    return :outdated
-  }
-
-  @saved_outline.read_again()
-  if @saved_outline.value.outline.value != shown { return :outdated }
+  if await obstacle_to_saving(shown, shown_entries) is some(outcome) { return outcome }
   if @saved_outline.value.pending is some(abandoned) { withdraw_pending(copy abandoned.file_name) }
   name = page.uuid()
   pending = Pending { file_name: name, changes: PinChanges.between(shown, next) }
@@ -243,6 +235,19 @@ fn save_update(entries: List<Entry>, next: Outline) -> Outcome {
   (@saved_entries, @file_name, @outline) = (:found(entries), name, next)
   clear_older_entries()
   :taken
+}
+
+// It's none if the outline and the apps that were shown are still the saved ones.
+fn obstacle_to_saving(shown: Outline, shown_entries: (Saved, Text)) -> Outcome? {
+  found = await read_entries()
+  if found != shown_entries {
+    if found.0 is :unreadable { return :refused }
+    load_entries()
+    return :outdated
+  }
+
+  @saved_outline.read_again()
+  if @saved_outline.value.outline.value != shown { :outdated } else { none }
 }
 
 fn save_pending(pending: Pending) -> Bool {
@@ -282,6 +287,16 @@ pub fn replace_outline(next: Outline) -> Bool {
   if not save(next) { return false }
   @history.record_edit(before)
   true
+}
+
+// Like `apply`, for a change that's only right for the apps that are shown. Another tab's apps take
+// a moment to be heard of and to load, so this looks at the saved ones first.
+pub fn apply_to_shown_apps(change: Change) -> Outcome {
+  shown = copy @outline
+  shown_entries = (copy @saved_entries, copy @file_name)
+  await until @is_at_rest
+  if await obstacle_to_saving(shown, shown_entries) is some(outcome) { return outcome }
+  if apply(change) { :taken } else { :outdated }
 }
 
 // Undo or Redo.

@@ -10,12 +10,32 @@ pub live lists = Sweep(catalog.outline, catalog.answers)
 
 pub fn begin() { @is_open = true }
 
-pub fn cancel() { @is_open = false }
+pub fn cancel() {
+  confirm.stop()
+  @is_open = false
+}
 
 // `listed` is what was last drawn.
-pub fn confirm(listed: Sweep) {
-  if not catalog.apply(listed.change()) { return }
-  @is_open = false
-  deleted = listed.going.size.with_noun("empty category", "empty categories")
-  toasts.show("Deleted {deleted}.", kind: :success)
+pub action confirm(listed: Sweep) {
+  skip if running
+
+  outcome = if listed == @lists {
+    await catalog.apply_to_shown_apps(listed.change())
+  } else {
+    catalog.Outcome.outdated
+  }
+
+  match outcome {
+    :taken => {
+      @is_open = false
+      deleted = listed.going.size.with_noun("empty category", "empty categories")
+      toasts.show("Deleted {deleted}.", kind: :success)
+    }
+    :refused =>
+      toasts.show("This browser couldn't read the saved apps, so nothing was deleted.", kind: :error)
+    :outdated => toasts.show(
+      "The outline or the apps have changed, so nothing was deleted. Have a look, and try again.",
+      kind: :warning,
+    )
+  }
 }

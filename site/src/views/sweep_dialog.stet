@@ -37,7 +37,11 @@ pub view SweepDialog(lists: Sweep) {
         if going.is_empty() { "Close" } else { "Cancel" }
       </button>
       if not going.is_empty() {
-        <button class="danger" on.click={sweeping.confirm(lists)}>
+        <button
+          class="danger"
+          aria-busy={sweeping.confirm.running}
+          on.click={sweeping.confirm(lists)}
+        >
           "Delete {categories_text(going.size)}"
         </button>
       }

@@ -1,5 +1,6 @@
 import json
 import test_tabs { BrowserTab, css, open_tab, wait }
+import ../rules/conditions { Condition }
 import ../rules/grove {
   dogwood_alone, dogwood_in_office, grove_apps, grove_outline, podcasts_above_music,
 }
@@ -104,6 +105,18 @@ test "the lists follow another tab's update" {
   expect tab.is_visible("Deleted 2 empty categories.")
   expect [tab, other].all(it => outline_rows(it).ends_with("News 0, Office 1"))
   expect downloads(tab)[0].contains("d,Dogwood,Take notes,office,Office,no")
+}
+
+test "nothing is deleted from an outline that this tab hasn't shown" {
+  tab = open_grove()
+  ask(tab)
+  changed = grove_outline([:redefine(3, "Mazes", Condition { all_of: [:word("mazes")] })])
+  tab.store(:unsent, "outline", json.encode(changed), is_heard: false)
+  confirm(tab)
+  expect tab.has_text(css(".toasts"), "have changed, so nothing was deleted")
+  expect stored_outline(tab) == changed and going(tab) == ["Office", "Office › Fax"]
+  confirm(tab)
+  expect stored_outline(tab) == changed.after(:remove(8))
 }
 
 test "every category can go, and Undo brings them back before it undoes the update" {
