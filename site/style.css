@@ -55,6 +55,24 @@
 .lines { display: grid; gap: 6px; margin: 0; padding: 0; list-style: none }
 .lines li { display: flex; align-items: center; justify-content: space-between; gap: 8px }
 
+/* A dialog's box of lists. Its lower edge is shaded while there's more to scroll to. */
+.well {
+  display: grid;
+  align-content: start;
+  gap: 8px;
+  padding: 12px 14px;
+  overflow-y: auto;
+  border-radius: var(--radius);
+  outline-offset: -2px;
+  background:
+    linear-gradient(var(--sidebar) 0 0) bottom / 100% 14px no-repeat local,
+    linear-gradient(transparent, color-mix(in srgb, var(--input) 45%, transparent)) bottom / 100% 8px no-repeat,
+    var(--sidebar);
+  overflow-wrap: anywhere;
+}
+.well h3 { font-size: 1rem }
+.well h3:not(:first-child) { margin-top: 10px }
+
 /* The pane on the right */
 
 .panel { background: var(--sidebar) }

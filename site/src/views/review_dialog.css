@@ -8,9 +8,9 @@
 
 .review-body { display: grid; flex: 1; grid-template: minmax(0, 1fr) / 17rem minmax(0, 1fr); gap: 20px; min-height: 0 }
 
-.outcome { display: grid; align-content: start; gap: 8px; padding: 12px 14px; overflow-y: auto; border-radius: var(--radius); background: var(--sidebar); overflow-wrap: anywhere }
-.outcome h3 { font-size: 1rem }
-.outcome h3:not(:first-child) { margin-top: 10px }
+.outcome { display: flex; flex-direction: column; gap: 8px; overflow-y: auto; border-radius: var(--radius) }
+.changed-findings { flex: none }
+.changed-shelves { flex: 1 0 auto }
 .shelf { flex: 1 }
 .figures { font-variant-numeric: tabular-nums; white-space: nowrap }
 .foreseen li { justify-content: start }
@@ -24,5 +24,8 @@
 
   /* A table reaches 10px past its box on each side. */
   .review-body { display: block; margin-inline: -10px; padding-inline: 10px; overflow-y: auto }
+
+  /* However long these lists are, they leave room for the groups' counts. */
+  .changed-findings, .changed-shelves { max-height: max(22dvh, 8rem) }
   .groups { height: max(100%, 22rem); margin-top: 12px }
 }

@@ -64,16 +64,38 @@ pub view ReviewDialog() {
   </dialog.AlertDialog>
 }
 
+// The findings come first, since an ordinary update may change dozens of shelves.
 view Outcome() {
-  live order = reading_order(catalog.tree)
+  <div class="outcome"><ChangedFindings/><ChangedShelves/></div>
+}
 
+view ChangedFindings() {
   forecast = update.forecast
 
-  <div class="outcome">
-    <h3>"Shelves"</h3>
-    if forecast.recounts.is_empty() { <p class="muted">"No shelf's count would change."</p> }
+  <section class="well changed-findings" tabindex="0" aria-label="Findings that would change">
+    if forecast.appearing.is_empty() and forecast.clearing.is_empty() {
+      <h3>"Findings"</h3>
+      <p class="muted">"None would appear or clear."</p>
+    }
+    <FindingList findings={forecast.appearing} would_clear={false}/>
+    <FindingList findings={forecast.clearing} would_clear={true}/>
+  </section>
+}
+
+view ChangedShelves() {
+  live order = reading_order(catalog.tree)
+
+  recounts = update.forecast.recounts
+
+  <section class="well changed-shelves" tabindex="0" aria-label="Shelves that would change">
+    if recounts.is_empty() {
+      <h3>"Shelves"</h3>
+      <p class="muted">"No shelf's count would change."</p>
+    } else {
+      <h3>"{recounts.size.with_noun("shelf", "shelves")} would change"</h3>
+    }
     <ul class="lines recounts">
-      for recount in forecast.recounts.sorted_by(it => @order.find(it.shelf) else 0) {
+      for recount in recounts.sorted_by(it => @order.find(it.shelf) else 0) {
         <li>
           <span class="shelf">{full_name(catalog.tree, recount.shelf)}</span>
           " "
@@ -85,13 +107,7 @@ view Outcome() {
         </li>
       }
     </ul>
-    if forecast.appearing.is_empty() and forecast.clearing.is_empty() {
-      <h3>"Findings"</h3>
-      <p class="muted">"None would appear or clear."</p>
-    }
-    <FindingList findings={forecast.appearing} would_clear={false}/>
-    <FindingList findings={forecast.clearing} would_clear={true}/>
-  </div>
+  </section>
 }
 
 view FindingList(findings: [Finding], would_clear: Bool) {

@@ -1,8 +1,12 @@
 import json
-import test_tabs { css, wait }
+import test_tabs { BoundingBox, BrowserTab, css, wait }
+import ../rules/apps { App }
+import ../rules/catalog_files { write_apps }
 import ../rules/tree { Place }
 import ../rules/weeks { last_week, this_week, weekly_outline }
-import ../shop { accept }
+import ../sample/sample_apps { sample_apps }
+import ../sample/sample_outline { sample_outline }
+import ../shop { accept, open_still_tab }
 import ../weekly {
   appearing, clearing, counts, downloads, entries_in, groups, listed, open_last_week, recounts,
   review,
@@ -108,4 +112,58 @@ test "a review fits on a phone" {
 
   accept(tab)
   expect counts(tab) == "1 4 0 2"
+}
+
+// Reviews an update of the sample's apps, once they've been opened as one's own.
+fn review_sample(updated: [App]) -> BrowserTab {
+  tab = open_still_tab()
+  for apps in [sample_apps(), updated] { review(tab, write_apps(sample_outline(), apps)) }
+  tab
+}
+
+fn is_within(inner: BoundingBox, outer: BoundingBox) -> Bool {
+  outer.x <= inner.x
+    and inner.x + inner.width <= outer.x + outer.width
+    and outer.y <= inner.y
+    and inner.y + inner.height <= outer.y + outer.height
+}
+
+// The first finding and the groups' counts show as the review opens, and the last shelf scrolls in.
+fn expect_in_sight(tab: BrowserTab) {
+  for (width, height) in [(1440, 900), (390, 800)] {
+    tab.resize(width, height)
+    body = tab.bounding_box(css(".review-body"))
+    expect is_within(body, BoundingBox { x: 0.0, y: 0.0, width: F64(width), height: F64(height) })
+    finding = tab.bounding_box(css(".appearing li:first-child"))
+    expect is_within(finding, body)
+      and is_within(finding, tab.bounding_box(css(".changed-findings")))
+    expect tab.bounding_boxes(css(".group-count")).count(it => is_within(it, body)) == 5
+
+    shelves = css(".changed-shelves")
+    tab.scroll_by(css(".changed-shelves h3"), 0.0, 2000.0)
+    last = tab.bounding_box(css(".recounts li:last-child"))
+    expect is_within(last, body) and is_within(last, tab.bounding_box(shelves))
+  }
+}
+
+test "many changed shelves don't push a finding or the groups' counts out of sight" {
+  set_time_limit(120s)
+
+  // Every 25th app goes, and 30 new ones crowd Learning.
+  apps = sample_apps()
+  kept = List.filled_by(2880, at => apps[at + at / 24])
+  tab = review_sample(
+    kept + List.filled_by(30, n => App("Tutor {n}", "Tutor {n}", "", ["learning"]))
+  )
+  expect groups(tab) == "New 30, Gone 120, Moved 0, Edited 0, Unchanged 2,880"
+  expect appearing(tab) == ["Learning is crowded"] and recounts(tab).size >= 22
+  expect tab.texts(css(".changed-shelves h3")) == ["{recounts(tab).size} shelves would change"]
+  expect_in_sight(tab)
+}
+
+test "nor do many findings push out the counts or the shelves" {
+  set_time_limit(120s)
+  tab = review_sample(sample_apps().filter(app => app.tags.has("game")))
+  expect appearing(tab).size + clearing(tab).size >= 12
+  expect_in_sight(tab)
 }

@@ -10,7 +10,7 @@ pub view SweepDialog(lists: Sweep) {
 
   <dialog.Dialog aria-label="Delete empty categories" class="sweep" on.close={sweeping.cancel()}>
     <h2 tabindex="-1" autofocus>"Delete empty categories"</h2>
-    <div class="sweep-lists" tabindex="0" role="group" aria-label="Empty categories">
+    <div class="well" tabindex="0" role="group" aria-label="Empty categories">
       <h3 aria-live="polite">
         if going.is_empty() { "None" } else { {categories_text(going.size)} }
         " would go"
