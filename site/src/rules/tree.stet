@@ -245,7 +245,9 @@ pub fn Tree.remove_all(edit self, ids: Set<Id>) {
   require not ids.has(root), @has_whole_branches(ids)
   claim @categories == (old @categories).filter(category => not ids.has(category.id))
   claim @next_id == old @next_id
-  claim every other: Id { @has(other) == ((old self).has(other) and not ids.has(other)) }
+  claim every other: Id {
+    @has(other) == ((old self).has(other) and not ids.has(other))
+  }
 
   @categories = keep(@categories, category => not ids.has(category.id))
 }

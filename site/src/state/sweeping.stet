@@ -31,8 +31,10 @@ pub action confirm(listed: Sweep) {
       deleted = listed.going.size.with_noun("empty category", "empty categories")
       toasts.show("Deleted {deleted}.", kind: :success)
     }
-    :refused =>
-      toasts.show("This browser couldn't read the saved apps, so nothing was deleted.", kind: :error)
+    :refused => toasts.show(
+      "This browser couldn't read the saved apps, so nothing was deleted.",
+      kind: :error,
+    )
     :outdated => toasts.show(
       "The outline or the apps have changed, so nothing was deleted. Have a look, and try again.",
       kind: :warning,

@@ -1,5 +1,5 @@
-// Why a move leaves every category's children in the right order, and what a split does to a
-// descent.
+// Why a move leaves every category's children in the right order, and what a split or a
+// removal does to a descent.
 part of tree
 
 // What `Tree.move` knows once it has found the branch and the gap, and has joined the pieces.
@@ -166,5 +166,55 @@ proof fn ends_where_none_accepts(categories: [Category], shelf: Id, app: App) {
 
   if not categories.is_empty() {
     ends_where_none_accepts(categories[..categories.size - 1], shelf, app)
+  }
+}
+
+// Whole branches that have a category have all of its branch.
+pub proof fn branch_is_least(tree: Tree, top: Id, ids: Set<Id>) {
+  require tree.has_whole_branches(ids), ids.has(top)
+  claim every id in tree.branch(top) { ids.has(id) }
+
+  branch_is_least_in_front(tree, top, ids, tree.categories.size)
+}
+
+proof fn branch_is_least_in_front(tree: Tree, top: Id, ids: Set<Id>, count: Size) {
+  require tree.has_whole_branches(ids), ids.has(top), count <= tree.categories.size
+  claim every it in tree.categories[..count] { ids.has(it.id) or not tree.branch(top).has(it.id) }
+
+  if count > 0 { branch_is_least_in_front(tree, top, ids, count - 1) }
+}
+
+// A descent ends in the branch of each shelf that it passes.
+pub proof fn reached_is_above(tree: Tree, shelf: Id, app: App) {
+  claim if tree.is_reached(shelf, app) { tree.branch(shelf).has(tree.destination(app)) }
+
+  never_leaves(tree.categories, tree.branch(shelf), shelf, app)
+}
+
+proof fn never_leaves(categories: [Category], ids: Set<Id>, shelf: Id, app: App) {
+  require ids.has(shelf), every it in categories { ids.has(it.id) or not ids.has(it.parent) }
+  claim if passes(categories, shelf, app) { ids.has(descend(categories, app)) }
+
+  if not categories.is_empty() {
+    never_leaves(categories[..categories.size - 1], ids, shelf, app)
+  }
+}
+
+// Removing whole branches changes no descent that ended outside them.
+pub proof fn removal_keeps_descent(before: Tree, after: Tree, gone: Set<Id>, app: App) {
+  require before.has_whole_branches(gone), not gone.has(before.destination(app))
+  require after.categories == before.categories.filter(it => not gone.has(it.id))
+  claim after.destination(app) == before.destination(app)
+
+  descends_without(before.categories, gone, app)
+}
+
+proof fn descends_without(categories: [Category], gone: Set<Id>, app: App) {
+  require every it in categories { gone.has(it.id) or not gone.has(it.parent) }
+  require not gone.has(descend(categories, app))
+  claim descend(categories.filter(it => not gone.has(it.id)), app) == descend(categories, app)
+
+  if not categories.is_empty() {
+    descends_without(categories[..categories.size - 1], gone, app)
   }
 }
