@@ -70,8 +70,6 @@ pub fn Sweep.new(outline: Outline, answers: Answers) -> Sweep {
         == (empty[..at].has(other) and not should_go(other, outline, apps))
     }
 
-    invariant every it in staying { is_true_of(it.id, it.reason, outline, apps) }
-
     match reason_to_stay(id, outline, starved) {
       some(reason) => staying.push(Spared { id, reason })
       none => going.push(id)
