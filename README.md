@@ -94,7 +94,8 @@ The first visit has 3,000 made-up apps, and an outline with some mistakes to men
   takes a pin. The first of these reasons is given, with the nearest starved category.
 - The lists follow the outline and the apps. Confirming deletes just those listed to go, and moves no
   app. If another tab has saved an outline or apps that this one hasn't shown yet, nothing is deleted,
-  and the page says so and shows the new lists.
+  and the page says so and shows the new lists. Nor is anything deleted if the saved apps can no longer
+  be read.
 
 ## Limits
 
@@ -108,6 +109,8 @@ The first visit has 3,000 made-up apps, and an outline with some mistakes to men
   the middle of an update, the next one waits five seconds for it.
 - An update's pins go to disk just ahead of its apps, but the browser doesn't say when they're there.
   That they outlast a crash relies on its writing them first, as Chromium did in every test.
+- An update that another tab accepts just as the empty categories are deleted may land after the
+  deletion, though it was reviewed without it.
 - Undo keeps each replaced catalog in memory, until the page is left.
 - Once apps have been opened here, or the sample chosen, any that an older version saves are ignored.
 
@@ -126,11 +129,13 @@ return, so it doesn't rule out a panic or running out of memory.
   another tab and opening an outline bring their own pins, and an update's rules are below.
 - **An edit does what it says, and nothing else.** Adding and splitting put new categories last,
   editing sets the name and the condition, a move lands at its place, and deleting takes just that
-  branch. The other siblings keep their order, and no other pin changes, nor the limit
-  (`Outline.after`). The names that a split gives, and turning a drag into a place, are only tested.
+  branch, or just the categories named. The other siblings keep their order, and no other pin changes,
+  nor the limit (`Outline.after`). The names that a split gives, and turning a drag into a place, are
+  only tested.
 - **An edit is refused just when** it names a missing category, would edit, move or delete the root,
-  moves a category into its own branch or beside one that isn't another child of that parent, or
-  deletes a branch with a pin (`refusals_have_reasons`).
+  moves a category into its own branch or beside one that isn't another child of that parent,
+  deletes a branch with a pin, or deletes several categories but leaves a child of one
+  (`refusals_have_reasons`).
 - **Saving a form loses no name or condition but those that it began with** (`Draft.change_to`).
 - **No edit makes a cycle, an orphan or a pin to a missing category** (`Tree`, `Outline`).
 - **Every theft is found, at any depth.** Each unpinned app that reaches a category's parent and meets
@@ -139,6 +144,12 @@ return, so it doesn't rule out a panic or running out of memory.
 - **The starved and the crowded are exactly those defined above** (`starving_is_found`, `findings`).
   A category that's said to match nothing has no app in its branch, and loses none to a sibling
   (`unmatched_is_unused`). That all of those are reported, and the findings' order, are only tested.
+- **The categories listed to go are exactly the empty ones that have no reason to stay.** Every other
+  empty one is listed as staying, with a reason that's true (`Sweep.new`). The lists' order and numbers,
+  and which reason is given if there are several, are only tested.
+- **Deleting the empty categories takes all of those listed and no other, and moves no app or pin.** The
+  rest keep their names, conditions and order (`sweep_is_kept`). That the page draws those lists, and
+  only deletes while their outline and apps are still the saved ones, is only tested.
 - **A suggested split gives exactly the counts that it promised,** pins included, and moves no app
   from another shelf (`suggest`, `promise_is_kept`).
 - **Accepting a suggested split starves no category,** new or old (`advice_starves_nothing`).
@@ -183,11 +194,12 @@ orphans and pins to missing categories as it's read, and a file of apps for repe
 checks that no other tab has changed the outline, apart from in the last few milliseconds.
 
 The rest is **only tested**: the files, Undo, two tabs at once, which edit each control makes, and all
-that the page draws. Generated tests compare routes, runs of edits, findings, the reasons for moves and
-Undo's steps with slow, plain versions. Page tests read back the figures, bars and dots of a catalog
-that was sorted by hand. The scripts in test/ give the built page 3,000 descriptions of 4,000
-characters, and then review an update, kill the browser, watch the page load and time a drag. One
-refuses or stalls each of an update's writes, and watches every tab for half of it.
+that the page draws. Generated tests compare routes, runs of edits, findings, the empty categories, the
+reasons for moves and Undo's steps with slow, plain versions. Page tests read back the figures, bars and
+dots of a catalog that was sorted by hand. The scripts in test/ give the built page 3,000 descriptions of
+4,000 characters, and then review an update, kill the browser, watch the page load and time a drag. One
+refuses or stalls each of an update's writes, and watches every tab for half of it. Another deletes the
+empty categories while a second tab's update is unheard of, or half written.
 
 ## The code
 
