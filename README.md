@@ -116,71 +116,93 @@ The first visit has 3,000 made-up apps, and an outline with some mistakes to men
 
 ## The rules, and how they're checked
 
-These are **proved** for every outline and catalog, in site/src/rules. A proof is about calls that
-return, so it doesn't rule out a panic or running out of memory.
+The rules below are **proved** for every outline and catalog, in site/src/rules. They share three gaps:
+
+- They're about what's worked out. That the page hands them the right outline and apps, and then draws
+  and saves their answers, is only tested. So are the names that it gives the shelves.
+- They start from each app's tags and words. Reading those from a file, cutting a description into
+  words, ignoring case and telling whether an app has a term are only tested.
+- They don't rule out a panic, or running out of memory.
+
+Where apps live:
 
 - **Each app has exactly one home.** It's a category that exists, or the root, and the shelves'
   counts add up to the number of apps (`Outline.home_of`, `Shelving.new`).
 - **An app that isn't pinned takes the first matching child at each level,** and stays with the parent
-  when no child accepts it (`Tree.route`, `Condition.accepts`). Cutting a description into words,
-  ignoring case and whether an app has a term are only tested.
-- **A pinned app stays put** through adding, editing, moving, splitting and deleting categories. Of
-  the outline's edits, only pinning or unpinning that app moves it (`Outline.after`). Undo, Redo,
-  another tab and opening an outline bring their own pins, and an update's rules are below.
+  when no child accepts it (`Tree.route`, `Condition.accepts`).
+- **An app's explained path is the one that its tags and words give it,** leaving aside any pin. Each
+  level names the children that refused it, the one that took it, and the later ones that would have
+  (`explain`). The wording of the reasons is only tested.
+
+Editing the outline:
+
+- **A pinned app stays put** through adding, editing, moving, splitting and deleting categories. The
+  only edit that moves it is pinning or unpinning that app (`Outline.after`). Undo, Redo, another tab
+  and opening an outline bring their own pins, and an update's rules are below.
 - **An edit does what it says, and nothing else.** Adding and splitting put new categories last,
   editing sets the name and the condition, a move lands at its place, and deleting takes just that
   branch, or just the categories named. The other siblings keep their order, and no other pin changes,
   nor the limit (`Outline.after`). The names that a split gives, and turning a drag into a place, are
   only tested.
-- **An edit is refused just when** it names a missing category, would edit, move or delete the root,
-  moves a category into its own branch or beside one that isn't another child of that parent,
-  deletes a branch with a pin, or deletes several categories but leaves a child of one
-  (`refusals_have_reasons`).
-- **Saving a form loses no name or condition but those that it began with** (`Draft.change_to`).
+- **The outline refuses an edit just when** it names a missing category, would edit, move or delete
+  the root, moves a category into its own branch or to a place that doesn't exist, deletes a branch with
+  a pin, or deletes a category but leaves its child (`refusals_have_reasons`). The page also refuses
+  edits while an update is being saved, or if another tab got there first.
+- **Saving a form never overwrites a name or a condition that was changed after the form opened**
+  (`Draft.change_to`).
 - **No edit makes a cycle, an orphan or a pin to a missing category** (`Tree`, `Outline`).
-- **Every theft is found, at any depth.** Each unpinned app that reaches a category's parent and meets
-  its condition is counted once, for that category or for the earlier sibling that takes it
-  (`intakes`, `thefts_add_up`, `victims_of`).
+- **A preview lists exactly the apps whose homes would change,** each once, with the shelves that it
+  would go from and to. "Would arrive" and "would leave" count those that cross into and out of the
+  branch (`Preview`).
+- **Working out matches ahead of a drag doesn't change them** (`Answers`). That a drag is no slower with
+  longer descriptions is only tested.
+
+Findings and empty categories:
+
+- **Every app that a category loses to an earlier sibling is found, at any depth.** Each unpinned app
+  that reaches a category's parent and meets its condition is counted once, for that category or for
+  the sibling that takes it (`intakes`, `thefts_add_up`, `victims_of`).
 - **The starved and the crowded are exactly those defined above** (`starving_is_found`, `findings`).
   A category that's said to match nothing has no app in its branch, and loses none to a sibling
-  (`unmatched_is_unused`). That all of those are reported, and the findings' order, are only tested.
+  (`unmatched_is_unused`). That every category that matches nothing is reported, here or in a review,
+  is only tested, as is the findings' order.
 - **The categories listed to go are exactly the empty ones that have no reason to stay.** Every other
   empty one is listed as staying, with a reason that's true (`Sweep.new`). The lists' order and numbers,
   and which reason is given if there are several, are only tested.
 - **Deleting the empty categories takes all of those listed and no other, and moves no app or pin.** The
-  rest keep their names, conditions and order (`sweep_is_kept`). That the page draws those lists, and
-  only deletes while their outline and apps are still the saved ones, is only tested.
+  rest keep their names, conditions and order (`sweep_is_kept`). Both rules are about the apps that the
+  page shows. That those are your saved apps isn't proved, and they're the sample's if yours couldn't
+  be read as the page loaded (see REVIEWS.md).
+
+Splits:
+
 - **A suggested split gives exactly the counts that it promised,** pins included, and moves no app
   from another shelf (`suggest`, `promise_is_kept`).
 - **Accepting a suggested split starves no category,** new or old (`advice_starves_nothing`).
 - **A split is suggested just when some tag divides the shelf, and wouldn't be starved if it were added
-  alone.** To divide it, a tag mustn't be left out, an unpinned app there has to have it, and some app
-  there has to lack it. There are at most three offers, in the order given above, and each has from 1
-  to 12 tags that divide the shelf (`suggest`, `starving_is_foreseen`, `is_divisible`). That the search
-  finds even splits, goes as far as 12 and leaves no shelf empty is only tested, as is the reason that
-  the page gives for offering nothing. It's a heuristic, so it may miss a split that's more
-  even, or that fits the limit.
-- **An app's explained path is its route.** At each level it names the children that refused it, the
-  one that took it, and the later ones that would have (`explain`). The reasons' words are only tested.
-- **A preview's movers are exactly the apps whose homes would change,** each listed once and in one
-  flow. "Would arrive" and "would leave" count those that cross into and out of the branch (`Preview`).
-  That the page asks about the right branch is only tested.
-- **Answers that are worked out ahead, to keep a drag quick, are those that the conditions give**
-  (`Answers`). That a drag is no slower with longer descriptions is only tested.
-- **Every app of either catalog is in exactly one of a review's groups,** and it's the one defined
-  above, with the right shelves and edited parts (`compare`, `Review.members`). The reason for a move
-  and the lists' order are only tested.
-- **The outline that a review hands over gives each app the home that was worked out for it**
-  (`review_is_kept`). A forecast lists every shelf whose count would change, with both counts, and just
-  the findings that would appear or clear (`Forecast.new`). That the page shows these, and saves that
-  outline with those apps, is only tested.
-- **A pinned or kept app stays put through an update, and no pin changes except by a choice.** Each
+  alone.** A tag divides a shelf if an unpinned app there has it, some app there lacks it, and you
+  haven't left it out. There are at most three offers, in the order given above, and each has from 1
+  to 12 such tags (`suggest`, `starving_is_foreseen`, `is_divisible`). The search may miss a split
+  that's more even, or that fits the limit. That it finds even splits, goes as far as 12 and leaves no
+  shelf empty is only tested, as is the reason that the page gives for offering nothing.
+
+Updates:
+
+- **Every app, old or new, is in exactly one of a review's groups.** It's the group defined above, with
+  the right shelves and edited parts (`compare`, `Review.members`). The reason for a move and the lists'
+  order are only tested.
+- **Accepting gives each app the home that the review worked out for it** (`review_is_kept`). The review
+  lists every shelf whose count would change, with both counts, and just the findings that would appear
+  or clear (`Forecast.new`). This assumes that no other tab changes the outline as the update is saved
+  (see Limits).
+- **A pinned or kept app stays put through an update, and no pin changes unless you choose so.** Each
   choice does just what it says, and no app is handed two pins (`review_is_kept`, `Review`,
   `Review.next_outline`). A choice is left out only if it doesn't apply, or if its new app has been
   handed another pin (`Review.new`).
-- **Pins that are saved ahead of an update count only with its own file of apps,** and are then just
-  the pins that it wanted (`SavedOutline.settle`, `PinChanges.between`). That an update or its Undo is
-  whole or absent also depends on the order of the browser's writes, and is only tested.
+- **An update's pins take effect only with its own file of apps,** and are then the ones that were
+  chosen, unless another tab has deleted their category (`SavedOutline.settle`, `PinChanges.between`,
+  `Outline.with_pins`). That an update or its Undo is never half saved also depends on the order of the
+  browser's writes, and is only tested.
 
 It's also proved that **the page only says that apps are sorted after the browser has said that a file
 is on disk** (`open_apps`). That the file has all of them, that a refusal keeps the old apps, and that
