@@ -68,3 +68,75 @@ I tried these gaps, which README.md names or allows. Each could hurt a user.
 - **Words that a reader would call the same don't match.** "Fußball" missed "FUSSBALL", "izmir" missed
   "İzmir", and "象棋" missed "好玩的象棋游戏". A category that's empty for that reason can now be deleted
   with the rest.
+
+## 2027-01-09, of 73c383f
+
+A second review of the same code, which looked where the first didn't. I drove the built page in
+Chromium, and found four bugs. Only the first two are likely to be met. The three above are still open,
+and a suggested split sets off the second of them too, if it uses the tag "unsorted".
+
+These worked: about 500 random edits and updates, with drags by the mouse and moves by the keys, and
+about 350 runs of Undo and Redo among them, where each preview, promise and shelf agreed with a plain
+model; a tab that was frozen, or left and come back to, while another changed the apps; Escape, and
+closing the tab, in the middle of accepting; odd limits; ids such as `__proto__`; an outline 150 deep;
+and 3,000 apps with 30 tags and 500 words each (3.5 s to open, 2 s to suggest a split).
+
+### Bugs
+
+**1. Opening apps drops the apostrophe from "'90s", which renames an app and can misfile it.**
+
+- *Input.* One category, Nineties (#'90s), and these apps:
+
+      name,description,tags
+      '90s Trivia,'80s and '90s hits,"'90s, quiz"
+      Pop Quiz,Name that tune,"quiz, '90s"
+
+- *Right answer.* Both apps have the same tags, so both are in Nineties, with their text as written.
+  README.md says that tags' order doesn't count.
+- *What it did.* With no warning, the first became "90s Trivia", with the description "80s and '90s hits"
+  and the tag #90s, and stayed in Unsorted. The download has the changed text, and finding "'90s Trivia"
+  says "No app has that name." An update that only swapped that app's two tags listed it as moved:
+  "It gained #'90s".
+
+**2. "Find an app" can't find an app by its exact name, if 12 earlier names begin with it.**
+
+- *Input.* Apps named "Chess 1" to "Chess 12", and then one named "Chess". Type `Chess`, and press Enter.
+  Names such as Notes or Calculator would do the same in a catalog of 3,000.
+- *Right answer.* Chess is among the matches. There's nothing more to type, and README.md offers finding
+  an app as the way to read its path and pin it.
+- *What it did.* It listed the other 12, with no sign that there were more, and Enter opened Chess 1.
+  The List does have the app.
+
+**3. A file of apps can be refused without a word.** (Minor.)
+
+- *Input.* Over the sample, open a CSV, and press Escape while it's being stored. Then let the write
+  fail (stall it and abort it, as test/sweep.mjs does).
+- *Right answer.* The page says that the file wasn't opened, as it does if the dialog is still open.
+  Escape doesn't cancel: if the write succeeds, the page goes on to say "Sorted 4 apps."
+- *What it did.* It kept the sample, and said nothing.
+
+**4. The emoji ℹ️ doesn't end a word.** (Minor.)
+
+- *Input.* A category for the word "chess", and an app described as `Play chessℹ️`.
+- *Right answer.* The category takes it. README.md says "An emoji ends a word".
+- *What it did.* The app stayed in Unsorted. The same with ♟️, 🅿️ and Ⓜ️ worked.
+
+### For the owner to decide
+
+I tried these gaps, which README.md names or allows, apart from the last. Each could hurt a user.
+
+- **A replaced outline can be lost, though the page promised Undo.** "Replace your outline?" says that
+  Undo brings it back "until you leave this page or change the outline in another tab". I replaced mine,
+  accepted an update and went back to the sample apps, all in one tab. Undo was then disabled.
+- **If the browser's 5 MB for text is full,** a second tab goes on showing the sample after the first has
+  opened your apps. A file opened in that tab then replaced them, with no review and no warning.
+- **Redo can delete a category that's no longer empty.** I deleted the ticket's empty categories and
+  pressed Undo, and another tab's update then put Dogwood in Office. Redo deleted Office, with no message.
+  README.md says both that another tab's change ends the history, and that edits can still be undone.
+- **Two tabs accepting different updates at the same instant** both said "Updated the apps." in 8 of 8
+  tries, and one file's apps were gone.
+- **The search for a split can miss one that fits.** With 1,536 apps in 12 genres of at most 140, and 20
+  other tags on 5% to 15% of them, the best offer left 191 on the shelf, over the limit of 150. Splitting
+  by genre would have fitted. In eight other catalogs like it, the first offer fitted.
+- **Undo keeps only 200 steps,** which neither README.md nor the page says. "Keep all" can pin thousands
+  of apps at once, and deleting their category then takes an Unpin, and a step, for each.
