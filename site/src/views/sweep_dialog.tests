@@ -4,8 +4,9 @@ import ../rules/conditions { Condition }
 import ../rules/grove {
   dogwood_alone, dogwood_in_office, grove_apps, grove_outline, podcasts_above_music,
 }
+import ../rules/hive { hive_apps, hive_outline }
 import ../rules/outline { Change }
-import ../shop { accept, open_catalog, open_still_tab, outline_rows, row }
+import ../shop { accept, choose_file, open_catalog, open_still_tab, outline_rows, row }
 import ../weekly { counts, downloads, entries_in, review, stored_outline }
 
 with test_tabs
@@ -159,8 +160,36 @@ test "it isn't offered for a finding that isn't about an empty category" {
   expect findings(tab) == ["Podcasts is starved"] and not tab.is_visible(offer)
 }
 
-test "in the sample, only Fax would go" {
+test "in the sample, only Fax goes" {
   tab = open_tab("/")
   ask(tab)
   expect going(tab) == ["Messaging › Fax"]
+  confirm(tab)
+  expect tab.is_visible("Deleted 1 empty category.")
+}
+
+const cannot_read = "Your saved apps can't be read"
+
+fn try_to_delete(tab: BrowserTab) {
+  ask(tab)
+  if tab.count(css(".sweep .danger")) > 0 { confirm(tab) }
+}
+
+test "nothing is deleted while the sample stands in for apps that were cut short, until others are opened" {
+  set_time_limit(120s)
+  tab = open_catalog(entries_in(hive_apps), hive_outline())
+  tab.set_reduced_motion(true)
+  tab.store_file("apps.json", `[{"id":"a","name":"Ald`)
+  tab.reload()
+  try_to_delete(tab)
+  expect stored_outline(tab) == hive_outline()
+  expect tab.has_text(css(".sweep"), cannot_read) and going(tab).is_empty()
+  tab.click("Close")
+
+  tab.click("Files")
+  choose_file(tab, "csv", "id,name,description,tags\na,Alder,Track hives,bees")
+  ask(tab)
+  expect going(tab) == ["Bees › Honey", "Knitting"] and not tab.has_text(css(".sweep"), cannot_read)
+  confirm(tab)
+  expect stored_outline(tab) == hive_outline([:remove(2), :remove(3)])
 }
