@@ -4,6 +4,7 @@ import widgets/dialog
 import widgets/shortcuts
 import widgets/toasts
 import widgets/tooltips
+import ./rules/sweep { Sweep }
 import ./state/catalog
 import ./state/changes
 import ./state/drafts
@@ -24,6 +25,9 @@ claim never uses catalog.replace_outline except [catalog.apply, files_dialog.sta
 
 // Only a review changes the apps and the pins together, and only Undo and Redo take that back.
 claim never uses catalog.accept_update except [update.accept]
+
+// Empty categories are only deleted by `confirm`, which has to read the saved apps first.
+claim never uses Sweep.change except [sweeping.confirm]
 
 const stacked = [
   Pane { label: "Catalog", least: 120 },

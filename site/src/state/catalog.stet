@@ -239,6 +239,12 @@ fn save_update(entries: List<Entry>, next: Outline) -> Outcome {
 
 // It's none if the outline and the apps that were shown are still the saved ones.
 fn obstacle_to_saving(shown: Outline, shown_entries: (Saved, Text)) -> Outcome? {
+  // Apps that only stand in for the saved ones never pass for them.
+  claim if result is none { shown_entries.0 is :found(_) }
+  claim if result is none {
+    any Storage.get_file(_) returned answer { answer is not :failed(_) }
+  }
+
   found = await read_entries()
   if found != shown_entries {
     if found.0 is :unreadable { return :refused }

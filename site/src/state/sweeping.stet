@@ -19,6 +19,8 @@ pub fn cancel() {
 pub action confirm(listed: Sweep) {
   skip if running
 
+  claim never uses catalog.replace_outline except [catalog.apply_to_shown_apps]
+
   outcome = if listed == @lists {
     await catalog.apply_to_shown_apps(listed.change())
   } else {
