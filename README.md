@@ -94,8 +94,10 @@ The first visit has 3,000 made-up apps, and an outline with some mistakes to men
   takes a pin. The first of these reasons is given, with the nearest starved category.
 - The lists follow the outline and the apps. Confirming deletes just those listed to go, and moves no
   app. If another tab has saved an outline or apps that this one hasn't shown yet, nothing is deleted,
-  and the page says so and shows the new lists. Nor is anything deleted if the saved apps can no longer
-  be read.
+  and the page says so and shows the new lists.
+- Nothing is deleted while the saved apps can't be read. If the sample, or apps that an older version
+  saved, are standing in for them, the page says so in place of the lists. It tries to read them again
+  each time that you ask, and deleting works once it has, or once you've opened others.
 
 ## Limits
 
@@ -171,8 +173,11 @@ Findings and empty categories:
   and which reason is given if there are several, are only tested.
 - **Deleting the empty categories takes all of those listed and no other, and moves no app or pin.** The
   rest keep their names, conditions and order (`sweep_is_kept`). Both rules are about the apps that the
-  page shows. That those are your saved apps isn't proved, and they're the sample's if yours couldn't
-  be read as the page loaded (see REVIEWS.md).
+  page shows.
+- **Apps that only stand in for yours never pass the check that comes before deleting,** or before an
+  update, and nothing passes it while the browser's database fails (`obstacle_to_saving`). That a
+  damaged file makes the apps shown count as stand-ins, and that a failed check stops the deletion, are
+  only tested.
 
 Splits:
 
@@ -209,7 +214,8 @@ is on disk** (`open_apps`). That the file has all of them, that a refusal keeps 
 the same goes for an accepted update, is only tested.
 
 The compiler checks that only the Files dialog calls `replace_outline` without going through
-`Outline.after`, and that only a review's Accept calls `accept_update` (app.stet).
+`Outline.after`, that only a review's Accept calls `accept_update`, and that the empty categories are
+only deleted through `apply_to_shown_apps`, which makes that check (app.stet, `confirm`).
 
 Some rules are **checked at run time.** An outline from a file or from storage is checked for cycles,
 orphans and pins to missing categories as it's read, and a file of apps for repeated ids. Each save
@@ -221,7 +227,8 @@ reasons for moves and Undo's steps with slow, plain versions. Page tests read ba
 dots of a catalog that was sorted by hand. The scripts in test/ give the built page 3,000 descriptions of
 4,000 characters, and then review an update, kill the browser, watch the page load and time a drag. One
 refuses or stalls each of an update's writes, and watches every tab for half of it. Another deletes the
-empty categories while a second tab's update is unheard of, or half written.
+empty categories while a second tab's update is unheard of, or half written, and a third tries to while
+the browser's database is broken.
 
 ## The code
 

@@ -23,7 +23,8 @@ pub Entry is Json
 // apps there are none, and the page shows the sample.
 const entries_key = "apps.json"
 
-type Saved = loading | found(List<Entry>) | unreadable
+// While they can't be read, any that an older version left stand in for them, or else the sample.
+type Saved = loading | found(List<Entry>) | unreadable(stand_ins: List<Entry>)
 
 var saved_entries = Saved.loading
 
@@ -57,16 +58,17 @@ var history = Timeline<Frozen<List<Entry>>>.new()
 
 pub live is_loading = @saved_entries is :loading
 
+pub live shows_stand_ins = @saved_entries is :unreadable(_)
+
 pub live is_sample = match @saved_entries {
   :loading => false
-  :found(entries) => entries.is_empty()
-  :unreadable => true
+  :found(entries) | :unreadable(entries) => entries.is_empty()
 }
 
 // Nothing that reads these is drawn while they're loading (app.stet).
 pub live apps: List<App> = if @is_sample {
   sample_apps()
-} else if @saved_entries is :found(entries) {
+} else if @saved_entries is :found(entries) | :unreadable(entries) {
   entries.map(it => App(it.id, it.name, it.description, it.tags))
 } else {
   []
@@ -81,14 +83,14 @@ pub live answers = Answers(@apps, conditions: @conditions)
 pub live shelving = Shelving(@outline, @answers)
 pub live intakes = findings.intakes(@outline, @answers)
 pub live problems = findings.findings(@outline, @shelving, @intakes)
-pub live is_unreadable = @saved_outline.is_unreadable or @saved_entries is :unreadable
+pub live is_unreadable = @saved_outline.is_unreadable or (@shows_stand_ins and @is_sample)
 pub live is_unsaved = @saved_outline.has_failed
 pub live can_undo = @history.next_step(:back, @outline) is not none
 pub live can_redo = @history.next_step(:forward, @outline) is not none
 
 task load_at_first { load_entries() }
 
-action load_entries() {
+pub action load_entries() {
   restart if running
 
   await until not @is_updating
@@ -125,22 +127,18 @@ fn take_up_outline() {
 // The entries, and the name of their file if they're in one.
 fn read_entries() -> (Saved, Text) {
   // Another tab clears these once it has stored a file, so they're read before looking for one.
-  older = if @older_entries.is_unreadable {
-    Saved.unreadable
-  } else {
-    :found(copy @older_entries.value)
-  }
+  older = if @older_entries.is_unreadable { none } else { some(copy @older_entries.value) }
 
   match await Storage.get_file(entries_key) {
     :found(file) => (await entries_in(file), Files.name(file))
-    :missing => (older, "")
-    :failed(_) => (if older == :found([]) { :unreadable } else { older }, "")
+    :missing => (if older is some(entries) { :found(entries) } else { :unreadable([]) }, "")
+    :failed(_) => (:unreadable(older else []), "")
   }
 }
 
 fn entries_in(file: File) -> Saved {
-  text = await Files.read_text(file) else return :unreadable
-  :found(json.decode_saved<List<Entry>>(text) catch _ { return :unreadable })
+  text = await Files.read_text(file) else return :unreadable([])
+  :found(json.decode_saved<List<Entry>>(text) catch _ { return :unreadable([]) })
 }
 
 pub fn entries_of(listed: [App]) -> List<Entry> {
@@ -246,8 +244,8 @@ fn obstacle_to_saving(shown: Outline, shown_entries: (Saved, Text)) -> Outcome? 
   }
 
   found = await read_entries()
+  if found.0 is not :found(_) { return :refused }
   if found != shown_entries {
-    if found.0 is :unreadable { return :refused }
     load_entries()
     return :outdated
   }

@@ -8,7 +8,11 @@ pub var is_open = false
 pub live is_offered = not empty_categories(catalog.tree, catalog.shelving).is_empty()
 pub live lists = Sweep(catalog.outline, catalog.answers)
 
-pub fn begin() { @is_open = true }
+pub fn begin() {
+  // Whatever kept the saved apps from being read may have passed.
+  if catalog.shows_stand_ins { catalog.load_entries() }
+  @is_open = true
+}
 
 pub fn cancel() {
   confirm.stop()
