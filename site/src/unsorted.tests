@@ -1,0 +1,106 @@
+// A category may be called Unsorted, as the root's shelf is.
+import test_tabs { BrowserTab, css, role, wait }
+import ./rules/conditions { Condition }
+import ./rules/hive { hive_apps, hive_outline }
+import ./rules/outline { Change, Outline }
+import ./rules/tree { Tree }
+import ./shop { accept, open_app, open_catalog, row }
+import ./weekly { downloads, entries_in, keep, listed, pins, review }
+
+with test_tabs
+
+fn open_still(apps: Str, outline: Outline) -> BrowserTab {
+  tab = open_catalog(entries_in(apps), outline)
+  tab.set_reduced_motion(true)
+  tab
+}
+
+fn planks(tab: BrowserTab) -> List<Text> { tab.texts(css(".plank")) }
+
+fn shelves_in_list(tab: BrowserTab) -> List<Text> {
+  tab.click(role(:tab, "List"))
+  shelves = tab.texts(css("tbody td:nth-child(3)"))
+  tab.click(role(:tab, "Shelves"))
+  shelves
+}
+
+fn shelves_in_download(tab: BrowserTab) -> List<Text> {
+  downloads(tab)[0].lines()[1..].map(line => "{line.split(',').list()[4]}")
+}
+
+test "while a top category is called Unsorted, the root has another name" {
+  set_time_limit(120s)
+  tab = open_still(hive_apps, hive_outline())
+  tab.click("New category")
+  tab.type("Name", "Unsorted")
+  expect tab.texts(css(".flow-card .ends")) == ["Unsorted (no category) → Unsorted 1 app"]
+  tab.click("Save")
+  expect planks(tab)
+    == ["Unsorted (no category) 0", "Bees 1", "Honey 1 in Bees", "Knitting 1", "Unsorted 1"]
+  tab.click(row(0))
+  expect tab.texts(css(".counts div"))[0] == "0 unsorted (no category)"
+
+  open_app(tab, "Cedar")
+  expect tab.texts(css(".pin-controls option"))
+    == ["Unsorted (no category)", "Bees", "Bees › Honey", "Knitting", "Unsorted"]
+  tab.type("Shelf to pin it to", "Unsorted (no category)")
+  tab.click("Pin")
+  expect tab.texts(css(".home")) == ["Pinned to Unsorted (no category)"]
+  for _ in 0..2 {
+    expect planks(tab)
+      == ["Unsorted (no category) 1", "Bees 1", "Honey 1 in Bees", "Knitting 0", "Unsorted 1"]
+    expect shelves_in_list(tab) == ["Bees", "Honey", "Unsorted (no category)", "Unsorted"]
+    expect shelves_in_download(tab)
+      == ["Bees", "Bees › Honey", "Unsorted (no category)", "Unsorted"]
+    tab.reload()
+  }
+
+  tab.click(row(4))
+  tab.click("Edit")
+  tab.type("Name", "Other")
+  tab.click("Save")
+  expect planks(tab) == ["Unsorted 1", "Bees 1", "Honey 1 in Bees", "Knitting 0", "Other 1"]
+}
+
+test "the preview of deleting a top category called Unsorted tells it from the root" {
+  tab = open_still(hive_apps, hive_outline([
+    :add(0, "Unsorted", Condition {}),
+    :pin("c", 0),
+    :set_shelf_limit(1),
+  ]))
+  tab.click(row(4))
+  tab.click("Delete")
+  expect tab.texts(css(".flow-card .ends")) == ["Unsorted → Unsorted (no category) 1 app"]
+  expect tab.texts(css(".consequences li")) == ["Unsorted (no category) would be crowded."]
+}
+
+test "a lower category called Unsorted is named in full, and the root keeps its name" {
+  set_time_limit(120s)
+  tab = open_still(hive_apps, hive_outline())
+  tab.click(row(1))
+  tab.click("Add inside")
+  tab.type("Name", "Unsorted")
+  tab.click("Save")
+  tab.click(row(0))
+  expect shelves_in_download(tab) == ["Bees › Unsorted", "Bees › Honey", "Knitting", "Unsorted"]
+  expect shelves_in_list(tab) == ["Bees › Unsorted", "Honey", "Knitting", "Unsorted"]
+
+  review(tab, hive_apps.replace("knitting", "tool"))
+  expect listed(tab, "Moved")
+    == ["Cedar (c) | Knitting | Unsorted | It lost #knitting, so Knitting now refuses it. | Keep"]
+  keep(tab, "Cedar")
+  accept(tab)
+  expect pins(tab) == "c 3"
+}
+
+test "a shelf can be split on the tag unsorted" {
+  set_time_limit(120s)
+  outline = Outline(Tree()).after(:set_shelf_limit(2)) else panic("it's allowed")
+  tab = open_still("name,tags\nAlder,unsorted\nBirch,unsorted\nCedar,tool\nDogwood,", outline)
+  tab.click(row(0))
+  tab.click(css(".offer:first-of-type header button"))
+  wait(1s)
+  expect planks(tab) == ["Unsorted (no category) 2", "Unsorted 2"]
+  tab.reload()
+  expect planks(tab) == ["Unsorted (no category) 2", "Unsorted 2"]
+}
