@@ -4,6 +4,8 @@ import ./tree { Tree }
 
 // A shelf's name as an app's home. It's given in full if another category has the same one.
 pub fn shelf_name(tree: Tree, shelf: Id) -> Text {
+  claim never panics
+
   name = short_name(tree, shelf)
   is_shared = tree.categories.any(it => it.id != shelf and it.name == name)
   if is_shared { full_name(tree, shelf) } else { name }
@@ -35,6 +37,8 @@ pub fn lineage(tree: Tree, shelf: Id) -> List<Id> {
 
 // Such as "Games › Puzzles", which tells apart two categories of the same name.
 pub fn full_name(tree: Tree, shelf: Id) -> Text {
+  claim never panics
+
   if shelf == root { return shelf_name(tree, root) }
   lineage(tree, shelf).map(id => short_name(tree, id)).join(" › ")
 }

@@ -1,4 +1,7 @@
-import ./sketches { Letter, tree_of }
+import csv
+import ./catalog_files { write_apps }
+import ./outline { Outline }
+import ./sketches { Letter, tagged, tree_of }
 
 const shop = tree_of([(0, "game"), (0, "music"), (1, "puzzle"), (1, "card"), (3, "word")])
 
@@ -28,4 +31,45 @@ test "shelves in different places, and one that's missing, are never called the 
   }
 
   expect not places.has(shelf_name(tree, tree.next_id))
+}
+
+// Names that the page gives by itself, or that can't be seen, and how a reader would see each.
+table Name | written: Str             | seen: Str {
+  plain    | "Bees"                   | "Bees"
+  unsorted | "Unsorted"               | "Unsorted"
+  padded   | " Unsorted "             | "Unsorted"
+  lower    | "unsorted"               | "unsorted"
+  renamed  | "Unsorted (no category)" | "Unsorted (no category)"
+  all_apps | "All apps"               | "All apps"
+  unnamed  | "Unnamed"                | "Unnamed"
+  empty    | ""                       | "Unnamed"
+  spaces   | " \u{a0}"                | "Unnamed"
+  unseen   | "\u{200b}\u{ad}"         | "Unnamed"
+}
+
+test "whatever the categories are called, each shelf has a label, and each app is in the download" (
+  drawn: [(u8, Name)],
+) {
+  rows = List.filled_by(drawn.size, at => (Int(drawn[at].0) % (at + 1), drawn[at].1))
+  tree = tree_of(rows.map(((parent, name)) => (parent, name.written)))
+  is_taken = rows.any(((parent, name)) => parent == root and name.seen == "Unsorted")
+  root_label = if is_taken { "Unsorted (no category)" } else { "Unsorted" }
+  expect short_name(tree, root) == root_label and shelf_name(tree, root) == root_label
+
+  var paths: List<Text> = [root_label]
+  for at, (parent, name) in rows {
+    shelf = at + 1
+    paths.push(if parent == root { "{name.seen}" } else { "{paths[parent]} › {name.seen}" })
+    is_shared = name.seen == root_label or rows.count(it => it.1.seen == name.seen) > 1
+    expect short_name(tree, shelf) == name.seen and branch_name(tree, shelf) == name.seen
+    expect shelf_name(tree, shelf) == if is_shared { paths[shelf] } else { "{name.seen}" }
+  }
+
+  apps = List.filled_by(paths.size, shelf => tagged("{shelf}"))
+  var outline = Outline(tree)
+  for shelf, app in apps {
+    outline = outline.after(:pin(app.id, shelf)) else panic("it exists")
+  }
+
+  expect csv.rows(write_apps(outline, apps), ',')[1..].map(row => row[4]) == paths
 }
