@@ -40,7 +40,9 @@ The first visit has 3,000 made-up apps, and an outline with some mistakes to men
 - A category *matches nothing* if no unpinned app that reaches its parent meets its condition, and none
   is pinned in its branch. It isn't reported if its parent is a category whose whole branch is empty,
   or that loses every app to earlier siblings.
-- An app that no top category accepts stays at the root, which is called Unsorted.
+- An app that no top category accepts stays at the root, which is called Unsorted. A category can
+  have that name too. While a top one does, the root is "Unsorted (no category)" everywhere, as it is in
+  the preview of a change that would give one the name. A name that can't be seen is shown as Unnamed.
 - A category can't be deleted while an app is pinned in its branch. Pins belong to the outline, so
   opening another outline replaces them, and opening other apps keeps them, by each app's id.
 - Tags and words ignore case. A word matches a whole word of the description, so "card" isn't "cards".
@@ -88,7 +90,7 @@ The first visit has 3,000 made-up apps, and an outline with some mistakes to men
 ## Empty categories
 
 - A category is *empty* if no app's home is in its branch. Deleting them is offered whenever there's
-  one, even if none would go. Unsorted is never listed.
+  one, even if none would go. The root is never listed.
 - An empty category stays if it's starved, or under one that's starved, even one that holds some apps.
   It also stays if its branch has a pin, which an app that's gone may have left, since no deletion
   takes a pin. The first of these reasons is given, with the nearest starved category.
@@ -121,10 +123,11 @@ The first visit has 3,000 made-up apps, and an outline with some mistakes to men
 The rules below are **proved** for every outline and catalog, in site/src/rules. They share three gaps:
 
 - They're about what's worked out. That the page hands them the right outline and apps, and then draws
-  and saves their answers, is only tested. So are the names that it gives the shelves.
+  and saves their answers, is only tested. So are the names that it gives the shelves, though
+  working one out is proved never to panic (`shelf_name`, `full_name`).
 - They start from each app's tags and words. Reading those from a file, cutting a description into
   words, ignoring case and telling whether an app has a term are only tested.
-- They don't rule out a panic, or running out of memory.
+- They don't rule out any other panic, or running out of memory.
 
 Where apps live:
 

@@ -1,28 +1,44 @@
 // How the page names and colors a shelf.
+import unicode
 import ./categories { Id, root }
 import ./tree { Tree }
 
-// A shelf's name as an app's home. It's given in full if another category has the same one.
+// The apps that stay at the root are the unsorted ones.
+const unsorted = "Unsorted"
+
+// A shelf's name as an app's home. It's given in full if another shelf has the same one.
 pub fn shelf_name(tree: Tree, shelf: Id) -> Text {
   claim never panics
 
   name = short_name(tree, shelf)
-  is_shared = tree.categories.any(it => it.id != shelf and it.name == name)
+  is_shared =
+    name == root_name(tree) or tree.categories.any(it => it.id != shelf and label(it.name) == name)
   if is_shared { full_name(tree, shelf) } else { name }
 }
 
-// The apps that stay at the root are the unsorted ones. A panel may still be about a category that
-// another tab has deleted.
+// A panel may still be about a category that another tab has deleted.
 pub fn short_name(tree: Tree, shelf: Id) -> Text {
-  if shelf == root { return "Unsorted" }
-  name = tree.get(shelf)?.name else "a missing category"
+  if shelf == root { return root_name(tree) }
+  label(tree.get(shelf)?.name else "a missing category")
+}
 
-  // A new category is previewed before it has a name.
-  if name.is_empty() { "Unnamed" } else { name }
+pub fn root_name(tree: Tree) -> Text {
+  if takes_root_name(tree) { "{unsorted} (no category)" } else { unsorted }
+}
+
+// A lower category can be told from the root by its full name, but a top one can't.
+pub fn takes_root_name(tree: Tree) -> Bool {
+  tree.categories.any(it => it.parent == root and label(it.name) == unsorted)
+}
+
+// A new category is previewed before it has a name, and a file can give it one that can't be seen.
+fn label(name: Str) -> Str {
+  is_unseen = name.chars.all(c => c.is_space() or unicode.is_default_ignorable(c))
+  if is_unseen { "Unnamed" } else { unicode.trim(name) }
 }
 
 // A shelf's name together with everything under it.
-pub fn branch_name(tree: Tree, top: Id) -> Text { tree.get(top)?.name else "All apps" }
+pub fn branch_name(tree: Tree, top: Id) -> Text { label(tree.get(top)?.name else "All apps") }
 
 // The categories from the top of the outline down to this one. It's empty for the root.
 pub fn lineage(tree: Tree, shelf: Id) -> List<Id> {
@@ -39,7 +55,7 @@ pub fn lineage(tree: Tree, shelf: Id) -> List<Id> {
 pub fn full_name(tree: Tree, shelf: Id) -> Text {
   claim never panics
 
-  if shelf == root { return shelf_name(tree, root) }
+  if shelf == root { return root_name(tree) }
   lineage(tree, shelf).map(id => short_name(tree, id)).join(" › ")
 }
 

@@ -1,10 +1,11 @@
 // What a previewed change would do: the apps that would move, and the findings that would come or
 // go.
 import icons { Icon }
-import ../rules/categories { Id }
+import ../rules/categories { Id, root }
 import ../rules/findings { Finding, findings, intakes }
-import ../rules/names { full_name, shelf_name }
+import ../rules/names { full_name, root_name, shelf_name, takes_root_name }
 import ../rules/previews { Flow, Preview }
+import ../rules/tree { Tree }
 import ../state/catalog
 import ./marks { ProblemIcon, Swatch, apps_text }
 
@@ -48,7 +49,17 @@ fn outcome(preview: Preview, finding: Finding, would: Str) -> Text {
     :unmatched => "match nothing"
   }
 
-  "{shelf_name(preview.outline.tree, finding.shelf)} {would} {state}."
+  "{name_in(preview.outline.tree, finding.shelf, preview)} {would} {state}."
+}
+
+// The root has to be told from a top category that has its name, before the change or after it.
+fn name_in(tree: Tree, shelf: Id, preview: Preview) -> Text {
+  if shelf != root { return shelf_name(tree, shelf) }
+  root_name(if takes_root_name(catalog.tree) { catalog.tree } else { preview.outline.tree })
+}
+
+fn tip_in(tree: Tree, shelf: Id, preview: Preview) -> Text {
+  if shelf == root { name_in(tree, root, preview) } else { full_name(tree, shelf) }
 }
 
 view FlowCard(flow: Flow, preview: Preview) {
@@ -59,12 +70,12 @@ view FlowCard(flow: Flow, preview: Preview) {
 
   <div class="flow-card">
     <p class="ends">
-      <span data-tip={full_name(catalog.tree, flow.from)}>
-        <Swatch shelf={flow.from}/>{shelf_name(catalog.tree, flow.from)}
+      <span data-tip={tip_in(catalog.tree, flow.from, preview)}>
+        <Swatch shelf={flow.from}/>{name_in(catalog.tree, flow.from, preview)}
       </span>
       " → "
-      <span data-tip={full_name(preview.outline.tree, flow.to)}>
-        <Swatch shelf={flow.to}/>{shelf_name(preview.outline.tree, flow.to)}
+      <span data-tip={tip_in(preview.outline.tree, flow.to, preview)}>
+        <Swatch shelf={flow.to}/>{name_in(preview.outline.tree, flow.to, preview)}
       </span>
       " "
       <strong>{apps_text(@names.size)}</strong>

@@ -29,6 +29,11 @@
 
 .name, .top { overflow: hidden; text-align: start; text-overflow: ellipsis; white-space: nowrap }
 .is-top .name { font-weight: 700 }
+
+/* The root's longer name wouldn't fit a narrow plank, so all but its first word goes on a second line. */
+.gray .name { grid-row: span 2; align-self: start; width: 8em; margin-top: 1px; line-height: 16px; white-space: normal }
+.gray .name::first-line { word-spacing: 8em }
+
 .top { grid-column: 1 / -1; color: var(--muted-foreground); font-size: 11px; line-height: 14px }
 .count { color: var(--muted-foreground); font-variant-numeric: tabular-nums }
 .count.over { color: var(--warning); font-weight: 700 }
