@@ -124,3 +124,17 @@ test "an outline opens just when an app that spells out its term would have it" 
     expect read_outline(file) fails BadFile { .. }
   }
 }
+
+test "a # that follows white space begins a new tag" {
+  apps = read_apps("name,tags\nAlder,#game #board\nBirch,board #game\nCedar,#c# #sci fi")
+  expect apps.map(app => Outline(tree_of([(0, "game")])).home_of(app)) == [1, 1, 0]
+  expect csv.rows(write_apps(Outline(tree_of([])), apps), ',')[1..].map(row => row[3])
+    == ["game, board", "board, game", "c#, sci fi"]
+  expect read_outline(outline_asking(`{"all_of":[{"tag":"sci fi"}]}`)).home_of(apps[2]) == 1
+}
+
+test "an outline is refused if it gives several tags as one" {
+  tag = each("ads, tracking", "ads; tracking", "#ads #tracking")
+  file = outline_asking(json.encode(Condition { none_of: [:tag(tag)] }))
+  expect read_outline(file) fails BadFile { .. }
+}

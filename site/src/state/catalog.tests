@@ -3,6 +3,7 @@ import test_tabs { BrowserTab, css, wait }
 import ../rules/conditions { Condition }
 import ../rules/tree { Place }
 import ../shop { open_app, open_shop, outline_rows, row, shop_outline, shop_rows }
+import ../weekly { downloads, review }
 
 with test_tabs
 
@@ -152,4 +153,18 @@ test "terms that an older version saved in another spelling keep their apps, and
   set_limit(tab, "7")
   new_terms = Condition { all_of: [:word("rain"), :tag("météo")] }
   expect saved(tab) == shop_outline([:add(0, "Weather", new_terms), :set_shelf_limit(7)])
+}
+
+test "apps and outlines that were saved with several tags as one still load" {
+  clean: List<Change> = [:add(0, "Clean", Condition { none_of: [:tag("ads, tracking")] })]
+  tab = open_shop(clean)
+  alder = Entry { id: "a", name: "Alder", description: "", tags: ["game #board"] }
+  tab.store_file("apps.json", json.encode([alder]))
+  tab.reload()
+  expect outline_rows(tab) == "All apps 1, Games 1, Board 1, Chess 0, Audio 0, Podcasts 0, Clean 0"
+  expect tab.count(css(".alert")) == 0
+  set_limit(tab, "7")
+  expect saved(tab) == shop_outline(clean + [:set_shelf_limit(7)])
+  review(tab, downloads(tab)[0])
+  expect tab.is_visible("The 1 app is unchanged, so there's nothing to accept.")
 }

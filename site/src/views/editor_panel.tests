@@ -125,3 +125,15 @@ test "the browser asks before a half-written category is left, but not an untouc
   tab.reload()
   expect tab.browser_messages() == ["Leave site?"]
 }
+
+test "several tags aren't offered as one" {
+  tab = open_shop()
+  tab.click("New category")
+  tab.type("Has none of", "sci fi")
+  expect tab.texts(role(:option)) == ["#sci fi 0 apps"]
+  for typed in ["ads, tracking", "ads; tracking", "#ads #tracking"] {
+    add_term(tab, "Has none of", typed)
+    expect tab.count(role(:option)) == 0 and tab.count(css(".chip")) == 0
+    expect tab.is_visible("Add one tag or word at a time.")
+  }
+}
