@@ -1,6 +1,7 @@
 import ./apps { words_of }
 import ./conditions { Condition }
 import ./sketches { CategorySketch, tree_from, tree_of }
+import ./vocabulary { completions, vocabulary }
 
 fn reason_for(text: Str) -> Text {
   _ = read_apps(text) catch error { return error.reason }
@@ -52,9 +53,58 @@ table Piece  | text: Str {
   apostrophe | "'"
   equals     | "="
   newline    | "\n"
+  no_break   | "\u{a0}"
+  greek      | "\u{37e}"  // A question mark, which becomes a semicolon when it's normalized.
 }
 
 fn joined(pieces: [Piece]) -> Text { pieces.map(it => "{it.text}").join("") }
+
+// The one app of a file that was written by hand.
+fn app_from_file(id: Str = "1", name: Str = "A", description: Str = "", tags: Str = "") -> App {
+  var writer = csv.Writer.for_programs(',')
+  writer.write_row(["id", "name", "description", "tags"])
+  writer.write_row([id, name, description, tags])
+  read_apps(writer.take_text())[0]
+}
+
+table Tag | text: Str {
+  plain   | "game"
+  sharp   | "c#"
+  inner   | "a#b"
+  spaced  | "sci fi"
+}
+
+// What may come between two tags.
+table Gap   | text: Str {
+  comma     | ","
+  semicolon | " ; "
+  both      | ", #"
+  hash      | " #"
+  hashes    | " ## "
+  line      | "\n#"
+  no_break  | "\u{a0}#"
+}
+
+test "an app has just the tags that were written, however they're set apart" (
+  first: Tag,
+  later: [(Gap, Tag)],
+) {
+  cell = "{each("", "#")}{first.text}{later.map(((gap, tag)) => "{gap.text}{tag.text}").join("")}"
+  written = ["{first.text}"] + later.map(((_, tag)) => "{tag.text}")
+  expect app_from_file(tags: cell).tags == Set.of(written).keys()
+}
+
+test "the form only offers tags that an app from a file can have" (saved: [Piece], typed: [Piece]) {
+  known = vocabulary([App("1", "A", "", [joined(saved)])])
+  for usage in completions(known, joined(typed), 12) + completions(known, "", 12) {
+    if usage.term is :tag(tag) { expect app_from_file(tags: "#{tag}").tags == [tag] }
+  }
+}
+
+test "whatever tags an app was saved with, it's the same after a download" (tags: [[Piece]]) {
+  apps = [App("1", "A", "", tags.map(pieces => joined(pieces)))]
+  expect read_apps(write_apps(Outline(tree_of([])), apps)) == apps
+}
 
 test "apps that were opened are the same after a download" (rows: [([Piece], [Piece], [Piece])]) {
   var writer = csv.Writer.for_people(',')
@@ -115,7 +165,7 @@ test "an outline opens just when an app that spells out its term would have it" 
   is_tag: Bool,
 ) {
   text = joined(pieces)
-  app = App("1", "", text, [text])
+  app = app_from_file(description: text, tags: "#{text}")
   condition = Condition { all_of: [if is_tag { :tag(text) } else { :word(text) }] }
   file = outline_asking(json.encode(condition))
   if (if is_tag { app.tags.size } else { words_of(text).size }) == 1 {
