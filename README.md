@@ -47,7 +47,10 @@ The first visit has 3,000 made-up apps, and an outline with some mistakes to men
   opening another outline replaces them, and opening other apps keeps them, by each app's id.
 - Tags and words ignore case. A word matches a whole word of the description, so "card" isn't "cards".
   Accents count, but not how they're encoded. An emoji ends a word, and a soft hyphen doesn't.
-- An outline's file is refused if it has an unknown field, or a term that isn't one tag or one word.
+- In a file of apps, a comma, a semicolon or a # that follows white space begins a new tag. So
+  "#game #board" is two tags, and "c#" and "sci fi" are one each. Saved apps' tags are read the same way.
+- An outline's file is refused if it has an unknown field, or a term that isn't one tag or one word. A
+  tag that a file of apps would read as several isn't one tag, and the form doesn't offer it either.
 - A split adds up to 12 subcategories after any that are there. Splits that fit the limit come first,
   and then the most even, by the smallest shelf as a share of the largest. Up to three are offered,
   leaving out any that isn't half as even as the first.
@@ -105,6 +108,8 @@ The first visit has 3,000 made-up apps, and an outline with some mistakes to men
 
 - "ß" isn't "ss", and "İ" isn't "i", so "FUSSBALL" doesn't match "Fußball". Typing "ß" or "ss" offers both.
 - Text without spaces, such as Chinese, Japanese or Thai, is one word per phrase, so sort it by tags.
+- An outline that was saved with several tags as one term, such as "ads, tracking", still loads, but no
+  app has that term. Its download can't be opened until you've replaced the term in the category's form.
 - Two tabs that save the outline within a few milliseconds may lose one change, with no warning.
 - If the browser's 5 MB for text is full, an update that changes pins is refused, and another open tab
   only shows new apps after a reload.

@@ -12,12 +12,13 @@ pub type App {
 }
   claim @tags.all_distinct(tag => tag)
 
+// An older version may have saved several tags as one, so each is read as a file's would be.
 pub fn App.new(id: Str, name: Str, description: Str, tags: [Text]) -> App {
   App {
     id,
     name,
     description,
-    tags: distinct(tags.map(tag => tidy_tag(tag)).filter(tag => not tag.is_empty())),
+    tags: distinct(tags.flat_map(tag => tags_in(tag))),
     words: Set.of(words_of(description)),
   }
 }
@@ -31,9 +32,27 @@ pub fn name_for_tag(tag: Str) -> Text {
   unicode.upper(initial) + tag[initial.size..].replace("-", " ")
 }
 
+// The tags in a text, tidied and once each. A comma, a semicolon or a # that follows white space
+// begins a new one. It's normalized first, since that can make a semicolon.
+pub fn tags_in(text: Str) -> List<Text> {
+  normal = unicode.nfc(text)
+  var tags = List<Text>(), start = 0, follows_space = false
+  for (at, c) in unicode.char_indices(normal) {
+    if c is ',' | ';' or (c == '#' and follows_space) {
+      tags.push(tidy_tag(normal[start..at]))
+      start = at + 1
+    }
+
+    follows_space = c.is_space()
+  }
+
+  tags.push(tidy_tag(normal[start..]))
+  distinct(tags.filter(tag => not tag.is_empty()))
+}
+
 // People write the same tag as "Offline", " offline" and "#offline". A tag is tidied again whenever
 // it's read back, so a second time mustn't change it.
-pub fn tidy_tag(typed: Str) -> Text {
+fn tidy_tag(typed: Str) -> Text {
   var rest = unicode.trim(typed)
   while rest.strip_prefix("#") is some(shorter) { rest = unicode.trim(shorter) }
   respelled(rest)
@@ -98,6 +117,7 @@ test tidy_tag {
 
 test "tidying a tag twice is the same as once" (typed: Text) {
   expect tidy_tag(tidy_tag(typed)) == tidy_tag(typed)
+  for tag in tags_in(typed) { expect tags_in(tag) == [tag] }
 }
 
 test "a search puts the names that begin with the text first" {

@@ -2,7 +2,7 @@
 import csv
 import json
 import unicode
-import ./apps { App }
+import ./apps { App, tags_in }
 import ./names { full_name }
 import ./outline { Outline }
 
@@ -12,8 +12,7 @@ pub data BadFile { reason: Text }
 // Only a damaged file has ids this large, and counting on from one could overflow.
 const largest_id = 1_000_000_000
 
-// A row needs a name, which is also its id unless it has one. Commas or semicolons separate its
-// tags.
+// A row needs a name, which is also its id unless it has one.
 pub fn read_apps(text: Str) -> List<App> {
   found = read_rows(text) catch csv.ParseError(error) {
     fail BadFile { reason: "It can't be read as CSV: {error}." }
@@ -76,7 +75,7 @@ fn read_rows(text: Str) -> List<App> {
 
 fn app_in(reader: csv.Reader) -> App {
   (id, name) = (cell(reader, "id"), cell(reader, "name"))
-  tags = cell(reader, "tags").replace(";", ",").split(',').map(tag => "{tag}")
+  tags = tags_in(cell(reader, "tags"))
   App(if id.is_empty() { name } else { id }, name, cell(reader, "description"), tags)
 }
 

@@ -67,6 +67,9 @@ fn app_from_file(id: Str = "1", name: Str = "A", description: Str = "", tags: St
   read_apps(writer.take_text())[0]
 }
 
+// An app that has been through a download, which guards whatever a file can't hold as it is.
+fn reopened(app: App) -> App { read_apps(write_apps(Outline(tree_of([])), [app]))[0] }
+
 table Tag | text: Str {
   plain   | "game"
   sharp   | "c#"
@@ -97,13 +100,13 @@ test "an app has just the tags that were written, however they're set apart" (
 test "the form only offers tags that an app from a file can have" (saved: [Piece], typed: [Piece]) {
   known = vocabulary([App("1", "A", "", [joined(saved)])])
   for usage in completions(known, joined(typed), 12) + completions(known, "", 12) {
-    if usage.term is :tag(tag) { expect app_from_file(tags: "#{tag}").tags == [tag] }
+    if usage.term is :tag(tag) { expect reopened(App("1", "A", "", [tag])).tags == [tag] }
   }
 }
 
 test "whatever tags an app was saved with, it's the same after a download" (tags: [[Piece]]) {
-  apps = [App("1", "A", "", tags.map(pieces => joined(pieces)))]
-  expect read_apps(write_apps(Outline(tree_of([])), apps)) == apps
+  app = App("1", "A", "", tags.map(pieces => joined(pieces)))
+  expect reopened(app) == app
 }
 
 test "apps that were opened are the same after a download" (rows: [([Piece], [Piece], [Piece])]) {
@@ -165,7 +168,7 @@ test "an outline opens just when an app that spells out its term would have it" 
   is_tag: Bool,
 ) {
   text = joined(pieces)
-  app = app_from_file(description: text, tags: "#{text}")
+  app = reopened(App("1", "A", text, [text]))
   condition = Condition { all_of: [if is_tag { :tag(text) } else { :word(text) }] }
   file = outline_asking(json.encode(condition))
   if (if is_tag { app.tags.size } else { words_of(text).size }) == 1 {

@@ -1,6 +1,6 @@
 // What a category asks of an app.
 import json { Json }
-import ./apps { App, tidy_tag, words_of }
+import ./apps { App, tags_in, words_of }
 
 pub type Term = tag(Text) | word(Text)
 pub Term is Json
@@ -20,7 +20,7 @@ pub fn Term.is_in(self, app: App) -> Bool {
 // Whether any app could have this term, once it's tidied.
 pub fn Term.can_match(self) -> Bool {
   match self {
-    :tag(tag) => not tidy_tag(tag).is_empty()
+    :tag(tag) => tags_in(tag).size == 1
     :word(word) => words_of(word).size == 1
   }
 }
@@ -53,7 +53,7 @@ pub fn Condition.tidied(self) -> Condition {
 
 fn tidy_terms(terms: [Term]) -> List<Term> {
   terms.map(term => match term {
-    :tag(tag) => Term.tag(tidy_tag(tag))
+    :tag(tag) => Term.tag(if tags_in(tag) is [only] { only } else { tag })
     :word(word) => Term.word(if words_of(word) is [only] { only } else { word })
   })
 }

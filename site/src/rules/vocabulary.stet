@@ -1,6 +1,6 @@
 // The tags and words to offer to someone who's writing a condition.
 import unicode
-import ./apps { App, tidy_tag, words_of }
+import ./apps { App, tags_in, words_of }
 import ./conditions { Term }
 
 pub data Usage { term: Term, app_count: Int }
@@ -19,9 +19,12 @@ pub fn vocabulary(apps: [App]) -> List<Usage> {
 }
 
 // The terms that begin with what was typed, with any exact match first. A # asks for tags alone.
-// What was typed is offered even if no app has it, since a later app may.
+// What was typed is offered even if no app has it, since a later app may. But no app can have
+// several tags as one, so nothing is offered for those.
 pub fn completions(known: [Usage], typed: Str, most: Size) -> List<Usage> {
-  start = tidy_tag(typed)
+  typed_tags = tags_in(typed)
+  if typed_tags.size > 1 { return [] }
+  start = typed_tags.first() else ""
   start_key = unicode.name_key(start)
   wants_tag = typed.trim().starts_with("#")
   var found = known.filter(

@@ -102,6 +102,7 @@ view TermField(label: Str, edit typed: Text, terms: [Term], known: [Usage], on.c
     <MultiSelect
       aria-label={label}
       placeholder="A #tag or a word"
+      no_options="Add one tag or word at a time."
       chosen={Set.of(terms).keys().map(term => option_for(term))}
       options={@offered.map(usage => option_for(usage.term))}
       on.search={@typed = value}

@@ -132,8 +132,9 @@ test "several tags aren't offered as one" {
   tab.type("Has none of", "sci fi")
   expect tab.texts(role(:option)) == ["#sci fi 0 apps"]
   for typed in ["ads, tracking", "ads; tracking", "#ads #tracking"] {
-    add_term(tab, "Has none of", typed)
-    expect tab.count(role(:option)) == 0 and tab.count(css(".chip")) == 0
-    expect tab.is_visible("Add one tag or word at a time.")
+    tab.type("Has none of", typed)
+    expect tab.count(role(:option)) == 0 and tab.is_visible("Add one tag or word at a time.")
+    tab.press("enter")
+    expect tab.count(css(".chip")) == 0
   }
 }

@@ -59,8 +59,8 @@ pub view FilesDialog(on.close) {
       <h3>"Apps"</h3>
       <p>
         "Open a CSV file with the columns name, description and tags, and perhaps id. "
-        "Commas or semicolons separate an app's tags. The file takes the place of "
-        "the {apps_text(catalog.apps.size)} here now"
+        "Commas or semicolons separate an app's tags, and so does a # after a space. "
+        "The file takes the place of the {apps_text(catalog.apps.size)} here now"
         if not catalog.is_sample { ", once you've reviewed what would change" }
         ". The download adds each app's category."
       </p>
