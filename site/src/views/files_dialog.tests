@@ -1,3 +1,4 @@
+import csv
 import json
 import test_tabs { BrowserTab, css, open_tab, role, wait }
 import ../rules/conditions { Condition }
@@ -5,6 +6,7 @@ import ../shop {
   accept, choose_file, games_outline, open_app, open_catalog, open_shop, open_still_tab,
   outline_rows, row, shop_outline, shop_rows, ten_apps,
 }
+import ../weekly { downloads, review }
 
 with test_tabs
 
@@ -250,4 +252,43 @@ test "whatever was made, it's still there afterward unless the page asked" {
   if tab.is_visible("Replace your outline?") { tab.press("escape") }
   tab.reload()
   expect tab.browser_messages().has("Leave site?") != outline_rows(tab).contains("Mine")
+}
+
+const nineties = """
+  id,name,description,tags
+  a,'90s Trivia,'80s and '90s hits,"'90s, quiz"
+  b,Pop Quiz,Name that tune,"quiz, '90s"
+  c,=Sum,-5 degrees outside,@home
+  '007,'Til Dawn,Stay awake,tool
+  """
+
+test "apps keep their apostrophes, and their download runs no formula and changes none of them" {
+  set_time_limit(120s)
+  outline = Outline(Tree()).after(:add(0, "Nineties", Condition.tagged("'90s")))
+    else panic("the root exists")
+  tab = open_catalog([], outline)
+  tab.set_reduced_motion(true)
+  tab.click("Files")
+  choose_file(tab, "csv", nineties)
+  expect outline_rows(tab) == "All apps 4, Nineties 2"
+  for (name, description, tags) in [
+    ("'90s Trivia", "'80s and '90s hits", "#'90s #quiz"),
+    ("=Sum", "-5 degrees outside", "#@home"),
+    ("'Til Dawn", "Stay awake", "#tool"),
+  ] {
+    open_app(tab, name)
+    expect tab.texts(css(".panel :is(h2, .description, .terms)")) == [name, description, tags]
+  }
+
+  download = downloads(tab)[0]
+  cells = csv.rows(download, ',').flat_map(it => it)
+  expect not cells.any(cell => ["=", "+", "-", "@"].any(sign => cell.starts_with(sign)))
+  for file in [nineties.replace("'90s, quiz", "quiz, '90s"), download] {
+    review(tab, file)
+    expect tab.is_visible("All 4 apps are unchanged, so there's nothing to accept.")
+    tab.click(css(".review footer button"))
+  }
+
+  review(tab, nineties.replace("'007", "007"))
+  expect tab.texts(css(".group-count"))[..2] == ["New 1", "Gone 1"]
 }
