@@ -1,3 +1,4 @@
+import unicode
 import ./apps { words_of }
 import ./conditions { Condition }
 import ./sketches { CategorySketch, tree_from, tree_of }
@@ -52,7 +53,12 @@ table Piece  | text: Str {
   quote      | "\""
   apostrophe | "'"
   equals     | "="
+  minus      | "-"
+  digit      | "9"
+  truth      | "true"
+  directive  | "sep="
   newline    | "\n"
+  return_key | "\r"
   no_break   | "\u{a0}"
   greek      | "\u{37e}"  // A question mark, which becomes a semicolon when it's normalized.
 }
@@ -190,4 +196,60 @@ test "an outline is refused if it gives several tags as one" {
   tag = each("ads, tracking", "ads; tracking", "#ads #tracking")
   file = outline_asking(json.encode(Condition { none_of: [:tag(tag)] }))
   expect read_outline(file) fails BadFile { .. }
+}
+
+// Starts of a text that a spreadsheet treats in different ways, though it runs none as a formula.
+table Start | text: Str {
+  nothing   | ""
+  word      | "til"
+  decade    | "90s"
+  year      | "99"
+  code      | "007"
+  date      | "mar 5"
+  money     | "$5"
+  bracketed | "(5)"
+  truth     | "true"
+}
+
+test "an apostrophe that guards no formula is kept, in every column" (
+  first: Start,
+  later: [Start],
+) {
+  text = "'{first.text}{later.map(it => "{it.text}'").join(" ")}"
+  app = app_from_file(id: text, name: text, description: text, tags: text)
+  expect [app.id, app.name, app.description] + app.tags == List.filled(4, text)
+}
+
+// Apostrophes are common at the start, where they may be a guard.
+data Scrap { apostrophes: u8, pieces: List<Piece> }
+
+fn Scrap.text(self) -> Text {
+  "'".repeat(@apostrophes % 3) + joined(@pieces[..min(@pieces.size, 4)])
+}
+
+test "the order of an app's tags in a file doesn't change them" (scraps: [Scrap], gap: Gap) {
+  tags = scraps.map(it => it.text())
+  forward = app_from_file(tags: tags.join(gap.text)).tags
+  backward = app_from_file(tags: tags.reversed().join(gap.text)).tags
+  expect forward.sorted() == backward.sorted()
+}
+
+// A spreadsheet may cut a line at any of these, whichever separator the file has.
+fn runs_a_formula(cell: Str) -> Bool {
+  unicode
+    .split_where(cell, c => c is ',' | ';' | '\t' | '\n' | '\r')
+    .any(
+      part => part.starts_with("=") or part.starts_with("-") and part.bytes.any(c => c is 'a'..='z')
+    )
+}
+
+test "whatever an app says, its download runs no formula and reads back" (
+  scrap: Scrap,
+  tags: [Scrap],
+) {
+  text = "{unicode.trim(scrap.text())}"
+  name = if text.is_empty() { "A" } else { text }
+  app = App(name, name, text, tags.map(it => it.text()))
+  expect reopened(app) == app
+  expect not csv.rows(write_apps(Outline(tree_of([])), [app]), ',')[1].any(it => runs_a_formula(it))
 }
