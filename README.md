@@ -49,6 +49,9 @@ The first visit has 3,000 made-up apps, and an outline with some mistakes to men
   Accents count, but not how they're encoded. An emoji ends a word, and a soft hyphen doesn't.
 - In a file of apps, a comma, a semicolon or a # that follows white space begins a new tag. So
   "#game #board" is two tags, and "c#" and "sci fi" are one each. Saved apps' tags are read the same way.
+  A tab or a line break inside a tag counts as a space.
+- Ids, names, descriptions and tags keep their apostrophes, unless one looks like the download's guard
+  against formulas (see Limits). Opening a fresh download changes none of your apps.
 - An outline's file is refused if it has an unknown field, or a term that isn't one tag or one word. A
   tag that a file of apps would read as several isn't one tag, and the form doesn't offer it either.
 - A split adds up to 12 subcategories after any that are there. Splits that fit the limit come first,
@@ -108,6 +111,12 @@ The first visit has 3,000 made-up apps, and an outline with some mistakes to men
 
 - "ß" isn't "ss", and "İ" isn't "i", so "FUSSBALL" doesn't match "Fußball". Typing "ß" or "ss" offers both.
 - Text without spaces, such as Chinese, Japanese or Thai, is one word per phrase, so sort it by tags.
+- A file can't show whose an apostrophe is, so **one that stands where the download puts its guard is
+  dropped.** That's just before =, +, - or @, at the start of a cell or a tag, or straight after a comma,
+  semicolon, tab or line break. So `'=Sum` opens as `=Sum`, and to keep the apostrophe you write `''=Sum`.
+  The same goes for those signs' full-width forms, and for "sep=". The download also doubles your own
+  apostrophe before a number or the like, so `''90s` opens as `'90s`, just as `'90s` does. Where an app's
+  tags wouldn't read back otherwise, it writes each with its #.
 - An outline that was saved with several tags as one term, such as "ads, tracking", still loads, but no
   app has that term. Its download can't be opened until you've replaced the term in the category's form.
 - Two tabs that save the outline within a few milliseconds may lose one change, with no warning.

@@ -55,7 +55,10 @@ pub fn tags_in(text: Str) -> List<Text> {
 fn tidy_tag(typed: Str) -> Text {
   var rest = unicode.trim(typed)
   while rest.strip_prefix("#") is some(shorter) { rest = unicode.trim(shorter) }
-  respelled(rest)
+
+  // The page shows these as spaces, and a download would guard what follows them as a new cell.
+  lines = unicode.split_where(rest, c => c is '\t' | '\n' | '\r')
+  respelled(lines.filter(line => not line.is_empty()).join(" "))
 }
 
 // The one way that a tag or a word is kept, whatever its case and however its accents are encoded.
@@ -111,8 +114,9 @@ test "tags and words are kept once each, whatever their case" {
 }
 
 test tidy_tag {
-  "##"      => ""
-  " # #C# " => "c#"
+  "##"        => ""
+  " # #C# "   => "c#"
+  "Sci\r\nFi" => "sci fi"
 }
 
 test "tidying a tag twice is the same as once" (typed: Text) {

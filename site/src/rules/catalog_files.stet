@@ -3,6 +3,7 @@ import csv
 import json
 import unicode
 import ./apps { App, tags_in }
+import ./guards { guarded, unguarded }
 import ./names { full_name }
 import ./outline { Outline }
 
@@ -75,12 +76,23 @@ fn read_rows(text: Str) -> List<App> {
 
 fn app_in(reader: csv.Reader) -> App {
   (id, name) = (cell(reader, "id"), cell(reader, "name"))
-  tags = tags_in(cell(reader, "tags"))
+  tags = read_tags(reader.get("tags") else "")
   App(if id.is_empty() { name } else { id }, name, cell(reader, "description"), tags)
 }
 
 fn cell(reader: csv.Reader, column: Str) -> Text {
-  unicode.trim(csv.unescape_formula(reader.get(column) else ""))
+  unicode.trim(unguarded(reader.get(column) else ""))
+}
+
+// Only a cell's first tag needs a guard, but each is read alike, so that their order doesn't count.
+fn read_tags(text: Str) -> List<Text> { tags_in(text).map(tag => unguarded(tag)) }
+
+// If a tag's own apostrophe would be misread, each is guarded by itself. The # in front then leaves
+// the writer nothing to add.
+fn write_tags(tags: [Text]) -> Text {
+  plain = tags.join(", ")
+  if read_tags(guarded(plain)) == tags { return plain }
+  tags.map(tag => "#{guarded(tag)}").join(", ")
 }
 
 // Every app with its home. `read_apps` can read this too, and ignores the last two columns.
@@ -90,7 +102,7 @@ pub fn write_apps(outline: Outline, apps: [App]) -> Text {
   for app in apps {
     home = full_name(outline.tree, outline.home_of(app))
     pinned = if outline.is_pinned(app) { "yes" } else { "no" }
-    writer.write_row([app.id, app.name, app.description, app.tags.join(", "), home, pinned])
+    writer.write_row([app.id, app.name, app.description, write_tags(app.tags), home, pinned])
   }
 
   // Excel needs the mark at the start to know that the file is UTF-8.

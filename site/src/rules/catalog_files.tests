@@ -120,7 +120,7 @@ test "apps that were opened are the same after a download" (rows: [([Piece], [Pi
   writer.write_row(["name", "description", "tags"])
   writer.write_row(["First", "", ""])
   for number, (name, description, tags) in rows {
-    writer.write_row(["{joined(name)}{number}", joined(description), joined(tags)])
+    writer.write_row(["{joined(name)}{number.zero_pad(6)}", joined(description), joined(tags)])
   }
 
   apps = read_apps(writer.take_text())
@@ -215,7 +215,7 @@ test "an apostrophe that guards no formula is kept, in every column" (
   first: Start,
   later: [Start],
 ) {
-  text = "'{first.text}{later.map(it => "{it.text}'").join(" ")}"
+  text = "'{first.text}{later.map(it => " {it.text}'").join("")}"
   app = app_from_file(id: text, name: text, description: text, tags: text)
   expect [app.id, app.name, app.description] + app.tags == List.filled(4, text)
 }
@@ -252,4 +252,18 @@ test "whatever an app says, its download runs no formula and reads back" (
   app = App(name, name, text, tags.map(it => it.text()))
   expect reopened(app) == app
   expect not csv.rows(write_apps(Outline(tree_of([])), [app]), ',')[1].any(it => runs_a_formula(it))
+}
+
+test "a tag is only written with its # if it wouldn't read back otherwise" {
+  for (cell, written) in [
+    ("'90s, quiz", "''90s, quiz"),
+    ("quiz, '90s", "quiz, '90s"),
+    ("'+18, @home", "'+18, @home"),
+    ("'99, retro", "#'99, #retro"),
+    ("tool, ''@home", "#tool, #''@home"),
+  ] {
+    app = app_from_file(tags: cell)
+    expect csv.rows(write_apps(Outline(tree_of([])), [app]), ',')[1][3] == written
+    expect reopened(app) == app
+  }
 }
