@@ -1,5 +1,6 @@
-import test_tabs { css }
-import ../shop { open_app, open_shop, outline_rows, row, shop_rows }
+import test_tabs { BrowserTab, css }
+import ../shop { open_app, open_catalog, open_shop, outline_rows, row, shop_outline, shop_rows }
+import ../weekly { entries_in }
 
 with test_tabs
 
@@ -83,4 +84,23 @@ test "a search gives each match's shelf" {
   tab = open_shop()
   tab.type("Find an app", "t")
   expect tab.texts(css(".match small")) == ["Games", "Audio", "Audio", "Board", "Chess", "Unsorted"]
+}
+
+fn matches(tab: BrowserTab) -> List<Text> {
+  tab.texts(css(".match")).map(text => text.replace(" Unsorted", ""))
+}
+
+test "an app is found by its exact name, and a search says how many matches it leaves out" {
+  numbered = List.filled_by(12, at => "Chess {at + 1}")
+  rows = (numbered + ["Chess"]).map(name => "{name},")
+  tab = open_catalog(entries_in("name,tags\n{rows.join("\n")}"), shop_outline())
+  tab.type("Find an app", "chess")
+  expect matches(tab) == ["Chess"] + numbered[..11]
+  expect tab.texts(css(".more-matches")) == ["The first 12 matches. There's 1 more."]
+  tab.press("enter")
+  expect tab.texts(css(".panel h2")) == ["Chess"]
+
+  tab.type("Find an app", "chess 1")
+  expect matches(tab) == ["Chess 1", "Chess 10", "Chess 11", "Chess 12"]
+  expect tab.count(css(".more-matches")) == 0
 }

@@ -56,3 +56,11 @@ test "only new apps with no pin are offered, each for one pin, and a choice can 
   accept(tab)
   expect pins(tab) == "d 3, e 1, g 2, i 1"
 }
+
+test "a pin is handed to the app whose exact name was typed, however many begin with it" {
+  tab = open_last_week()
+  numbered = List.filled_by(50, at => "n{at},Chess {at + 1},,")
+  review(tab, "{this_week}\n{numbered.join("\n")}\nx,Chess,,")
+  hand_pin(tab, "Elm", "chess")
+  expect listed(tab, "Gone")[0] == "Elm (e) | Pinned to Games | Handed to Chess Take back"
+}
