@@ -83,6 +83,14 @@ fn is_in_word(c: Char) -> Bool {
 
 // The positions of up to `most` apps whose names contain every word that was typed.
 pub fn search(apps: [App], typed: Str, most: Size) -> List<Size> {
+  // An app whose whole name was typed only comes after others of that name, or is left out for
+  // them.
+  claim every position, app in apps {
+    if is_named(app, typed) {
+      result[..(result.find(position) else result.size)].all(it => is_named(apps[it], typed))
+    }
+  }
+
   wanted = unicode.name_key(typed)
   if wanted.is_empty() { return [] }
   var found = List<(Bool, Size)>()
@@ -96,6 +104,10 @@ pub fn search(apps: [App], typed: Str, most: Size) -> List<Size> {
   found.sort()
   found.truncate(most)
   found.map(((_, position)) => position)
+}
+
+spec fn is_named(app: App, typed: Str) -> Bool {
+  unicode.name_key(app.name) == unicode.name_key(typed)
 }
 
 fn distinct(texts: [Text]) -> List<Text> {
