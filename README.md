@@ -54,6 +54,8 @@ The first visit has 3,000 made-up apps, and an outline with some mistakes to men
   against formulas (see Limits). Opening a fresh download changes none of your apps.
 - An outline's file is refused if it has an unknown field, or a term that isn't one tag or one word. A
   tag that a file of apps would read as several isn't one tag, and the form doesn't offer it either.
+- "Find an app" lists up to 12 apps whose names have every word that you typed, and says how many more
+  there are. Those with just that name, ignoring case, come first, and then those that begin with it.
 - A split adds up to 12 subcategories after any that are there. Splits that fit the limit come first,
   and then the most even, by the smallest shelf as a share of the largest. Up to three are offered,
   leaving out any that isn't half as even as the first.
@@ -152,6 +154,12 @@ Where apps live:
 - **An app's explained path is the one that its tags and words give it,** leaving aside any pin. Each
   level names the children that refused it, the one that took it, and the later ones that would have
   (`explain`). The wording of the reasons is only tested.
+
+Finding an app:
+
+- **An app whose whole name you type comes before any that has another name.** It's only left out if the
+  list is full of apps of that name, and the search then reports more (`search`). The other matches,
+  their order and the exact number left out are only tested.
 
 Editing the outline:
 

@@ -51,7 +51,7 @@ test "a condition, a completion and a search find a word however each side spell
   expect Condition { all_of: [:tag(asked), :word(asked)] }.tidied().accepts(app) == is_same
   expect completions(vocabulary([app]), start, 5).count(it => it.term.is_in(app))
     == 2 * Int(is_same)
-  expect search([app], start, 5).size == Int(is_same)
+  expect search([app], start, 5).listed.size == Int(is_same)
 }
 
 test "an app's own terms aren't changed by the tidying of a saved outline" (text: Text) {
@@ -78,5 +78,7 @@ test "a search lists whole names, then those that begin with the text, then the 
   listed = names.map(it => App("", it.name_text, "", []))
   positions = List.filled_by(names.size, at => Size(at))
   wanted = [0, 1, 2].flat_map(rank => positions.filter(at => names[at].rank == rank))
-  expect search(listed, " go ban", most) == wanted[..min(wanted.size, most)]
+  found = search(listed, " go ban", most)
+  expect found.listed == wanted[..min(wanted.size, most)]
+  expect found.listed.size + found.more == wanted.size
 }

@@ -10,11 +10,13 @@ const most_offered = 50
 fn name_of(id: Str) -> Text { update.review.reports.get(id)?.name else "" }
 
 // The ids of the new apps that could take a pin, and have this text in their names or their ids.
+// One with just that id comes first, and then any with just that name.
 fn heirs(typed: Str) -> List<Text> {
   wanted = unicode.name_key(typed)
   var found =
     update.free_heirs.filter(id => unicode.name_key("{name_of(id)} {id}").contains(wanted))
-  found.sort_by(id => id != typed)
+  named = Set.of(found.filter(id => unicode.name_key(name_of(id)) == wanted))
+  found.sort_by(id => (id != typed, not named.has(id)))
   found.truncate(most_offered)
   found
 }

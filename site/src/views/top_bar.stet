@@ -63,10 +63,19 @@ view AppSearch() {
       mode={:auto_highlight}
       no_options="No app has that name."
       text={@typed}
-      options={@matches}
+      options={@matches.listed}
       on.input={@typed = value}
       on.pick={pick(value)}
     >
+      view heading(_, index) {
+        if index == 0 and @matches.more > 0 {
+          <p class="muted more-matches" role="status">
+            "The first {@matches.listed.size} matches. "
+            if @matches.more == 1 { "There's 1 more." } else { "There are {@matches.more.with_commas()} more." }
+          </p>
+        }
+      }
+
       view row(position) {
         <span class="match">
           {catalog.apps.get(position)?.name else ""}
