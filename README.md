@@ -25,7 +25,7 @@ The first visit has 3,000 made-up apps, and an outline with some mistakes to men
   description is folded to three lines, there and in the List, and Read all unfolds it.
 - **Edit or add a category** with the terms that an app needs all of, any of and none of.
 - **Files** opens your own apps from CSV, downloads them with their categories, and passes an outline
-  to another volunteer. Undo takes back any change to the outline.
+  to another volunteer. Undo takes back changes to the outline, as far as the Limits below allow.
 - **Open a newer CSV over your own apps** to review the update: what's new, gone, moved and edited,
   and what becomes of the shelves and the findings. You can keep a moved app where it is, and drop a
   gone app's pin or hand it to a new app. Nothing changes until you accept, and Undo takes it back.
@@ -46,7 +46,8 @@ The first visit has 3,000 made-up apps, and an outline with some mistakes to men
 - A category can't be deleted while an app is pinned in its branch. Pins belong to the outline, so
   opening another outline replaces them, and opening other apps keeps them, by each app's id.
 - Tags and words ignore case. A word matches a whole word of the description, so "card" isn't "cards".
-  Accents count, but not how they're encoded. An emoji ends a word, and a soft hyphen doesn't.
+  Accents count, but not how they're encoded. An emoji ends a word, apart from ℹ️, and a soft hyphen
+  doesn't.
 - In a file of apps, a comma, a semicolon or a # that follows white space begins a new tag. So
   "#game #board" is two tags, and "c#" and "sci fi" are one each. Saved apps' tags are read the same way.
   A tab or a line break inside a tag counts as a space.
@@ -56,26 +57,28 @@ The first visit has 3,000 made-up apps, and an outline with some mistakes to men
   tag that a file of apps would read as several isn't one tag, and the form doesn't offer it either.
 - "Find an app" lists up to 12 apps whose names have every word that you typed, and says how many more
   there are. Those with just that name, ignoring case, come first, and then those that begin with it.
-- A split adds up to 12 subcategories after any that are there. Splits that fit the limit come first,
-  and then the most even, by the smallest shelf as a share of the largest. Up to three are offered,
-  leaving out any that isn't half as even as the first.
+- A split adds up to 12 subcategories after any that are there. Of the splits that the search finds,
+  those that fit the limit come first, and then the most even, by the smallest shelf as a share of the
+  largest. Up to three are offered, leaving out any that isn't half as even as the first.
 - No suggested split adds a category that would be starved, by old siblings or by others of the split.
   If each tag that divides a shelf would be starved, nothing is offered, and the page says why.
 - Apps load a moment after the page, which says so, and shows no others meanwhile. Once it says that a
-  file's apps are sorted or updated, they're on disk, and outlast a crash. A file that the browser
-  can't keep is refused, and the apps that were there stay. If the saved apps can't be read, the sample
-  is shown, with a warning.
-- Apps that an older version of the page saved are used until others, or the sample, are chosen.
+  file's apps are sorted or updated, they've reached the disk, and outlast a crash, though another tab
+  may replace them. A file that the browser can't keep is refused, and the apps that were there stay.
+  If the saved apps can't be read, the sample is shown, with a warning.
+- Apps that an older version of the page saved are used until others, or the sample, are chosen. If
+  they're still there while the browser's database fails, they're shown in place of the sample.
 - Tabs share one outline. A change is refused if another tab has saved one that this tab hasn't shown
-  yet, and another tab's change ends this one's Undo history.
+  yet, unless they're at the same instant (see Limits). Another tab's change to the outline ends this
+  one's Undo history, but one to the apps alone doesn't.
 - A form can't be saved if Undo or another tab has changed its category's name or condition.
 - The page asks before replacing an outline that has your work in it. The browser asks before you
   leave a half-written category, or changes that it had no room to save.
 
 ## Updates
 
-- Over the sample, a file opens at once. Over your own apps it's reviewed first, and Cancel, Escape or
-  a reload drops the review.
+- If the tab shows the sample, a file opens at once, even if you have apps saved (see Limits). If it
+  shows your own apps, the file is reviewed first, and Cancel, Escape or a reload drops the review.
 - A review's findings come before its shelves. On a phone each of those lists scrolls in a box of its
   own, so that the groups' counts stay in sight.
 - Apps are matched by id. One is *new* if it's only in the file, *gone* if it isn't in the file, and
@@ -103,16 +106,20 @@ The first visit has 3,000 made-up apps, and an outline with some mistakes to men
   It also stays if its branch has a pin, which an app that's gone may have left, since no deletion
   takes a pin. The first of these reasons is given, with the nearest starved category.
 - The lists follow the outline and the apps. Confirming deletes just those listed to go, and moves no
-  app. If another tab has saved an outline or apps that this one hasn't shown yet, nothing is deleted,
-  and the page says so and shows the new lists.
+  app. If another tab has already saved an outline or apps that this one hasn't shown yet, nothing is
+  deleted, and the page says so and shows the new lists.
 - Nothing is deleted while the saved apps can't be read. If the sample, or apps that an older version
   saved, are standing in for them, the page says so in place of the lists. It tries to read them again
   each time that you ask, and deleting works once it has, or once you've opened others.
 
 ## Limits
 
+Text and files:
+
 - "ß" isn't "ss", and "İ" isn't "i", so "FUSSBALL" doesn't match "Fußball". Typing "ß" or "ss" offers both.
 - Text without spaces, such as Chinese, Japanese or Thai, is one word per phrase, so sort it by tags.
+- The emoji ℹ️ counts as a letter, so "chessℹ️" doesn't have the word "chess".
+- A category that misses its apps for one of those reasons is empty, and can be deleted with the rest.
 - A file can't show whose an apostrophe is, so **one that stands where the download puts its guard is
   dropped.** That's just before =, +, - or @, at the start of a cell or a tag, or straight after a comma,
   semicolon, tab or line break. So `'=Sum` opens as `=Sum`, and to keep the apostrophe you write `''=Sum`.
@@ -121,18 +128,39 @@ The first visit has 3,000 made-up apps, and an outline with some mistakes to men
   tags wouldn't read back otherwise, it writes each with its #.
 - An outline that was saved with several tags as one term, such as "ads, tracking", still loads, but no
   app has that term. Its download can't be opened until you've replaced the term in the category's form.
+- If you close the Files dialog while a file of apps is being stored, that doesn't cancel it, and if the
+  browser then refuses the file, the page doesn't say so.
+
+Splits, Undo and Redo:
+
+- The search for a split can miss one that fits the limit, and offer only some that don't.
+- Undo keeps the last 200 steps. Each Unpin is one, though "Keep all" can pin thousands of apps at once.
+- Undo can't bring back a replaced outline if you've since accepted an update, and then gone back to the
+  sample apps or had another tab replace the apps. The question before replacing it doesn't mention
+  that, or the 200 steps, so download an outline that you may want again.
+- Redo repeats a deletion of empty categories without looking again, so it can delete one that another
+  tab's update has since filled. Undo brings it back.
+- Undo keeps each replaced catalog in memory, until the page is left.
+
+Saving, and other tabs:
+
+- While the sample stands in for apps that can't be read, a file that you open replaces them with no
+  review, even if the failure would have passed. The findings are about the apps shown, and you can
+  still delete a category by hand.
 - Two tabs that save the outline within a few milliseconds may lose one change, with no warning.
 - If the browser's 5 MB for text is full, an update that changes pins is refused, and another open tab
-  only shows new apps after a reload.
-- If two tabs accept updates at nearly the same moment, both may be taken, one after the other, though
-  the second was reviewed without the first. Both tabs then show the second. After a tab is closed in
-  the middle of an update, the next one waits five seconds for it.
+  only shows new apps after a reload. If that tab still shows the sample, a file that's opened there
+  replaces your apps, with no review and no warning.
+- If two tabs accept updates at nearly the same moment, both may report success, though the second was
+  reviewed without the first. Both tabs then show the second, and the first file's apps are gone. After
+  a tab is closed in the middle of an update, the next one waits five seconds for it.
 - An update's pins go to disk just ahead of its apps, but the browser doesn't say when they're there.
   That they outlast a crash relies on its writing them first, as Chromium did in every test.
 - An update that another tab accepts just as the empty categories are deleted may land after the
-  deletion, though it was reviewed without it.
-- Undo keeps each replaced catalog in memory, until the page is left.
-- Once apps have been opened here, or the sample chosen, any that an older version saves are ignored.
+  deletion, though it was reviewed without it. Both report success, and an app may miss the category
+  that its review showed.
+- Once apps have been opened here, or the sample chosen, any that an older version saves are ignored,
+  except as stand-ins.
 
 ## The rules, and how they're checked
 
@@ -248,7 +276,9 @@ checks that no other tab has changed the outline, apart from in the last few mil
 
 The rest is **only tested**: the files, Undo, two tabs at once, which edit each control makes, and all
 that the page draws. Generated tests compare routes, runs of edits, findings, the empty categories, the
-reasons for moves and Undo's steps with slow, plain versions. Page tests read back the figures, bars and
+reasons for moves and Undo's steps with slow, plain versions. Others draw awkward names, tags and
+apostrophes, and check that every shelf has a label, that tags' order doesn't count, and that a download
+reads back and runs no formula. Page tests read back the figures, bars and
 dots of a catalog that was sorted by hand. The scripts in test/ give the built page 3,000 descriptions of
 4,000 characters, and then review an update, kill the browser, watch the page load and time a drag. One
 refuses or stalls each of an update's writes, and watches every tab for half of it. Another deletes the
