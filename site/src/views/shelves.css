@@ -31,7 +31,7 @@
 .is-top .name { font-weight: 700 }
 
 /* The root's longer name wouldn't fit a narrow plank, so all but its first word goes on a second line. */
-.gray .name { grid-row: span 2; align-self: start; width: 8em; margin-top: 1px; line-height: 16px; white-space: normal }
+.gray .name { grid-row: span 2; align-self: start; width: 8em; margin-top: 1px; line-height: 15px; white-space: normal }
 .gray .name::first-line { word-spacing: 8em }
 
 .top { grid-column: 1 / -1; color: var(--muted-foreground); font-size: 11px; line-height: 14px }
