@@ -267,8 +267,8 @@ is on disk** (`open_apps`). That the file has all of them, that a refusal keeps 
 the same goes for an accepted update, is only tested.
 
 The compiler checks that only the Files dialog calls `replace_outline` without going through
-`Outline.after`, that only a review's Accept calls `accept_update`, and that the empty categories are
-only deleted through `apply_to_shown_apps`, which makes that check (app.stet, `confirm`).
+`Outline.after`, that only a review's Accept calls `accept_update`, and that only `confirm` turns the
+list of empty categories into a change, which it can only save by `apply_to_shown_apps` (app.stet).
 
 Some rules are **checked at run time.** An outline from a file or from storage is checked for cycles,
 orphans and pins to missing categories as it's read, and a file of apps for repeated ids. Each save
@@ -277,10 +277,10 @@ checks that no other tab has changed the outline, apart from in the last few mil
 The rest is **only tested**: the files, Undo, two tabs at once, which edit each control makes, and all
 that the page draws. Generated tests compare routes, runs of edits, findings, the empty categories, the
 reasons for moves and Undo's steps with slow, plain versions. Others draw awkward names, tags and
-apostrophes, and check that every shelf has a label, that tags' order doesn't count, and that a download
-reads back and runs no formula. Page tests read back the figures, bars and
-dots of a catalog that was sorted by hand. The scripts in test/ give the built page 3,000 descriptions of
-4,000 characters, and then review an update, kill the browser, watch the page load and time a drag. One
+apostrophes, and check that every shelf has a label, that tags' order doesn't count, and that a
+download reads back and runs no formula. Page tests read back the figures, bars and dots of a catalog
+that was sorted by hand. The scripts in test/ give the built page 3,000 descriptions of 4,000
+characters, and then review an update, kill the browser, watch the page load and time a drag. One
 refuses or stalls each of an update's writes, and watches every tab for half of it. Another deletes the
 empty categories while a second tab's update is unheard of, or half written, and a third tries to while
 the browser's database is broken.

@@ -71,7 +71,11 @@ view AppSearch() {
         if index == 0 and @matches.more > 0 {
           <p class="muted more-matches" role="status">
             "The first {@matches.listed.size} matches. "
-            if @matches.more == 1 { "There's 1 more." } else { "There are {@matches.more.with_commas()} more." }
+            if @matches.more == 1 {
+              "There's 1 more."
+            } else {
+              "There are {@matches.more.with_commas()} more."
+            }
           </p>
         }
       }
