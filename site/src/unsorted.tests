@@ -1,16 +1,17 @@
 // A category may be called Unsorted, as the root's shelf is.
 import test_tabs { BrowserTab, css, role, wait }
 import ./rules/conditions { Condition }
-import ./rules/hive { hive_apps, hive_outline }
 import ./rules/outline { Change, Outline }
 import ./rules/tree { Tree }
 import ./shop { accept, open_app, open_catalog, row }
+import ./testing/catalogs/one_app_per_shelf { bees_apps, bees_outline }
+import ./testing/outlines { outline_of }
 import ./weekly { downloads, entries_in, keep, listed, pins, review }
 
 with test_tabs
 
 fn open_still(apps: Str, outline: Outline) -> BrowserTab {
-  tab = open_catalog(entries_in(apps), outline)
+  tab = open_catalog(apps, outline)
   tab.set_reduced_motion(true)
   tab
 }
@@ -30,7 +31,7 @@ fn shelves_in_download(tab: BrowserTab) -> List<Text> {
 
 test "while a top category is called Unsorted, the root has another name" {
   set_time_limit(120s)
-  tab = open_still(hive_apps, hive_outline())
+  tab = open_still(bees_apps, bees_outline())
   tab.click("New category")
   tab.type("Name", "Unsorted")
   expect tab.texts(css(".flow-card .ends")) == ["Unsorted (no category) → Unsorted 1 app"]
@@ -63,7 +64,7 @@ test "while a top category is called Unsorted, the root has another name" {
 }
 
 test "the preview of deleting a top category called Unsorted tells it from the root" {
-  tab = open_still(hive_apps, hive_outline([
+  tab = open_still(bees_apps, bees_outline([
     :add(0, "Unsorted", Condition {}),
     :pin("c", 0),
     :set_shelf_limit(1),
@@ -76,7 +77,7 @@ test "the preview of deleting a top category called Unsorted tells it from the r
 
 test "a lower category called Unsorted is named in full, and the root keeps its name" {
   set_time_limit(120s)
-  tab = open_still(hive_apps, hive_outline())
+  tab = open_still(bees_apps, bees_outline())
   tab.click(row(1))
   tab.click("Add inside")
   tab.type("Name", "Unsorted")
@@ -85,7 +86,7 @@ test "a lower category called Unsorted is named in full, and the root keeps its 
   expect shelves_in_download(tab) == ["Bees › Unsorted", "Bees › Honey", "Knitting", "Unsorted"]
   expect shelves_in_list(tab) == ["Bees › Unsorted", "Honey", "Knitting", "Unsorted"]
 
-  review(tab, hive_apps.replace("knitting", "tool"))
+  review(tab, bees_apps.replace("knitting", "tool"))
   expect listed(tab, "Moved")
     == ["Cedar (c) | Knitting | Unsorted | It lost #knitting, so Knitting now refuses it. | Keep"]
   keep(tab, "Cedar")
@@ -95,7 +96,7 @@ test "a lower category called Unsorted is named in full, and the root keeps its 
 
 test "a shelf can be split on the tag unsorted" {
   set_time_limit(120s)
-  outline = Outline(Tree()).after(:set_shelf_limit(2)) else panic("it's allowed")
+  outline = outline_of([:set_shelf_limit(2)])
   tab = open_still("name,tags\nAlder,unsorted\nBirch,unsorted\nCedar,tool\nDogwood,", outline)
   tab.click(row(0))
   tab.click(css(".offer:first-of-type header button"))

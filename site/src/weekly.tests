@@ -3,9 +3,9 @@ import json
 import test_tabs { BrowserTab, css }
 import ./rules/catalog_files { read_apps }
 import ./rules/outline { Change, Outline }
-import ./rules/weeks { last_week, weekly_outline }
 import ./shop { choose_file, open_still_tab }
 import ./state/catalog { Entry, entries_of }
+import ./testing/catalogs/for_updates { last_week, weekly_outline }
 
 pub fn entries_in(file: Str) -> List<Entry> { entries_of(read_apps(file)) }
 

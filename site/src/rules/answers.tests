@@ -1,4 +1,4 @@
-import ./sketches { AppSketch, CategorySketch, apps_from, slow_route, tree_from }
+import ../testing/sketches { AppSketch, CategorySketch, apps_from, slow_route, tree_from }
 
 test "the routes are the same whichever conditions were answered ahead" (
   categories: [CategorySketch],

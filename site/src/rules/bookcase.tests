@@ -1,7 +1,7 @@
+import ../testing/sketches { AppSketch, CategorySketch, apps_from, tree_from }
 import ./answers { Answers }
 import ./names { reading_order }
 import ./outline { Outline }
-import ./sketches { AppSketch, CategorySketch, apps_from, tree_from }
 
 type Width = Int where 200 <= it <= 2000
 

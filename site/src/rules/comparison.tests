@@ -1,7 +1,7 @@
+import ../testing/catalogs/for_updates { last_week, this_week, weekly_outline }
+import ../testing/sketches { AppSketch, CategorySketch, apps_from, every_sketch, slow_route, tree_from }
 import ./catalog_files { read_apps }
 import ./conditions { Condition }
-import ./sketches { AppSketch, CategorySketch, apps_from, every_sketch, slow_route, tree_from }
-import ./weeks { last_week, this_week, weekly_outline }
 
 test "each app of either week is new, gone, moved, edited or unchanged" {
   lost_chess = Turn { category: 2, now_accepts: false, gained: [], lost: [:word("chess")] }

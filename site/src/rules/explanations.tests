@@ -1,4 +1,4 @@
-import ./sketches { AppSketch, CategorySketch, apps_from, tagged, tree_from }
+import ../testing/sketches { AppSketch, CategorySketch, apps_from, tagged, tree_from }
 
 test "a reason names the terms that decided" {
   condition = Condition {

@@ -1,15 +1,9 @@
+import ../testing/outlines { changed }
+import ../testing/sketches { AppSketch, CategorySketch, apps_from, every_sketch, outline_from, slow_route, tagged, tree_from, tree_of }
 import ./names { lineage }
-import ./sketches {
-  AppSketch, CategorySketch, apps_from, every_sketch, outline_from, slow_route, tagged, tree_from,
-  tree_of,
-}
 
 const shop =
   Outline(tree_of([(0, "audio"), (0, "news"), (0, "podcast"), (3, "video"), (1, "radio")]))
-
-fn changed(outline: Outline, change: Change) -> Outline {
-  outline.after(change) else panic("the change is refused")
-}
 
 fn problems(outline: Outline, apps: [App]) -> List<(Id, Problem)> {
   findings(outline, Shelving(outline, Answers(apps)), intakes(outline, Answers(apps)))
@@ -34,18 +28,18 @@ test "losing half isn't starving, and losing more is" {
 test "a pinned app isn't stolen" {
   apps = [tagged("audio radio"), tagged("news"), tagged("podcast audio")]
   expect problems(shop, apps) == [(3, :starved)]
-  expect problems(changed(shop, :pin("podcast audio", 1)), apps) == [(3, :unmatched)]
-  expect problems(changed(shop, :pin("podcast audio", 4)), apps).is_empty()
+  expect problems(changed(shop, [:pin("podcast audio", 1)]), apps) == [(3, :unmatched)]
+  expect problems(changed(shop, [:pin("podcast audio", 4)]), apps).is_empty()
 }
 
 test "a category for leftovers is only starved if it gets none" {
-  rest = changed(Outline(tree_of([(0, "news")])), :add(root, "Other", Condition {}))
+  rest = changed(Outline(tree_of([(0, "news")])), [:add(root, "Other", Condition {})])
   expect problems(rest, [tagged("news"), tagged("news daily"), tagged("game")]).is_empty()
   expect problems(rest, [tagged("news")]) == [(2, :starved)]
 }
 
 test "a shelf is crowded once it's over the limit, and the fullest comes first" {
-  small = changed(Outline(tree_of([(0, "news")])), :set_shelf_limit(1))
+  small = changed(Outline(tree_of([(0, "news")])), [:set_shelf_limit(1)])
   expect problems(small, [tagged("news"), tagged("a")]).is_empty()
   apps = [tagged("news"), tagged("news a"), tagged("news b"), tagged("a"), tagged("b")]
   expect problems(small, apps) == [(1, :crowded), (root, :crowded)]
@@ -67,7 +61,7 @@ test "what a category wants is what it gets as the first of its siblings" (
       moved = if rival == category.id {
         outline
       } else {
-        changed(outline, move_above(category, rival))
+        changed(outline, [move_above(category, rival)])
       }
 
       expect intake.wanted() == Shelving(moved, Answers(apps)).count_within(branch)
@@ -134,7 +128,7 @@ test "the findings are those of a slow search, in the same order" (
   pins: [(u8, u8)],
   limit: SmallLimit,
 ) {
-  outline = changed(outline_from(categories, pins), :set_shelf_limit(limit))
+  outline = changed(outline_from(categories, pins), [:set_shelf_limit(limit)])
   for apps in [apps_from(sketches), apps_from(sketches + every_sketch)] {
     expect problems(outline, apps) == slow_problems(outline, apps)
   }

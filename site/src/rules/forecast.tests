@@ -1,6 +1,6 @@
+import ../testing/catalogs/for_updates { last_week, this_week, weekly_outline }
 import ./catalog_files { read_apps }
 import ./outline { Change }
-import ./weeks { last_week, this_week, weekly_outline }
 
 fn forecast(from: Str, to: Str, pins: List<Change> = []) -> Forecast {
   Forecast(weekly_outline(), Answers(read_apps(from)), weekly_outline(pins), Answers(read_apps(to)))

@@ -1,7 +1,7 @@
 import csv
+import ../testing/sketches { Letter, tagged, tree_of }
 import ./catalog_files { write_apps }
 import ./outline { Outline }
-import ./sketches { Letter, tagged, tree_of }
 
 const shop = tree_of([(0, "game"), (0, "music"), (1, "puzzle"), (1, "card"), (3, "word")])
 

@@ -1,18 +1,10 @@
+import ../testing/outlines { changed }
+import ../testing/sketches { CategorySketch, Letter, condition_from, tagged, tree_of }
 import ./answers { Answers }
 import ./shelving { Shelving }
-import ./sketches { CategorySketch, Letter, condition_from, tagged, tree_of }
 
 const chess = tagged("game board")
 const shop = Outline(tree_of([(0, "game"), (0, "music"), (1, "board"), (2, "radio")]))
-
-fn changed(outline: Outline, changes: [Change]) -> Outline {
-  var latest = copy outline
-  for change in changes {
-    latest = latest.after(change) else panic("the change is refused")
-  }
-
-  latest
-}
 
 test "a pin holds an app in a category that wouldn't accept it, until it's unpinned" {
   pinned =

@@ -1,4 +1,4 @@
-import ./sketches { tagged, tree_of }
+import ../testing/sketches { tagged, tree_of }
 import ./tree { Place }
 
 test "a category that moves into another loses the apps that its new parent turns away" {

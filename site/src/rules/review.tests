@@ -1,9 +1,9 @@
+import ../testing/catalogs/for_updates { last_week, this_week, weekly_outline }
 import ./catalog_files { read_apps }
 import ./comparison { compare }
 import ./conditions { Condition }
 import ./outline { Change }
 import ./tree { Place }
-import ./weeks { last_week, this_week, weekly_outline }
 
 fn review_of(wanted: List<(Text, Choice)>, changes: List<Change> = []) -> Review {
   outline = weekly_outline(changes)

@@ -1,5 +1,5 @@
-import ./sketches { CategorySketch, outline_from }
-import ./weeks { weekly_outline }
+import ../testing/catalogs/for_updates { weekly_outline }
+import ../testing/sketches { CategorySketch, outline_from }
 
 test "with nothing pending, it's saved as older versions saved an outline" {
   text = json.encode(weekly_outline())

@@ -1,6 +1,6 @@
+import ../testing/sketches { AppSketch, CategorySketch, Letter, apps_from, outline_from, tagged, tree_of }
 import ./answers { Answers }
 import ./shelving { Shelving }
-import ./sketches { AppSketch, CategorySketch, Letter, apps_from, outline_from, tagged, tree_of }
 
 test "an app with two of the tags counts for the first, and a pinned app stays" {
   apps = [

@@ -1,9 +1,9 @@
+import ../testing/outlines { changed, outline_of }
+import ../testing/sketches { AppSketch, CategorySketch, Letter, apps_from, outline_from }
 import ./answers { Answers }
 import ./categories { root }
 import ./findings { Finding, findings, intakes }
 import ./shelving { Shelving }
-import ./sketches { AppSketch, CategorySketch, Letter, apps_from, outline_from }
-import ./tree { Tree }
 
 // Each row is a number of apps, and the tags that they all have.
 fn catalog_of(rows: [(Int, Str)]) -> List<App> {
@@ -17,9 +17,7 @@ fn catalog_of(rows: [(Int, Str)]) -> List<App> {
   apps
 }
 
-fn with_limit(limit: Int) -> Outline {
-  Outline(Tree()).after(:set_shelf_limit(limit)) else panic("any limit is allowed")
-}
+fn with_limit(limit: Int) -> Outline { outline_of([:set_shelf_limit(limit)]) }
 
 const games =
   catalog_of([(4, "game card solo"), (2, "game dice solo"), (2, "game dice"), (4, "game")])
@@ -90,12 +88,8 @@ test "a suggestion counts the whole catalog, and leaves no shelf empty" (
   pinned: [u8],
 ) {
   apps = apps_from(sketches)
-  var outline = with_limit(3)
-  outline = outline.after(:split(root, ["a"])) else panic("the root can be split")
-  for app in pinned {
-    outline = outline.after(:pin("{app}", root)) else panic("the root exists")
-  }
-
+  pins = pinned.map(app => outline.Change.pin("{app}", root))
+  outline = changed(outline_of([:set_shelf_limit(3), :split(root, ["a"])]), pins)
   for split in suggest(outline, apps, root) {
     expect split == Split(outline, apps, root, split.tags)
     expect split.sizes().all(size => size > 0)

@@ -1,15 +1,13 @@
+import ../testing/catalogs/for_sweeps { dogwood_alone, dogwood_in_office, podcasts_above_music, sweep_apps, sweep_outline }
+import ../testing/sketches { AppSketch, CategorySketch, apps_from, every_sketch, outline_from, slow_route, tagged, tree_of }
 import ./apps { App }
 import ./catalog_files { read_apps }
 import ./categories { Category, root }
 import ./conditions { Condition }
-import ./grove { dogwood_alone, dogwood_in_office, grove_apps, grove_outline, podcasts_above_music }
 import ./names { lineage }
-import ./sketches {
-  AppSketch, CategorySketch, apps_from, every_sketch, outline_from, slow_route, tagged, tree_of,
-}
 
-fn sweep(changes: List<Change> = [], file: Str = grove_apps) -> Sweep {
-  Sweep(grove_outline(changes), Answers(read_apps(file)))
+fn sweep(changes: List<Change> = [], file: Str = sweep_apps) -> Sweep {
+  Sweep(sweep_outline(changes), Answers(read_apps(file)))
 }
 
 fn spared(rows: [(Id, Reason)]) -> List<Spared> {
@@ -26,7 +24,7 @@ test "the empty categories go, apart from one that's starved and those under it"
 test "Unsorted never goes, even if it's empty too" {
   everything = Sweep { going: [1, 2, 3, 4, 5, 6, 7, 8, 9], staying: [] }
   expect sweep(file: dogwood_alone) == everything
-  expect Sweep(grove_outline(), Answers([])) == everything
+  expect Sweep(sweep_outline(), Answers([])) == everything
   expect Sweep(Outline(Tree()), Answers([])) == Sweep { going: [], staying: [] }
 }
 

@@ -1,13 +1,11 @@
-import ./tree { Tree }
+import ../testing/outlines { outline_of }
 
 type Event = change | update | replacement | step(Direction)
 
 // Outlines are told apart by their limits, and apps are just numbers.
 data State { limit: Int, apps: Int }
 
-fn outline_with(limit: Int) -> Outline {
-  Outline(Tree()).after(:set_shelf_limit(limit)) else panic("it's allowed")
-}
+fn outline_with(limit: Int) -> Outline { outline_of([:set_shelf_limit(limit)]) }
 
 // The plain version is a list of steps, with the states on each side of them.
 data Recorded { before: State, after: State, is_update: Bool }

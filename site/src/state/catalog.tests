@@ -2,7 +2,8 @@ import json
 import test_tabs { BrowserTab, css, wait }
 import ../rules/conditions { Condition }
 import ../rules/tree { Place }
-import ../shop { open_app, open_shop, outline_rows, row, shop_outline, shop_rows }
+import ../shop { open_app, open_shop, outline_rows, row }
+import ../testing/catalogs/for_pages { shop_outline, shop_rows }
 import ../weekly { downloads, review }
 
 with test_tabs

@@ -3,8 +3,8 @@ import test_tabs { BrowserTab, css, wait }
 import ../rules/outline { Change, PinChanges }
 import ../rules/saved_outline { Pending, SavedOutline }
 import ../rules/tree { Place }
-import ../rules/weeks { last_week, this_week, weekly_outline }
 import ../shop { accept, open_still_tab }
+import ../testing/catalogs/for_updates { last_week, this_week, weekly_outline }
 import ../weekly {
   appearing, counts, downloads, groups, hand_pin, keep, listed, open_last_week, pins, recounts,
   review, stored_outline, show_group,

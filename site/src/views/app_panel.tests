@@ -1,6 +1,6 @@
 import test_tabs { BrowserTab, css }
-import ../shop { open_app, open_catalog, open_shop, outline_rows, row, shop_outline, shop_rows }
-import ../weekly { entries_in }
+import ../shop { open_app, open_catalog, open_shop, outline_rows, row }
+import ../testing/catalogs/for_pages { shop_outline, shop_rows }
 
 with test_tabs
 
@@ -93,7 +93,7 @@ fn matches(tab: BrowserTab) -> List<Text> {
 test "an app is found by its exact name, and a search says how many matches it leaves out" {
   numbered = List.filled_by(12, at => "Chess {at + 1}")
   rows = (numbered + ["Chess"]).map(name => "{name},")
-  tab = open_catalog(entries_in("name,tags\n{rows.join("\n")}"), shop_outline())
+  tab = open_catalog("name,tags\n{rows.join("\n")}", shop_outline())
   tab.type("Find an app", "chess")
   expect matches(tab) == ["Chess"] + numbered[..11]
   expect tab.texts(css(".more-matches")) == ["The first 12 matches. There's 1 more."]

@@ -1,6 +1,6 @@
 import test_tabs { BrowserTab, css, wait }
-import ../rules/weeks { last_week }
 import ../shop { accept, open_app }
+import ../testing/catalogs/for_updates { last_week }
 import ../weekly { open_last_week, review }
 
 with test_tabs

@@ -1,7 +1,8 @@
 import json
 import test_tabs { BrowserTab, css, role, wait }
 import ../rules/conditions { Condition }
-import ../shop { open_app, open_shop, outline_rows, row, shop_outline, shop_rows }
+import ../shop { open_app, open_shop, outline_rows, row }
+import ../testing/catalogs/for_pages { shop_outline, shop_rows }
 
 with test_tabs
 

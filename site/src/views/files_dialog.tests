@@ -3,10 +3,12 @@ import json
 import test_tabs { BrowserTab, css, open_tab, role, wait }
 import ../rules/conditions { Condition }
 import ../shop {
-  accept, choose_file, games_outline, open_app, open_catalog, open_shop, open_still_tab,
-  outline_rows, row, shop_outline, shop_rows, ten_apps,
+  accept, choose_file, open_app, open_catalog, open_shop, open_still_tab, outline_rows, row,
 }
-import ../weekly { downloads, review }
+import ../testing/catalogs/for_pages { shop_outline, shop_rows }
+import ../testing/catalogs/for_splits { games_outline, ten_apps }
+import ../testing/outlines { outline_of }
+import ../weekly { downloads, entries_in, review }
 
 with test_tabs
 
@@ -62,7 +64,7 @@ test "3,000 apps with long descriptions are whole after a reload, in another tab
 
 test "what an older version saved still opens, and doesn't come back once it's replaced" {
   tab = open_tab("/")
-  tab.store(:local, "apps", json.encode(ten_apps))
+  tab.store(:local, "apps", json.encode(entries_in(ten_apps)))
   tab.store(:unsent, "outline", json.encode(games_outline([:pin("Dice", 1)])))
   tab.reload()
   expect tab.texts(css(".plank")) == ["Unsorted 7", "Games 3"]
@@ -113,7 +115,7 @@ test "whatever apps were there, a change reaches every tab and outlasts a crash,
   if wanted == before { return }
   tab = open_still_tab()
   tab.store(:unsent, "outline", json.encode(games_outline()))
-  if before == :older { tab.store(:local, "apps", json.encode(ten_apps)) }
+  if before == :older { tab.store(:local, "apps", json.encode(entries_in(ten_apps))) }
   if before == :small { change_to(tab, before) }
   other = open_still_tab()
   text_on_disk = tab.stored(:local, "apps")
@@ -264,10 +266,11 @@ const nineties = """
 
 test "apps keep their apostrophes, and their download runs no formula and changes none of them" {
   set_time_limit(120s)
-  outline = Outline(Tree()).after(:add(0, "Nineties", Condition.tagged("'90s")))
-    else panic("the root exists")
-  tab = open_catalog([], outline)
-  tab.set_reduced_motion(true)
+  outline = outline_of([:add(0, "Nineties", Condition.tagged("'90s"))])
+  tab = open_still_tab()
+  tab.store_file("apps.json", "[]")
+  tab.store(:unsent, "outline", json.encode(outline))
+  tab.reload()
   tab.click("Files")
   choose_file(tab, "csv", nineties)
   expect outline_rows(tab) == "All apps 4, Nineties 2"

@@ -1,6 +1,6 @@
 import test_tabs { css }
-import ../rules/weeks { last_week, this_week }
 import ../shop { accept }
+import ../testing/catalogs/for_updates { last_week, this_week }
 import ../weekly {
   appearing, counts, groups, hand_pin, keep, listed, open_last_week, pins, recounts, review,
   show_group,

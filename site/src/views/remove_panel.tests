@@ -1,6 +1,7 @@
 import json
 import test_tabs { css, wait }
-import ../shop { open_shop, outline_rows, row, shop_outline, shop_rows }
+import ../shop { open_shop, outline_rows, row }
+import ../testing/catalogs/for_pages { shop_outline, shop_rows }
 
 with test_tabs
 

@@ -3,10 +3,10 @@ import test_tabs { BoundingBox, BrowserTab, css, wait }
 import ../rules/apps { App }
 import ../rules/catalog_files { write_apps }
 import ../rules/tree { Place }
-import ../rules/weeks { last_week, this_week, weekly_outline }
 import ../sample/sample_apps { sample_apps }
 import ../sample/sample_outline { sample_outline }
 import ../shop { accept, open_still_tab }
+import ../testing/catalogs/for_updates { last_week, this_week, weekly_outline }
 import ../weekly {
   appearing, clearing, counts, downloads, entries_in, groups, listed, open_last_week, recounts,
   review,

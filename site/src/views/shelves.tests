@@ -2,7 +2,8 @@ import json
 import test_tabs { BrowserTab, css, open_tab, wait }
 import ../rules/conditions { Condition }
 import ../rules/tree { Place }
-import ../shop { open_app, open_shop, shop_outline }
+import ../shop { open_app, open_shop }
+import ../testing/catalogs/for_pages { shop_outline }
 
 with test_tabs
 

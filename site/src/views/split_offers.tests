@@ -1,8 +1,8 @@
 import json
 import test_tabs { BrowserTab, css, open_tab, wait }
-import ../shop {
-  games_outline, open_catalog, open_shop, outline_rows, row, shop_outline, shop_rows, ten_apps,
-}
+import ../shop { open_catalog, open_shop, outline_rows, row }
+import ../testing/catalogs/for_pages { shop_outline, shop_rows }
+import ../testing/catalogs/for_splits { games_outline, ten_apps }
 
 with test_tabs
 

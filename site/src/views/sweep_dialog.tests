@@ -1,12 +1,10 @@
 import json
 import test_tabs { BrowserTab, css, open_tab, wait }
 import ../rules/conditions { Condition }
-import ../rules/grove {
-  dogwood_alone, dogwood_in_office, grove_apps, grove_outline, podcasts_above_music,
-}
-import ../rules/hive { hive_apps, hive_outline }
 import ../rules/outline { Change }
 import ../shop { accept, choose_file, open_catalog, open_still_tab, outline_rows, row }
+import ../testing/catalogs/for_sweeps { dogwood_alone, dogwood_in_office, podcasts_above_music, sweep_apps, sweep_outline }
+import ../testing/catalogs/one_app_per_shelf { bees_apps, bees_outline }
 import ../weekly { counts, downloads, entries_in, review, stored_outline }
 
 with test_tabs
@@ -14,7 +12,7 @@ with test_tabs
 const offer = "Delete empty categories"
 
 fn open_grove(changes: List<Change> = []) -> BrowserTab {
-  tab = open_catalog(entries_in(grove_apps), grove_outline(changes))
+  tab = open_catalog(sweep_apps, sweep_outline(changes))
   tab.set_reduced_motion(true)
   tab
 }
@@ -63,7 +61,7 @@ test "confirming deletes them in one step, moves no app, and leaves nothing more
   expect tab.is_visible("Deleted 3 empty categories.") and tab.count(css(".sweep")) == 0
   expect outline_rows(tab) == "All apps 4, Games 2, Chess 1, Music 1, Radio 1, Podcasts 0, News 0"
   expect counts(tab) == "1 1 1 0 1 0 0" and findings(tab) == ["Podcasts is starved"]
-  expect stored_outline(tab) == grove_outline([:remove(3), :remove(8)])
+  expect stored_outline(tab) == sweep_outline([:remove(3), :remove(8)])
   after = downloads(tab)
   expect after[0] == before[0]
 
@@ -82,13 +80,13 @@ test "confirming deletes them in one step, moves no app, and leaves nothing more
 test "the lists follow another tab's outline, even until none is empty" {
   tab = open_grove()
   ask(tab)
-  tab.store(:unsent, "outline", json.encode(grove_outline([podcasts_above_music])))
+  tab.store(:unsent, "outline", json.encode(sweep_outline([podcasts_above_music])))
   wait(1s)
   expect going(tab) == three
   expect staying(tab)
     == ["Music It's starved.", "Music › Radio It's under Music, which is starved."]
 
-  tab.store(:unsent, "outline", json.encode(grove_outline([:remove(3), :remove(6), :remove(8)])))
+  tab.store(:unsent, "outline", json.encode(sweep_outline([:remove(3), :remove(6), :remove(8)])))
   wait(1s)
   expect tab.texts(css(".sweep :is(h3, p, li, button)"))
     == ["None would go", "No category is empty now.", "Close"]
@@ -111,7 +109,7 @@ test "the lists follow another tab's update" {
 test "nothing is deleted from an outline that this tab hasn't shown" {
   tab = open_grove()
   ask(tab)
-  changed = grove_outline([:redefine(3, "Mazes", Condition { all_of: [:word("mazes")] })])
+  changed = sweep_outline([:redefine(3, "Mazes", Condition { all_of: [:word("mazes")] })])
   tab.store(:unsent, "outline", json.encode(changed), is_heard: false)
   confirm(tab)
   expect tab.has_text(css(".toasts"), "have changed, so nothing was deleted")
@@ -152,7 +150,7 @@ test "a gone app's pin keeps its shelf, and is still there afterward" {
   expect staying(tab) == podcasts + ["Office {reason}", "Office › Fax {reason}"]
   confirm(tab)
   expect tab.is_visible("Deleted 1 empty category.")
-  expect stored_outline(tab) == grove_outline([:pin("gone", 9), :remove(3)])
+  expect stored_outline(tab) == sweep_outline([:pin("gone", 9), :remove(3)])
 }
 
 test "it isn't offered for a finding that isn't about an empty category" {
@@ -177,12 +175,12 @@ fn try_to_delete(tab: BrowserTab) {
 
 test "nothing is deleted while the sample stands in for apps that were cut short, until others are opened" {
   set_time_limit(120s)
-  tab = open_catalog(entries_in(hive_apps), hive_outline())
+  tab = open_catalog(bees_apps, bees_outline())
   tab.set_reduced_motion(true)
   tab.store_file("apps.json", `[{"id":"a","name":"Ald`)
   tab.reload()
   try_to_delete(tab)
-  expect stored_outline(tab) == hive_outline()
+  expect stored_outline(tab) == bees_outline()
   expect tab.has_text(css(".sweep"), cannot_read) and going(tab).is_empty()
   tab.click("Close")
 
@@ -191,5 +189,5 @@ test "nothing is deleted while the sample stands in for apps that were cut short
   ask(tab)
   expect going(tab) == ["Bees › Honey", "Knitting"] and not tab.has_text(css(".sweep"), cannot_read)
   confirm(tab)
-  expect stored_outline(tab) == hive_outline([:remove(2), :remove(3)])
+  expect stored_outline(tab) == bees_outline([:remove(2), :remove(3)])
 }

@@ -1,8 +1,8 @@
 // A catalog in two weeks, for tests of an update. Games (1) has Chess (2) under it, and then comes
 // Music (3). Last week Unsorted has 1, Games 3, Chess 1 and Music 2, and there are no findings.
-import ./conditions { Condition }
-import ./outline { Change, Outline }
-import ./tree { Tree }
+import ../../rules/conditions { Condition }
+import ../../rules/outline { Change, Outline }
+import ../outlines { outline_of }
 
 pub const last_week = """
   id,name,description,tags
@@ -35,8 +35,4 @@ const beginning: List<Change> = [
   :pin("e", 1),
 ]
 
-pub fn weekly_outline(changes: List<Change> = []) -> Outline {
-  var built = Outline(Tree())
-  for change in beginning + changes { built = built.after(change) else panic("it's refused") }
-  built
-}
+pub fn weekly_outline(changes: List<Change> = []) -> Outline { outline_of(beginning + changes) }

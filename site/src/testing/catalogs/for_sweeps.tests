@@ -10,11 +10,12 @@
 //   Office    #office
 //     Fax     “fax”
 //   Unsorted            Dogwood
-import ./conditions { Condition }
-import ./outline { Change, Outline }
-import ./tree { Place, Tree }
+import ../../rules/conditions { Condition }
+import ../../rules/outline { Change, Outline }
+import ../../rules/tree { Place }
+import ../outlines { outline_of }
 
-pub const grove_apps = """
+pub const sweep_apps = """
   id,name,description,tags
   a,Alder,Play chess,game
   b,Birch,Solve mazes,game
@@ -22,7 +23,7 @@ pub const grove_apps = """
   d,Dogwood,Take notes,tool
   """
 
-pub const dogwood_in_office = grove_apps.replace("tool", "office")
+pub const dogwood_in_office = sweep_apps.replace("tool", "office")
 pub const dogwood_alone = "id,name,description,tags\nd,Dogwood,Take notes,tool"
 
 pub const podcasts_above_music = Change.move(6, Place { parent: 0, before: 4 })
@@ -39,8 +40,4 @@ const beginning: List<Change> = [
   :add(8, "Fax", Condition { all_of: [:word("fax")] }),
 ]
 
-pub fn grove_outline(changes: List<Change> = []) -> Outline {
-  var built = Outline(Tree())
-  for change in beginning + changes { built = built.after(change) else panic("it's refused") }
-  built
-}
+pub fn sweep_outline(changes: List<Change> = []) -> Outline { outline_of(beginning + changes) }

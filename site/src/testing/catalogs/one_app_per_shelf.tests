@@ -4,11 +4,11 @@
 //     Honey   “honey”    Birch
 //   Knitting  #knitting  Cedar
 //   Unsorted             Dogwood
-import ./conditions { Condition }
-import ./outline { Change, Outline }
-import ./tree { Tree }
+import ../../rules/conditions { Condition }
+import ../../rules/outline { Change, Outline }
+import ../outlines { outline_of }
 
-pub const hive_apps = """
+pub const bees_apps = """
   id,name,description,tags
   a,Alder,Track hives,bees
   b,Birch,Weigh honey,bees
@@ -22,8 +22,4 @@ const beginning: List<Change> = [
   :add(0, "Knitting", Condition.tagged("knitting")),
 ]
 
-pub fn hive_outline(changes: List<Change> = []) -> Outline {
-  var built = Outline(Tree())
-  for change in beginning + changes { built = built.after(change) else panic("it's refused") }
-  built
-}
+pub fn bees_outline(changes: List<Change> = []) -> Outline { outline_of(beginning + changes) }

@@ -1,10 +1,11 @@
 // Helpers for tests. A sketch is a small value that a test can generate, and that stands for an app
 // or a category. There are only four tags, so that conditions often overlap.
-import ./apps { App }
-import ./categories { Id, root }
-import ./conditions { Condition }
-import ./outline { Outline }
-import ./tree { Tree }
+import ../rules/apps { App }
+import ../rules/categories { Id, root }
+import ../rules/conditions { Condition }
+import ../rules/outline { Change, Outline }
+import ../rules/tree { Tree }
+import ./outlines { changed }
 
 pub type Letter = a | b | c | d
 pub data AppSketch { a: Bool, b: Bool, c: Bool, d: Bool }
@@ -57,12 +58,8 @@ pub fn tree_from(sketches: [CategorySketch]) -> Tree {
 
 // Each pin is an app's number and a shelf.
 pub fn outline_from(sketches: [CategorySketch], pins: [(u8, u8)]) -> Outline {
-  var built = Outline(tree_from(sketches))
-  for (app, shelf) in pins {
-    built = built.after(:pin("{app}", Int(shelf) % built.tree.next_id)) else panic("it exists")
-  }
-
-  built
+  tree = tree_from(sketches)
+  changed(Outline(tree), pins.map(((app, shelf)) => Change.pin("{app}", Int(shelf) % tree.next_id)))
 }
 
 // An app whose name and id are its tags, as in `tagged("game chess")`.
