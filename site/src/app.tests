@@ -1,7 +1,6 @@
-import json
 import test_tabs { BrowserTab, css, open_tab, role, wait }
-import ./shop { open_shop, outline_rows, row }
 import ./testing/catalogs/for_pages { shop_outline, shop_rows }
+import ./testing/page_helpers { open_shop, outline_rows, planks, row, store_outline }
 
 with test_tabs
 
@@ -62,7 +61,7 @@ test "however a gesture is interrupted, the shelves go back to what's saved" {
   expect tab.count(css(".plank .delta")) == 2
   match each(Interruption.rotation, Interruption.other_tab, Interruption.form) {
     :rotation => tab.resize(800, 1280)
-    :other_tab => tab.store(:unsent, "outline", json.encode(shop_outline()))
+    :other_tab => store_outline(tab, shop_outline())
     :form if gesture == :drag => return  // A drag's panel has no way to a form.
     :form => tab.press_in("Edit", "enter")
   }
@@ -71,7 +70,7 @@ test "however a gesture is interrupted, the shelves go back to what's saved" {
   tab.hover("Files")
   if gesture == :drag { tab.pointer_up() }
   if tab.is_visible("Cancel") { tab.press_in("Cancel", "enter") }
-  shown = tab.texts(css(".plank"))
+  shown = planks(tab)
   tab.reload()
-  expect shown == tab.texts(css(".plank"))
+  expect shown == planks(tab)
 }

@@ -3,20 +3,12 @@ import test_tabs { BrowserTab, css, role, wait }
 import ./rules/conditions { Condition }
 import ./rules/outline { Change, Outline }
 import ./rules/tree { Tree }
-import ./shop { accept, open_app, open_catalog, row }
 import ./testing/catalogs/one_app_per_shelf { bees_apps, bees_outline }
 import ./testing/outlines { outline_of }
-import ./weekly { downloads, entries_in, keep, listed, pins, review }
+import ./testing/page_helpers { downloads, open_app, open_catalog, pins, planks, row }
+import ./testing/review_helpers { accept, keep, listed, review }
 
 with test_tabs
-
-fn open_still(apps: Str, outline: Outline) -> BrowserTab {
-  tab = open_catalog(apps, outline)
-  tab.set_reduced_motion(true)
-  tab
-}
-
-fn planks(tab: BrowserTab) -> List<Text> { tab.texts(css(".plank")) }
 
 fn shelves_in_list(tab: BrowserTab) -> List<Text> {
   tab.click(role(:tab, "List"))
@@ -31,7 +23,7 @@ fn shelves_in_download(tab: BrowserTab) -> List<Text> {
 
 test "while a top category is called Unsorted, the root has another name" {
   set_time_limit(120s)
-  tab = open_still(bees_apps, bees_outline())
+  tab = open_catalog(bees_apps, bees_outline())
   tab.click("New category")
   tab.type("Name", "Unsorted")
   expect tab.texts(css(".flow-card .ends")) == ["Unsorted (no category) → Unsorted 1 app"]
@@ -64,7 +56,7 @@ test "while a top category is called Unsorted, the root has another name" {
 }
 
 test "the preview of deleting a top category called Unsorted tells it from the root" {
-  tab = open_still(bees_apps, bees_outline([
+  tab = open_catalog(bees_apps, bees_outline([
     :add(0, "Unsorted", Condition {}),
     :pin("c", 0),
     :set_shelf_limit(1),
@@ -77,7 +69,7 @@ test "the preview of deleting a top category called Unsorted tells it from the r
 
 test "a lower category called Unsorted is named in full, and the root keeps its name" {
   set_time_limit(120s)
-  tab = open_still(bees_apps, bees_outline())
+  tab = open_catalog(bees_apps, bees_outline())
   tab.click(row(1))
   tab.click("Add inside")
   tab.type("Name", "Unsorted")
@@ -97,7 +89,7 @@ test "a lower category called Unsorted is named in full, and the root keeps its 
 test "a shelf can be split on the tag unsorted" {
   set_time_limit(120s)
   outline = outline_of([:set_shelf_limit(2)])
-  tab = open_still("name,tags\nAlder,unsorted\nBirch,unsorted\nCedar,tool\nDogwood,", outline)
+  tab = open_catalog("name,tags\nAlder,unsorted\nBirch,unsorted\nCedar,tool\nDogwood,", outline)
   tab.click(row(0))
   tab.click(css(".offer:first-of-type header button"))
   wait(1s)

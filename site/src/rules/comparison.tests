@@ -1,5 +1,7 @@
 import ../testing/catalogs/for_updates { last_week, this_week, weekly_outline }
-import ../testing/sketches { AppSketch, CategorySketch, apps_from, every_sketch, slow_route, tree_from }
+import ../testing/sketches {
+  AppSketch, CategorySketch, apps_from, every_sketch, slow_route, tree_from,
+}
 import ./catalog_files { read_apps }
 import ./conditions { Condition }
 

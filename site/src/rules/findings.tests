@@ -1,5 +1,8 @@
 import ../testing/outlines { changed }
-import ../testing/sketches { AppSketch, CategorySketch, apps_from, every_sketch, outline_from, slow_route, tagged, tree_from, tree_of }
+import ../testing/sketches {
+  AppSketch, CategorySketch, apps_from, every_sketch, outline_from, slow_route, tagged, tree_from,
+  tree_of,
+}
 import ./names { lineage }
 
 const shop =

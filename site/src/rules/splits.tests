@@ -1,4 +1,6 @@
-import ../testing/sketches { AppSketch, CategorySketch, Letter, apps_from, outline_from, tagged, tree_of }
+import ../testing/sketches {
+  AppSketch, CategorySketch, Letter, apps_from, outline_from, tagged, tree_of,
+}
 import ./answers { Answers }
 import ./shelving { Shelving }
 

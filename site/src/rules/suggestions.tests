@@ -3,6 +3,7 @@ import ../testing/sketches { AppSketch, CategorySketch, Letter, apps_from, outli
 import ./answers { Answers }
 import ./categories { root }
 import ./findings { Finding, findings, intakes }
+import ./outline { Change }
 import ./shelving { Shelving }
 
 // Each row is a number of apps, and the tags that they all have.
@@ -88,7 +89,7 @@ test "a suggestion counts the whole catalog, and leaves no shelf empty" (
   pinned: [u8],
 ) {
   apps = apps_from(sketches)
-  pins = pinned.map(app => outline.Change.pin("{app}", root))
+  pins = pinned.map(app => Change.pin("{app}", root))
   outline = changed(outline_of([:set_shelf_limit(3), :split(root, ["a"])]), pins)
   for split in suggest(outline, apps, root) {
     expect split == Split(outline, apps, root, split.tags)

@@ -1,5 +1,9 @@
-import ../testing/catalogs/for_sweeps { dogwood_alone, dogwood_in_office, podcasts_above_music, sweep_apps, sweep_outline }
-import ../testing/sketches { AppSketch, CategorySketch, apps_from, every_sketch, outline_from, slow_route, tagged, tree_of }
+import ../testing/catalogs/for_sweeps {
+  dogwood_alone, dogwood_in_office, podcasts_above_music, sweep_apps, sweep_outline,
+}
+import ../testing/sketches {
+  AppSketch, CategorySketch, apps_from, every_sketch, outline_from, slow_route, tagged, tree_of,
+}
 import ./apps { App }
 import ./catalog_files { read_apps }
 import ./categories { Category, root }

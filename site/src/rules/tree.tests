@@ -1,4 +1,6 @@
-import ../testing/sketches { AppSketch, CategorySketch, apps_from, slow_route, tagged, tree_from, tree_of }
+import ../testing/sketches {
+  AppSketch, CategorySketch, apps_from, slow_route, tagged, tree_from, tree_of,
+}
 
 const shop = tree_of([(0, "game"), (0, "music"), (1, "puzzle"), (1, "card"), (3, "word")])
 

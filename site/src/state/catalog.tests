@@ -2,20 +2,13 @@ import json
 import test_tabs { BrowserTab, css, wait }
 import ../rules/conditions { Condition }
 import ../rules/tree { Place }
-import ../shop { open_app, open_shop, outline_rows, row }
 import ../testing/catalogs/for_pages { shop_outline, shop_rows }
-import ../weekly { downloads, review }
+import ../testing/page_helpers {
+  downloads, open_app, open_shop, outline_rows, row, set_limit, store_outline, stored_outline,
+}
+import ../testing/review_helpers { review }
 
 with test_tabs
-
-fn saved(tab: BrowserTab) -> Outline? {
-  json.try_decode<Outline>(try tab.stored(:unsent, "outline"))
-}
-
-fn set_limit(tab: BrowserTab, typed: Str) {
-  tab.type("Most apps on one shelf", typed)
-  tab.press("enter")
-}
 
 fn delete(tab: BrowserTab, id: Int) {
   tab.click(row(id))
@@ -59,17 +52,17 @@ test "each control saves just its own change, and Undo and Redo take them a step
   set_time_limit(120s)
   tab = open_shop()
   make_every_kind(tab)
-  expect saved(tab) == shop_outline(every_kind)
+  expect stored_outline(tab) == shop_outline(every_kind)
   for kept in reverse 0..every_kind.size {
     tab.click("Undo")
-    expect saved(tab) == shop_outline(every_kind[..kept])
+    expect stored_outline(tab) == shop_outline(every_kind[..kept])
   }
 
   expect tab.is_disabled("Undo")
   tab.click(row(1))
   for made in 1..=every_kind.size {
     tab.press("ctrl+shift+z")
-    expect saved(tab) == shop_outline(every_kind[..made])
+    expect stored_outline(tab) == shop_outline(every_kind[..made])
   }
 
   expect tab.is_disabled("Redo")
@@ -103,16 +96,16 @@ test "no change, Undo or Redo overwrites what another tab has saved and this one
   tab = open_shop()
   for theirs in unheard {
     for attempt in ["change", "Undo", "Redo"] {
-      tab.store(:unsent, "outline", json.encode(shop_outline()))
+      store_outline(tab, shop_outline())
       tab.reload()
       set_limit(tab, "20")
       set_limit(tab, "30")
       tab.click("Undo")
       other = shop_outline([:set_shelf_limit(20), theirs])
-      tab.store(:unsent, "outline", json.encode(other), is_heard: false)
+      store_outline(tab, other, is_heard: false)
       if attempt == "change" { set_limit(tab, "40") } else { tab.click(attempt) }
       expect tab.is_visible("Another tab has changed the outline. Have a look, and try again.")
-      expect saved(tab) == other and tab.is_disabled("Undo") and tab.is_disabled("Redo")
+      expect stored_outline(tab) == other and tab.is_disabled("Undo") and tab.is_disabled("Redo")
     }
   }
 }
@@ -121,7 +114,7 @@ test "a proposed move can't be made once another tab has deleted its category" {
   tab = open_shop()
   tab.click(row(3))
   tab.click("Move above Board")
-  tab.store(:unsent, "outline", json.encode(shop_outline([:remove(2)])))
+  store_outline(tab, shop_outline([:remove(2)]))
   wait(1s)
   expect tab.is_visible("The outline has changed, and this move is no longer possible.")
   expect tab.is_disabled("Move it")
@@ -132,7 +125,7 @@ test "a category can't be deleted once another tab has pinned an app in it" {
   tab.click(row(1))
   tab.click("Delete")
   expect tab.is_enabled("Delete it")
-  tab.store(:unsent, "outline", json.encode(shop_outline([:pin("Kingside", 2)])))
+  store_outline(tab, shop_outline([:pin("Kingside", 2)]))
   wait(1s)
   expect tab.is_disabled("Delete it") and outline_rows(tab) == shop_rows
 }
@@ -153,7 +146,7 @@ test "terms that an older version saved in another spelling keep their apps, and
   expect outline_rows(tab).ends_with("Weather 1")
   set_limit(tab, "7")
   new_terms = Condition { all_of: [:word("rain"), :tag("météo")] }
-  expect saved(tab) == shop_outline([:add(0, "Weather", new_terms), :set_shelf_limit(7)])
+  expect stored_outline(tab) == shop_outline([:add(0, "Weather", new_terms), :set_shelf_limit(7)])
 }
 
 test "apps and outlines that were saved with several tags as one still load" {
@@ -165,7 +158,7 @@ test "apps and outlines that were saved with several tags as one still load" {
   expect outline_rows(tab) == "All apps 1, Games 1, Board 1, Chess 0, Audio 0, Podcasts 0, Clean 0"
   expect tab.count(css(".alert")) == 0
   set_limit(tab, "7")
-  expect saved(tab) == shop_outline(clean + [:set_shelf_limit(7)])
+  expect stored_outline(tab) == shop_outline(clean + [:set_shelf_limit(7)])
   review(tab, downloads(tab)[0])
   expect tab.is_visible("The 1 app is unchanged, so there's nothing to accept.")
 }

@@ -3,21 +3,17 @@ import test_tabs { BrowserTab, css, wait }
 import ../rules/outline { Change, PinChanges }
 import ../rules/saved_outline { Pending, SavedOutline }
 import ../rules/tree { Place }
-import ../shop { accept, open_still_tab }
 import ../testing/catalogs/for_updates { last_week, this_week, weekly_outline }
-import ../weekly {
-  appearing, counts, downloads, groups, hand_pin, keep, listed, open_last_week, pins, recounts,
-  review, stored_outline, show_group,
+import ../testing/page_helpers {
+  counts, downloads, open_still_tab, pins, set_limit, store_outline, stored_outline,
+}
+import ../testing/review_helpers {
+  accept, appearing, groups, hand_pin, keep, listed, open_last_week, recounts, review, show_group,
 }
 
 with test_tabs
 
 const music_first = Change.move(3, Place { parent: 0, before: 1 })
-
-fn set_limit(tab: BrowserTab, typed: Str) {
-  tab.type("Most apps on one shelf", typed)
-  tab.press("enter")
-}
 
 test "a kept app is still listed as moved, and the shelves and the findings follow" {
   tab = open_last_week()
@@ -52,7 +48,7 @@ test "when another tab changes the outline, only the choices that still apply ar
   tab = open_last_week()
   review(tab, this_week)
   for name in ["Alder", "Cedar"] { keep(tab, name) }
-  tab.store(:unsent, "outline", json.encode(weekly_outline([music_first])))
+  store_outline(tab, weekly_outline([music_first]))
   wait(1s)
   expect tab.has_text(css(".review .alert"), "have changed")
   expect tab.texts(css(".review .app-name")) == ["Alder"]
@@ -63,7 +59,7 @@ test "when another tab changes the outline, only the choices that still apply ar
     accept(tab)
     expect counts(tab) == "1 3 2 1" and pins(tab) == "a 2, d 3, e 1"
   } else {
-    tab.store(:unsent, "outline", json.encode(weekly_outline()))
+    store_outline(tab, weekly_outline())
     wait(1s)
     show_group(tab, "Moved")
     expect not tab.is_checked("Keep Cedar where it is")
@@ -74,7 +70,7 @@ test "when another tab changes the outline, only the choices that still apply ar
 test "a review isn't accepted over an outline that it hasn't shown" {
   tab = open_last_week()
   review(tab, this_week)
-  tab.store(:unsent, "outline", json.encode(weekly_outline([music_first])), is_heard: false)
+  store_outline(tab, weekly_outline([music_first]), is_heard: false)
   accept(tab)
   expect tab.is_visible("Another tab has made a change. Have a look, and accept again.")
   expect tab.has_text(css(".review .alert"), "have changed")

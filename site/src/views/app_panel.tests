@@ -1,6 +1,6 @@
 import test_tabs { BrowserTab, css }
-import ../shop { open_app, open_catalog, open_shop, outline_rows, row }
 import ../testing/catalogs/for_pages { shop_outline, shop_rows }
+import ../testing/page_helpers { open_app, open_catalog, open_shop, outline_rows, row }
 
 with test_tabs
 

@@ -1,5 +1,5 @@
 import test_tabs { css, wait }
-import ../shop { open_shop, row }
+import ../testing/page_helpers { open_shop, row }
 
 with test_tabs
 

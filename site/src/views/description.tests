@@ -1,7 +1,7 @@
 import test_tabs { BrowserTab, css, wait }
-import ../shop { accept, open_app }
 import ../testing/catalogs/for_updates { last_week }
-import ../weekly { open_last_week, review }
+import ../testing/page_helpers { open_app }
+import ../testing/review_helpers { accept, open_last_week, review }
 
 with test_tabs
 

@@ -1,8 +1,8 @@
 import json
 import test_tabs { BrowserTab, css, role, wait }
 import ../rules/conditions { Condition }
-import ../shop { open_app, open_shop, outline_rows, row }
 import ../testing/catalogs/for_pages { shop_outline, shop_rows }
+import ../testing/page_helpers { open_app, open_shop, outline_rows, row, store_outline }
 
 with test_tabs
 
@@ -66,7 +66,7 @@ test "a category that another tab removes can't be saved" {
   tab = open_shop()
   tab.click(row(3))
   tab.click("Edit")
-  tab.store(:unsent, "outline", json.encode(shop_outline([:remove(3)])))
+  store_outline(tab, shop_outline([:remove(3)]))
   wait(1s)
   expect tab.is_visible("This category's place in the outline has gone, so it can't be saved.")
   expect tab.is_disabled("Save")

@@ -1,6 +1,6 @@
 import test_tabs { css, open_tab }
 import ../rules/conditions { Condition }
-import ../shop { open_shop, row }
+import ../testing/page_helpers { open_shop, row }
 
 test "a long list of movers is folded, and can be opened" with test_tabs {
   tab = open_tab("/")

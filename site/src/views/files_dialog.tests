@@ -2,13 +2,14 @@ import csv
 import json
 import test_tabs { BrowserTab, css, open_tab, role, wait }
 import ../rules/conditions { Condition }
-import ../shop {
-  accept, choose_file, open_app, open_catalog, open_shop, open_still_tab, outline_rows, row,
-}
 import ../testing/catalogs/for_pages { shop_outline, shop_rows }
 import ../testing/catalogs/for_splits { games_outline, ten_apps }
 import ../testing/outlines { outline_of }
-import ../weekly { downloads, entries_in, review }
+import ../testing/page_helpers {
+  choose_file, downloads, open_app, open_catalog, open_shop, open_still_tab, outline_rows, planks,
+  row, store_older_apps, store_outline,
+}
+import ../testing/review_helpers { accept, review }
 
 with test_tabs
 
@@ -40,9 +41,8 @@ fn long_description(number: Int) -> Text {
 
 test "3,000 apps with long descriptions are whole after a reload, in another tab and in the download" {
   set_time_limit(240s)
-  tab = open_catalog(ten_apps, games_outline([
-    :add(0, "Zugzwang", Condition { all_of: [:word("zugzwang")] }),
-  ]))
+  outline = games_outline([:add(0, "Zugzwang", Condition { all_of: [:word("zugzwang")] })])
+  tab = open_catalog(ten_apps, outline, is_still: false)
   lines = List.filled_by(3000, at => "{at + 1},App {at + 1},{long_description(at + 1)}")
   tab.click("Files")
   choose_file(tab, "csv", "id,name,description\n{lines.join("\n")}")
@@ -64,10 +64,10 @@ test "3,000 apps with long descriptions are whole after a reload, in another tab
 
 test "what an older version saved still opens, and doesn't come back once it's replaced" {
   tab = open_tab("/")
-  tab.store(:local, "apps", json.encode(entries_in(ten_apps)))
-  tab.store(:unsent, "outline", json.encode(games_outline([:pin("Dice", 1)])))
+  store_older_apps(tab, ten_apps)
+  store_outline(tab, games_outline([:pin("Dice", 1)]))
   tab.reload()
-  expect tab.texts(css(".plank")) == ["Unsorted 7", "Games 3"]
+  expect planks(tab) == ["Unsorted 7", "Games 3"]
   open_app(tab, "Dice")
   expect tab.texts(css(".home")) == ["Pinned to Games"]
 
@@ -114,8 +114,8 @@ test "whatever apps were there, a change reaches every tab and outlasts a crash,
   )
   if wanted == before { return }
   tab = open_still_tab()
-  tab.store(:unsent, "outline", json.encode(games_outline()))
-  if before == :older { tab.store(:local, "apps", json.encode(entries_in(ten_apps))) }
+  store_outline(tab, games_outline())
+  if before == :older { store_older_apps(tab, ten_apps) }
   if before == :small { change_to(tab, before) }
   other = open_still_tab()
   text_on_disk = tab.stored(:local, "apps")
@@ -231,7 +231,7 @@ type Threat = reload | empty_outline | sample_outline | outline_file | apps_file
 test "whatever was made, it's still there afterward unless the page asked" {
   set_time_limit(240s)
   tab = open_shop()
-  tab.store(:unsent, "outline", json.encode(Outline(Tree())))
+  store_outline(tab, Outline(Tree()))
   tab.reload()
   work = each(Work.all)
   tab.set_storage_full(work == :with_no_room)
@@ -269,7 +269,7 @@ test "apps keep their apostrophes, and their download runs no formula and change
   outline = outline_of([:add(0, "Nineties", Condition.tagged("'90s"))])
   tab = open_still_tab()
   tab.store_file("apps.json", "[]")
-  tab.store(:unsent, "outline", json.encode(outline))
+  store_outline(tab, outline)
   tab.reload()
   tab.click("Files")
   choose_file(tab, "csv", nineties)

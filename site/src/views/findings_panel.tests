@@ -1,12 +1,12 @@
 import test_tabs { css }
 import ../rules/conditions { Condition }
-import ../shop { open_shop, row }
+import ../testing/page_helpers { headlines, open_shop, row, set_limit }
 
 with test_tabs
 
 test "each finding gives its figures" {
   tab = open_shop([:set_shelf_limit(2), :add(4, "Fax", Condition.tagged("fax"))])
-  expect tab.texts(css(".finding strong"))
+  expect headlines(tab)
     == ["Chess is starved", "Podcasts is starved", "Board is crowded", "Fax matches nothing"]
   expect tab.texts(css(".finding small")) == [
     "Gets 1 of the 3 apps that it accepts. The rest go to Board.",
@@ -57,8 +57,7 @@ test "a parent's own apps are counted apart from those below it" {
 test "the limit decides what's crowded, and has to be a number from 1 up" {
   tab = open_shop([:remove(3), :remove(5)])
   for (typed, crowded) in [("1", 4), ("0", 4), ("lots", 4), ("2", 1), ("3", 0)] {
-    tab.type("Most apps on one shelf", typed)
-    tab.press("enter")
+    set_limit(tab, typed)
     expect tab.count(css(".finding")) == crowded
   }
 }

@@ -1,7 +1,6 @@
-import json
 import test_tabs { BrowserTab, css, open_tab, wait }
-import ../shop { open_shop, outline_rows, row }
 import ../testing/catalogs/for_pages { shop_outline, shop_rows }
+import ../testing/page_helpers { open_shop, outline_rows, row, store_outline }
 
 with test_tabs
 
@@ -62,7 +61,7 @@ test "a second tab follows a change, and can't undo past it" {
 test "a move isn't made on an outline that this tab hasn't shown" {
   tab = open_shop()
   propose_chess_first(tab)
-  tab.store(:unsent, "outline", json.encode(shop_outline([:pin("Kingside", 2)])), is_heard: false)
+  store_outline(tab, shop_outline([:pin("Kingside", 2)]), is_heard: false)
   tab.click("Move it")
   expect tab.is_visible("Another tab has changed the outline. Have a look, and try again.")
   expect outline_rows(tab) == shop_rows and tab.texts(css(".flow-card .names")) == ["Queenside"]

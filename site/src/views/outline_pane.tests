@@ -1,7 +1,7 @@
 import test_tabs { BrowserTab, css, open_tab, role, wait }
 import ../rules/conditions { Condition }
-import ../shop { open_shop, outline_rows, row }
 import ../testing/catalogs/for_pages { shop_rows }
+import ../testing/page_helpers { open_shop, outline_rows, row }
 
 with test_tabs
 

@@ -1,9 +1,8 @@
 import test_tabs { css }
-import ../shop { accept }
 import ../testing/catalogs/for_updates { last_week, this_week }
-import ../weekly {
-  appearing, counts, groups, hand_pin, keep, listed, open_last_week, pins, recounts, review,
-  show_group,
+import ../testing/page_helpers { counts, headlines, pins }
+import ../testing/review_helpers {
+  accept, appearing, groups, hand_pin, keep, listed, open_last_week, recounts, review, show_group,
 }
 
 with test_tabs
@@ -22,7 +21,7 @@ test "a gone app's pin can be handed to a new app, which lands by it" {
   foreseen = appearing(tab)
   accept(tab)
   expect counts(tab) == "0 4 0 3" and pins(tab) == "c 3, d 3, h 1"
-  expect tab.texts(css(".finding strong")) == foreseen
+  expect headlines(tab) == foreseen
 }
 
 test "an app whose pin was dropped comes back unpinned" {

@@ -1,7 +1,6 @@
-import json
 import test_tabs { css, wait }
-import ../shop { open_shop, outline_rows, row }
 import ../testing/catalogs/for_pages { shop_outline, shop_rows }
+import ../testing/page_helpers { open_shop, outline_rows, row, store_outline }
 
 with test_tabs
 
@@ -37,7 +36,7 @@ test "a category that another tab has deleted isn't called Unsorted" {
   tab = open_shop()
   tab.click(row(2))
   tab.click("Delete")
-  tab.store(:unsent, "outline", json.encode(shop_outline([:remove(2)])))
+  store_outline(tab, shop_outline([:remove(2)]))
   wait(1s)
   expect tab.texts(css(".panel h2, .panel p"))
     == ["Delete a missing category", "It has already gone."]

@@ -1,15 +1,15 @@
-import json
 import test_tabs { BoundingBox, BrowserTab, css, wait }
 import ../rules/apps { App }
 import ../rules/catalog_files { write_apps }
 import ../rules/tree { Place }
 import ../sample/sample_apps { sample_apps }
 import ../sample/sample_outline { sample_outline }
-import ../shop { accept, open_still_tab }
 import ../testing/catalogs/for_updates { last_week, this_week, weekly_outline }
-import ../weekly {
-  appearing, clearing, counts, downloads, entries_in, groups, listed, open_last_week, recounts,
-  review,
+import ../testing/page_helpers {
+  counts, downloads, headlines, open_still_tab, store_apps, store_outline,
+}
+import ../testing/review_helpers {
+  accept, appearing, clearing, groups, listed, open_last_week, recounts, review,
 }
 
 with test_tabs
@@ -52,7 +52,7 @@ test "an app that comes back lands by its pin, and findings clear" {
   review(tab, this_week)
   accept(tab)
   expect counts(tab) == "1 4 0 2"
-  expect tab.texts(css(".finding strong")) == ["Games is crowded", "Chess matches nothing"]
+  expect headlines(tab) == ["Games is crowded", "Chess matches nothing"]
   review(tab, last_week)
   expect listed(tab, "New") == ["Gum (g) | Unsorted", "Elm (e) | Pinned to Games"]
   expect recounts(tab) == ["Games 4 → 3 −1", "Games › Chess 0 → 1 +1"]
@@ -89,11 +89,11 @@ test "a review is worked out again when the outline or the apps change, and says
   expect tab.count(css(".review .alert")) == 0
   if each(true, false) {
     music_first = weekly_outline([:move(3, Place { parent: 0, before: 1 })])
-    tab.store(:unsent, "outline", json.encode(music_first))
+    store_outline(tab, music_first)
     wait(1s)
     expect groups(tab) == "New 2, Gone 2, Moved 1, Edited 2, Unchanged 2"
   } else {
-    tab.store_file("apps.json", json.encode(entries_in(this_week)[..3]))
+    store_apps(tab, this_week.lines()[..4].join("\n"))
     wait(1s)
     expect groups(tab) == "New 4, Gone 0, Moved 0, Edited 0, Unchanged 3"
   }

@@ -1,9 +1,8 @@
-import json
 import test_tabs { BrowserTab, css, open_tab, wait }
 import ../rules/conditions { Condition }
 import ../rules/tree { Place }
-import ../shop { open_app, open_shop }
 import ../testing/catalogs/for_pages { shop_outline }
+import ../testing/page_helpers { open_app, open_shop, planks, store_outline }
 
 with test_tabs
 
@@ -39,7 +38,7 @@ test "each shelf shows a dot for each app whose home it is" {
 
 test "a shelf names its top category, however deep it is, and follows a move" {
   tab = open_shop([:add(3, "Openings", Condition.tagged("opening"))])
-  expect tab.texts(css(".plank")) == [
+  expect planks(tab) == [
     "Unsorted 2",
     "Games 1",
     "Board 3 in Games",
@@ -48,7 +47,7 @@ test "a shelf names its top category, however deep it is, and follows a move" {
     "Audio 2",
     "Podcasts 0",
   ]
-  tab.store(:unsent, "outline", json.encode(shop_outline([:move(2, Place { parent: 4 })])))
+  store_outline(tab, shop_outline([:move(2, Place { parent: 4 })]))
   wait(1s)
   expect tab.texts(css(".plank", showing: "Board")) == ["Board 0 in Audio"]
 }

@@ -1,8 +1,7 @@
-import json
 import test_tabs { BrowserTab, css, open_tab, wait }
-import ../shop { open_catalog, open_shop, outline_rows, row }
 import ../testing/catalogs/for_pages { shop_outline, shop_rows }
 import ../testing/catalogs/for_splits { games_outline, ten_apps }
+import ../testing/page_helpers { open_catalog, open_shop, outline_rows, row, store_outline }
 
 with test_tabs
 
@@ -97,10 +96,7 @@ test "a suggestion isn't still previewed once another tab has accepted it" {
   tab = open_shop([:set_shelf_limit(2)])
   tab.click(row(2))
   tab.focus("Split into 2 shelves")
-  tab.store(:unsent, "outline", json.encode(shop_outline([
-    :set_shelf_limit(2),
-    :split(2, ["ads"]),
-  ])))
+  store_outline(tab, shop_outline([:set_shelf_limit(2), :split(2, ["ads"])]))
   wait(1s)
   expect tab.texts(css(".plank", showing: "Ads")) == ["Ads 1 in Games"]
 }
@@ -112,14 +108,14 @@ fn accepting_leaves_no_findings(tab: BrowserTab, offer: Str) -> Bool {
 }
 
 test "a tag isn't offered if an earlier category takes most of its apps" {
-  tab = open_catalog(ten_apps, games_outline())
+  tab = open_catalog(ten_apps, games_outline(), is_still: false)
   tab.click(row(0))
   expect tab.texts(css(".offer li")) == ["#audio 3", "The rest stay 4"]
   expect accepting_leaves_no_findings(tab, "Split into 2 shelves")
 }
 
 test "if each tag that divides a shelf would be starved, the page says so and offers nothing" {
-  tab = open_catalog(ten_apps, games_outline())
+  tab = open_catalog(ten_apps, games_outline(), is_still: false)
   tab.click(row(0))
   tab.click(css("{first_offer} [aria-label='Leave out #audio']"))
   expect tab.count(css(".offer")) == 0
@@ -129,7 +125,7 @@ test "if each tag that divides a shelf would be starved, the page says so and of
 }
 
 test "a tag is offered if it would lose just half of its unpinned apps" {
-  tab = open_catalog(ten_apps, games_outline([:pin("Dice", 1)]))
+  tab = open_catalog(ten_apps, games_outline([:pin("Dice", 1)]), is_still: false)
   tab.click(row(0))
   expect tab.count(css(".offer")) == 2 and promised(tab) == ["#audio 3", "The rest stay 4"]
   expect tab.texts(css(".offer:last-of-type li")).sorted()

@@ -1,21 +1,18 @@
-import json
 import test_tabs { BrowserTab, css, open_tab, wait }
 import ../rules/conditions { Condition }
-import ../rules/outline { Change }
-import ../shop { accept, choose_file, open_catalog, open_still_tab, outline_rows, row }
-import ../testing/catalogs/for_sweeps { dogwood_alone, dogwood_in_office, podcasts_above_music, sweep_apps, sweep_outline }
+import ../testing/catalogs/for_sweeps {
+  dogwood_alone, dogwood_in_office, podcasts_above_music, sweep_apps, sweep_outline,
+}
 import ../testing/catalogs/one_app_per_shelf { bees_apps, bees_outline }
-import ../weekly { counts, downloads, entries_in, review, stored_outline }
+import ../testing/page_helpers {
+  choose_file, counts, downloads, headlines, open_catalog, open_still_tab, outline_rows,
+  store_outline, stored_outline,
+}
+import ../testing/review_helpers { accept, review }
 
 with test_tabs
 
 const offer = "Delete empty categories"
-
-fn open_grove(changes: List<Change> = []) -> BrowserTab {
-  tab = open_catalog(sweep_apps, sweep_outline(changes))
-  tab.set_reduced_motion(true)
-  tab
-}
 
 fn ask(tab: BrowserTab) { tab.click(offer) }
 
@@ -30,8 +27,6 @@ fn going(tab: BrowserTab) -> List<Text> { tab.texts(css(".going li")) }
 
 fn staying(tab: BrowserTab) -> List<Text> { tab.texts(css(".staying li")) }
 
-fn findings(tab: BrowserTab) -> List<Text> { tab.texts(css(".finding strong")) }
-
 const three: List<Text> = ["Games › Cards", "Office", "Office › Fax"]
 
 const podcasts: List<Text> = [
@@ -41,9 +36,10 @@ const podcasts: List<Text> = [
 
 test "the lists say what would go and what stays, and Cancel or Escape changes nothing" {
   set_time_limit(120s)
-  tab = open_grove()
+  tab = open_catalog(sweep_apps, sweep_outline())
   before = downloads(tab)
-  expect findings(tab) == ["Podcasts is starved", "Cards matches nothing", "Office matches nothing"]
+  expect headlines(tab)
+    == ["Podcasts is starved", "Cards matches nothing", "Office matches nothing"]
   ask(tab)
   expect headings(tab) == ["3 categories would go", "2 categories would stay"]
   expect going(tab) == three and staying(tab) == podcasts
@@ -54,13 +50,13 @@ test "the lists say what would go and what stays, and Cancel or Escape changes n
 
 test "confirming deletes them in one step, moves no app, and leaves nothing more to confirm" {
   set_time_limit(120s)
-  tab = open_grove()
+  tab = open_catalog(sweep_apps, sweep_outline())
   before = downloads(tab)
   ask(tab)
   confirm(tab)
   expect tab.is_visible("Deleted 3 empty categories.") and tab.count(css(".sweep")) == 0
   expect outline_rows(tab) == "All apps 4, Games 2, Chess 1, Music 1, Radio 1, Podcasts 0, News 0"
-  expect counts(tab) == "1 1 1 0 1 0 0" and findings(tab) == ["Podcasts is starved"]
+  expect counts(tab) == "1 1 1 0 1 0 0" and headlines(tab) == ["Podcasts is starved"]
   expect stored_outline(tab) == sweep_outline([:remove(3), :remove(8)])
   after = downloads(tab)
   expect after[0] == before[0]
@@ -78,15 +74,15 @@ test "confirming deletes them in one step, moves no app, and leaves nothing more
 }
 
 test "the lists follow another tab's outline, even until none is empty" {
-  tab = open_grove()
+  tab = open_catalog(sweep_apps, sweep_outline())
   ask(tab)
-  tab.store(:unsent, "outline", json.encode(sweep_outline([podcasts_above_music])))
+  store_outline(tab, sweep_outline([podcasts_above_music]))
   wait(1s)
   expect going(tab) == three
   expect staying(tab)
     == ["Music It's starved.", "Music › Radio It's under Music, which is starved."]
 
-  tab.store(:unsent, "outline", json.encode(sweep_outline([:remove(3), :remove(6), :remove(8)])))
+  store_outline(tab, sweep_outline([:remove(3), :remove(6), :remove(8)]))
   wait(1s)
   expect tab.texts(css(".sweep :is(h3, p, li, button)"))
     == ["None would go", "No category is empty now.", "Close"]
@@ -94,7 +90,7 @@ test "the lists follow another tab's outline, even until none is empty" {
 
 test "the lists follow another tab's update" {
   set_time_limit(120s)
-  tab = open_grove()
+  tab = open_catalog(sweep_apps, sweep_outline())
   ask(tab)
   other = open_still_tab()
   review(other, dogwood_in_office)
@@ -107,10 +103,10 @@ test "the lists follow another tab's update" {
 }
 
 test "nothing is deleted from an outline that this tab hasn't shown" {
-  tab = open_grove()
+  tab = open_catalog(sweep_apps, sweep_outline())
   ask(tab)
   changed = sweep_outline([:redefine(3, "Mazes", Condition { all_of: [:word("mazes")] })])
-  tab.store(:unsent, "outline", json.encode(changed), is_heard: false)
+  store_outline(tab, changed, is_heard: false)
   confirm(tab)
   expect tab.has_text(css(".toasts"), "have changed, so nothing was deleted")
   expect stored_outline(tab) == changed and going(tab) == ["Office", "Office › Fax"]
@@ -120,7 +116,7 @@ test "nothing is deleted from an outline that this tab hasn't shown" {
 
 test "every category can go, and Undo brings them back before it undoes the update" {
   set_time_limit(120s)
-  tab = open_grove()
+  tab = open_catalog(sweep_apps, sweep_outline())
   before = downloads(tab)
   review(tab, dogwood_alone)
   accept(tab)
@@ -132,7 +128,7 @@ test "every category can go, and Undo brings them back before it undoes the upda
       "Podcasts › News", "Office", "Office › Fax",
     ]
   confirm(tab)
-  expect counts(tab) == "1" and findings(tab).is_empty() and not tab.is_visible(offer)
+  expect counts(tab) == "1" and headlines(tab).is_empty() and not tab.is_visible(offer)
 
   // The focus was on a button that has gone, and the keys still work.
   tab.press("ctrl+z")
@@ -143,7 +139,7 @@ test "every category can go, and Undo brings them back before it undoes the upda
 }
 
 test "a gone app's pin keeps its shelf, and is still there afterward" {
-  tab = open_grove([:pin("gone", 9)])
+  tab = open_catalog(sweep_apps, sweep_outline([:pin("gone", 9)]))
   ask(tab)
   reason = "An app that isn't in this catalog is pinned to it, or under it."
   expect going(tab) == ["Games › Cards"]
@@ -154,8 +150,8 @@ test "a gone app's pin keeps its shelf, and is still there afterward" {
 }
 
 test "it isn't offered for a finding that isn't about an empty category" {
-  tab = open_grove([:remove(3), :remove(7), :remove(8), :pin("d", 6)])
-  expect findings(tab) == ["Podcasts is starved"] and not tab.is_visible(offer)
+  tab = open_catalog(sweep_apps, sweep_outline([:remove(3), :remove(7), :remove(8), :pin("d", 6)]))
+  expect headlines(tab) == ["Podcasts is starved"] and not tab.is_visible(offer)
 }
 
 test "in the sample, only Fax goes" {
@@ -176,7 +172,6 @@ fn try_to_delete(tab: BrowserTab) {
 test "nothing is deleted while the sample stands in for apps that were cut short, until others are opened" {
   set_time_limit(120s)
   tab = open_catalog(bees_apps, bees_outline())
-  tab.set_reduced_motion(true)
   tab.store_file("apps.json", `[{"id":"a","name":"Ald`)
   tab.reload()
   try_to_delete(tab)
