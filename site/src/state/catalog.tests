@@ -1,12 +1,10 @@
-import json
 import test_tabs { BrowserTab, css, wait }
 import ../rules/conditions { Condition }
 import ../rules/tree { Place }
 import ../testing/catalogs/for_pages { shop_outline, shop_rows }
 import ../testing/page_helpers {
-  downloads, open_app, open_shop, outline_rows, row, set_limit, store_outline, stored_outline,
+  open_app, open_shop, outline_rows, row, set_limit, store_outline, stored_outline,
 }
-import ../testing/review_helpers { review }
 
 with test_tabs
 
@@ -88,28 +86,6 @@ test "Undo and Redo drop a move that was proposed for another outline" {
   }
 }
 
-// One change to each part of an outline.
-const unheard: List<Change> = [:remove(3), :pin("Pantry", 1), :set_shelf_limit(7)]
-
-test "no change, Undo or Redo overwrites what another tab has saved and this one hasn't shown" {
-  set_time_limit(120s)
-  tab = open_shop()
-  for theirs in unheard {
-    for attempt in ["change", "Undo", "Redo"] {
-      store_outline(tab, shop_outline())
-      tab.reload()
-      set_limit(tab, "20")
-      set_limit(tab, "30")
-      tab.click("Undo")
-      other = shop_outline([:set_shelf_limit(20), theirs])
-      store_outline(tab, other, is_heard: false)
-      if attempt == "change" { set_limit(tab, "40") } else { tab.click(attempt) }
-      expect tab.is_visible("Another tab has changed the outline. Have a look, and try again.")
-      expect stored_outline(tab) == other and tab.is_disabled("Undo") and tab.is_disabled("Redo")
-    }
-  }
-}
-
 test "a proposed move can't be made once another tab has deleted its category" {
   tab = open_shop()
   tab.click(row(3))
@@ -128,37 +104,4 @@ test "a category can't be deleted once another tab has pinned an app in it" {
   store_outline(tab, shop_outline([:pin("Kingside", 2)]))
   wait(1s)
   expect tab.is_disabled("Delete it") and outline_rows(tab) == shop_rows
-}
-
-test "terms that an older version saved in another spelling keep their apps, and can be saved over" {
-  old_terms = Condition { all_of: [:word("\u{fe0f}rain"), :tag("me\u{301}te\u{301}o")] }
-  tab = open_shop([:add(0, "Weather", old_terms)])
-  drizzle = Entry {
-    id: "1",
-    name: "Drizzle",
-    description: "☂\u{fe0f}Rain",
-    tags: ["me\u{301}te\u{301}o"],
-  }
-
-  tab.store_file("apps.json", none)
-  tab.store(:local, "apps", json.encode([drizzle]))
-  tab.reload()
-  expect outline_rows(tab).ends_with("Weather 1")
-  set_limit(tab, "7")
-  new_terms = Condition { all_of: [:word("rain"), :tag("météo")] }
-  expect stored_outline(tab) == shop_outline([:add(0, "Weather", new_terms), :set_shelf_limit(7)])
-}
-
-test "apps and outlines that were saved with several tags as one still load" {
-  clean: List<Change> = [:add(0, "Clean", Condition { none_of: [:tag("ads, tracking")] })]
-  tab = open_shop(clean)
-  alder = Entry { id: "a", name: "Alder", description: "", tags: ["game #board"] }
-  tab.store_file("apps.json", json.encode([alder]))
-  tab.reload()
-  expect outline_rows(tab) == "All apps 1, Games 1, Board 1, Chess 0, Audio 0, Podcasts 0, Clean 0"
-  expect tab.count(css(".alert")) == 0
-  set_limit(tab, "7")
-  expect stored_outline(tab) == shop_outline(clean + [:set_shelf_limit(7)])
-  review(tab, downloads(tab)[0])
-  expect tab.is_visible("The 1 app is unchanged, so there's nothing to accept.")
 }

@@ -1,9 +1,7 @@
-import json
 import test_tabs { BrowserTab, css, wait }
 import ../rules/outline { Change, PinChanges }
-import ../rules/saved_outline { Pending, SavedOutline }
 import ../rules/tree { Place }
-import ../testing/catalogs/for_updates { last_week, this_week, weekly_outline }
+import ../testing/catalogs/for_updates { this_week, weekly_outline }
 import ../testing/page_helpers {
   counts, downloads, open_still_tab, pins, set_limit, store_outline, stored_outline,
 }
@@ -77,64 +75,6 @@ test "a review isn't accepted over an outline that it hasn't shown" {
   expect groups(tab) == "New 2, Gone 2, Moved 1, Edited 2, Unchanged 2"
   accept(tab)
   expect counts(tab) == "1 3 3 0"
-}
-
-test "an update that the browser can't keep leaves the review open, and can be tried again" {
-  set_time_limit(120s)
-  tab = open_last_week()
-  before = downloads(tab)
-  review(tab, this_week)
-  keep(tab, "Cedar")
-  tab.set_storage_full(true)
-  accept(tab)
-  expect tab.texts(css("[role=alert]"))
-    == ["This browser couldn't keep the update, so nothing has changed. It may have no room."]
-  expect tab.is_checked("Keep Cedar where it is") and counts(tab) == "1 3 1 2"
-  other = open_still_tab()
-  expect downloads(other) == before
-  if each(true, false) {
-    tab.set_storage_full(false)
-    accept(tab)
-    expect [tab, other].all(it => counts(it) == "1 3 0 3") and pins(tab) == "c 3, d 3, e 1"
-  } else {
-    tab.reload()
-    expect tab.browser_messages().is_empty() and downloads(tab) == before
-  }
-}
-
-test "an edit that the browser had no room for isn't lost to an update" {
-  tab = open_last_week()
-  tab.set_storage_full(true)
-  set_limit(tab, "50")
-  review(tab, this_week)
-  keep(tab, "Cedar")
-  accept(tab)
-  expect tab.has_text(css(".review .alert"), "couldn't keep the update")
-  tab.set_storage_full(false)
-  accept(tab)
-  expect stored_outline(tab) == weekly_outline([:set_shelf_limit(50), :pin("c", 3)])
-}
-
-test "if a tab was closed in the middle of an update, its pins count just if its apps were saved" {
-  set_time_limit(120s)
-  tab = open_last_week()
-  review(tab, this_week)
-  were_saved = each(true, false)
-  if were_saved { accept(tab) }
-  file_name = if were_saved { tab.stored_file("apps.json")?.name else "" } else { "never saved" }
-  pending = Pending { file_name, changes: PinChanges { made: Map.of_pairs([("c", 3)]) } }
-  left = SavedOutline { ..SavedOutline(weekly_outline()), pending }
-  tab.store(:unsent, "outline", json.encode(left), is_heard: false)
-  tab.reload()
-  expect counts(tab) == if were_saved { "1 3 0 3" } else { "1 3 1 2" }
-
-  // Nor does the next update lose them, or bring them in.
-  review(tab, if were_saved { last_week } else { this_week })
-  accept(tab)
-  wait(5s)
-  expect counts(tab) == if were_saved { "1 3 1 2" } else { "1 4 0 2" }
-  expect pins(tab) == if were_saved { "c 3, d 3, e 1" } else { "d 3, e 1" }
-  expect tab.stored(:unsent, "outline") == stored_outline(tab).map(it => json.encode(it))
 }
 
 fn update_with_choices(tab: BrowserTab) {

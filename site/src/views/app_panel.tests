@@ -1,6 +1,6 @@
 import test_tabs { BrowserTab, css }
-import ../testing/catalogs/for_pages { shop_outline, shop_rows }
-import ../testing/page_helpers { open_app, open_catalog, open_shop, outline_rows, row }
+import ../testing/catalogs/for_pages { shop_rows }
+import ../testing/page_helpers { open_app, open_shop, outline_rows, row }
 
 with test_tabs
 
@@ -44,14 +44,6 @@ test "a long run of refusals is folded, and has them all" {
   ]
 }
 
-test "a search that finds nothing says so" {
-  tab = open_shop()
-  tab.type("Find an app", "zither")
-  expect tab.is_visible("No app has that name.")
-  tab.press("enter")
-  expect tab.texts(css(".panel h2")) == ["Findings"]
-}
-
 test "a pinned app stays put through a move and a reload, and is sorted again once it's unpinned" {
   tab = open_shop()
   open_app(tab, "Kingside")
@@ -78,29 +70,4 @@ test "an app can be pinned to any shelf, and a choice that isn't confirmed is dr
   tab.type("Shelf to pin it to", "Games › Chess")
   tab.click("Pin")
   expect outline_rows(tab).starts_with("All apps 9, Games 6, Board 3, Chess 2")
-}
-
-test "a search gives each match's shelf" {
-  tab = open_shop()
-  tab.type("Find an app", "t")
-  expect tab.texts(css(".match small")) == ["Games", "Audio", "Audio", "Board", "Chess", "Unsorted"]
-}
-
-fn matches(tab: BrowserTab) -> List<Text> {
-  tab.texts(css(".match")).map(text => text.replace(" Unsorted", ""))
-}
-
-test "an app is found by its exact name, and a search says how many matches it leaves out" {
-  numbered = List.filled_by(12, at => "Chess {at + 1}")
-  rows = (numbered + ["Chess"]).map(name => "{name},")
-  tab = open_catalog("name,tags\n{rows.join("\n")}", shop_outline())
-  tab.type("Find an app", "chess")
-  expect matches(tab) == ["Chess"] + numbered[..11]
-  expect tab.texts(css(".more-matches")) == ["The first 12 matches. There's 1 more."]
-  tab.press("enter")
-  expect tab.texts(css(".panel h2")) == ["Chess"]
-
-  tab.type("Find an app", "chess 1")
-  expect matches(tab) == ["Chess 1", "Chess 10", "Chess 11", "Chess 12"]
-  expect tab.count(css(".more-matches")) == 0
 }

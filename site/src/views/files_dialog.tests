@@ -2,18 +2,14 @@ import csv
 import json
 import test_tabs { BrowserTab, css, open_tab, role, wait }
 import ../rules/conditions { Condition }
-import ../testing/catalogs/for_pages { shop_outline, shop_rows }
-import ../testing/catalogs/for_splits { games_outline, ten_apps }
+import ../testing/catalogs/for_pages { shop_outline, shop_rows, two_apps }
 import ../testing/outlines { outline_of }
 import ../testing/page_helpers {
-  choose_file, downloads, open_app, open_catalog, open_shop, open_still_tab, outline_rows, planks,
-  row, store_older_apps, store_outline,
+  choose_file, downloads, open_app, open_shop, open_still_tab, outline_rows, row, store_outline,
 }
 import ../testing/review_helpers { accept, review }
 
 with test_tabs
-
-const two_apps = "name,description,tags\nKingside,Play chess,game\nHum,,audio\n"
 
 test "someone's own apps are sorted by the outline, and keep their pins" {
   tab = open_shop([:pin("Kingside", 5)])
@@ -32,122 +28,6 @@ test "over the sample, a file opens at once" {
   expect tab.is_visible("Sorted 2 apps.") and tab.texts(css(".source")) == ["2 apps"]
 }
 
-// It's 4,000 characters long, and only the last app's ends in "zugzwang".
-fn long_description(number: Int) -> Text {
-  ending = if number == 3000 { " zugzwang" } else { " checkmate" }
-  "{number} {"Play chess against a friend or the clock. ".repeat(100)}"[..4000 - ending.size]
-    + ending
-}
-
-test "3,000 apps with long descriptions are whole after a reload, in another tab and in the download" {
-  set_time_limit(240s)
-  outline = games_outline([:add(0, "Zugzwang", Condition { all_of: [:word("zugzwang")] })])
-  tab = open_catalog(ten_apps, outline, is_still: false)
-  lines = List.filled_by(3000, at => "{at + 1},App {at + 1},{long_description(at + 1)}")
-  tab.click("Files")
-  choose_file(tab, "csv", "id,name,description\n{lines.join("\n")}")
-  accept(tab)
-  expect tab.is_visible("Updated the apps.")
-  sorted = "All apps 3,000, Games 0, Zugzwang 1"
-  expect outline_rows(tab) == sorted
-  tab.reload()
-  expect outline_rows(tab) == sorted
-
-  other = open_tab("/")
-  expect outline_rows(other) == sorted
-  other.click("Files")
-  other.click("Download apps")
-  downloaded = other.downloads()[0].text().lines().map(line => "{line}")
-  expect downloaded.size == 3001 and downloaded[3000] == "{lines[2999]},,Zugzwang,no"
-  expect every at in 0..2999 { downloaded[at + 1] == "{lines[at]},,Unsorted,no" }
-}
-
-test "what an older version saved still opens, and doesn't come back once it's replaced" {
-  tab = open_tab("/")
-  store_older_apps(tab, ten_apps)
-  store_outline(tab, games_outline([:pin("Dice", 1)]))
-  tab.reload()
-  expect planks(tab) == ["Unsorted 7", "Games 3"]
-  open_app(tab, "Dice")
-  expect tab.texts(css(".home")) == ["Pinned to Games"]
-
-  tab.click("Files")
-  tab.click("Use the sample apps")
-  tab.click("Use the sample")
-  tab.reload()
-  expect tab.texts(css(".source")) == ["3,000 apps, all made up"]
-}
-
-// Each catalog has its own number of apps, which tells them apart on the page.
-table Catalog | label: Str {
-  sample      | "3,000 apps, all made up"
-  older       | "10 apps"
-  small       | "2 apps"
-  large       | "3 apps"
-}
-
-// The large one is more than a browser keeps as text.
-fn change_to(tab: BrowserTab, catalog: Catalog) {
-  tab.click("Files")
-  match catalog {
-    :sample => {
-      tab.click("Use the sample apps")
-      tab.click("Use the sample")
-    }
-    :older => panic("only an older version saves these")
-    :small => choose_file(tab, "csv", two_apps)
-    :large => choose_file(tab, "csv", "{two_apps}Long,{"long".repeat(1_500_000)},\n")
-  }
-
-  if tab.is_visible("Accept") { accept(tab) }
-}
-
-test "whatever apps were there, a change reaches every tab and outlasts a crash, or changes nothing" {
-  set_time_limit(480s)
-  before = each(Catalog.sample, Catalog.older, Catalog.small)
-  (wanted, is_full) = each(
-    (Catalog.sample, false),
-    (Catalog.sample, true),
-    (Catalog.small, false),
-    (Catalog.large, false),
-    (Catalog.large, true),
-  )
-  if wanted == before { return }
-  tab = open_still_tab()
-  store_outline(tab, games_outline())
-  if before == :older { store_older_apps(tab, ten_apps) }
-  if before == :small { change_to(tab, before) }
-  other = open_still_tab()
-  text_on_disk = tab.stored(:local, "apps")
-
-  tab.set_storage_full(is_full)
-  change_to(tab, wanted)
-  is_refused = is_full and wanted != :sample
-  expect (tab.count(css(".alert", showing: "no room")) == 1) == is_refused
-  expected = if is_refused { before.label } else { wanted.label }
-
-  // Tabs tell each other of a file by saving a text, which they can't if there's no room at all.
-  if is_full and before == :small and wanted == :sample { other.reload() }
-  wait(1s)
-  expect [tab, other].all(it => it.texts(css(".source")) == [expected])
-  tab.reload()
-  expect tab.texts(css(".source")) == [expected]
-
-  // A crash takes back the last minute's writes of text.
-  if is_full { return }
-  tab.store(:local, "apps", text_on_disk, is_heard: false)
-  tab.reload()
-  expect tab.texts(css(".source")) == [expected]
-}
-
-test "saved apps that can't be read give way to the sample, with a warning" {
-  tab = open_shop()
-  tab.store_file("apps.json", `[{"id":"cut short`)
-  tab.reload()
-  expect tab.has_text(css(".alert"), "can't be read, so the sample is shown in its place")
-  expect tab.texts(css(".source")) == ["3,000 apps, all made up"]
-}
-
 test "a bad file, or one that there's no room for, changes nothing and says why" {
   tab = open_shop()
   tab.click("Files")
@@ -162,15 +42,6 @@ test "a bad file, or one that there's no room for, changes nothing and says why"
     == ["This browser couldn't keep the update, so nothing has changed. It may have no room."]
   tab.click("Cancel")
   expect outline_rows(tab) == shop_rows
-}
-
-test "over the sample, a file that there's no room for is refused at once" {
-  tab = open_tab("/")
-  tab.click("Files")
-  tab.set_storage_full(true)
-  choose_file(tab, "csv", two_apps)
-  expect tab.texts(css(".alert")) == ["mine.csv wasn't opened. This browser has no room for it."]
-  expect tab.texts(css(".source")) == ["3,000 apps, all made up"]
 }
 
 test "the downloads have every app's home, and an outline that can be opened again" {

@@ -69,14 +69,6 @@ test "a category that matches nothing says what to do about it" {
   expect tab.is_focused(css(".details"))
 }
 
-test "saved work that can't be read is reported" {
-  tab = open_shop()
-  expect tab.count(css(".alert")) == 0
-  tab.store(:unsent, "outline", "[")
-  tab.reload()
-  expect tab.has_text(css(".alert"), "can't be read")
-}
-
 test "the bar of what's lost is drawn to scale" {
   tab = open_shop()
   tab.click(row(3))

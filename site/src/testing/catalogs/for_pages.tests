@@ -35,3 +35,6 @@ const beginning: List<Change> = [
 pub fn shop_outline(changes: List<Change> = []) -> Outline { outline_of(beginning + changes) }
 
 pub const shop_rows = "All apps 9, Games 5, Board 3, Chess 1, Audio 2, Podcasts 0"
+
+// A file to open in place of the shop's apps. It has one of them, and a new one.
+pub const two_apps = "name,description,tags\nKingside,Play chess,game\nHum,,audio\n"
