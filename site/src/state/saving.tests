@@ -8,9 +8,10 @@ import ../rules/saved_outline { Pending, SavedOutline }
 import ../testing/catalogs/for_pages { shop_outline, two_apps }
 import ../testing/catalogs/for_splits { games_outline, ten_apps }
 import ../testing/catalogs/for_updates { last_week, this_week, weekly_outline }
+import ../testing/catalogs/one_app_per_shelf { bees_apps, bees_outline }
 import ../testing/page_helpers {
   choose_file, counts, downloads, open_app, open_catalog, open_shop, open_still_tab, outline_rows,
-  pins, planks, set_limit, store_older_apps, store_outline, stored_outline,
+  pins, planks, saved_form, set_limit, store_older_apps, store_outline, stored_outline,
 }
 import ../testing/review_helpers { accept, keep, open_last_week, review }
 import ./catalog { Entry }
@@ -220,6 +221,35 @@ test "saved work that can't be read is reported" {
   tab.store(:unsent, "outline", "[")
   tab.reload()
   expect tab.has_text(css(".alert"), "can't be read")
+}
+
+test "if only the outline was cut short, the sample's takes its place, and can be swept" {
+  tab = open_catalog(bees_apps, bees_outline())
+  tab.store(:unsent, "outline", json.encode(bees_outline())[..40])
+  tab.reload()
+  expect tab.has_text(css(".alert"), "Some of what was saved in this browser can't be read")
+  expect tab.texts(css(".source")) == ["4 apps"]
+  expect planks(tab).filter(it => not it.contains(" 0")) == ["Unsorted 3", "Tools 1"]
+  tab.click("Delete empty categories")
+  expect tab.count(css(".going li")) == 30 and tab.is_enabled("Delete 30 categories")
+}
+
+test "an older version's apps don't stand in for a file that was cut short, and count once it's gone" {
+  tab = open_catalog(bees_apps, bees_outline())
+  store_older_apps(tab, "name,tags\nElm,bees")
+  tab.store_file("apps.json", saved_form(bees_apps)[..40])
+  tab.reload()
+  expect tab.texts(css(".source")) == ["3,000 apps, all made up"]
+  expect tab.has_text(css(".alert"), "so the sample is shown in its place")
+  tab.click("Delete empty categories")
+  expect tab.has_text(css(".sweep"), "Your saved apps can't be read")
+
+  tab.store_file("apps.json", none)
+  tab.reload()
+  expect outline_rows(tab) == "All apps 1, Bees 1, Honey 0, Knitting 0"
+  expect tab.count(css(".alert")) == 0
+  tab.click("Delete empty categories")
+  expect tab.texts(css(".going li")) == ["Bees › Honey", "Knitting"]
 }
 
 // What older versions saved

@@ -166,3 +166,31 @@ test "apps keep their apostrophes, and their download runs no formula and change
   review(tab, nineties.replace("'007", "007"))
   expect tab.texts(css(".group-count"))[..2] == ["New 1", "Gone 1"]
 }
+
+test "a guard is taken off as a file opens, and is put back in the download" {
+  set_time_limit(120s)
+  tab = open_still_tab()
+  store_outline(tab, outline_of([:add(0, "Stories", Condition.tagged("sci fi"))]))
+  tab.click("Files")
+  choose_file(
+    tab,
+    "csv",
+    """
+      id,name,description,tags
+      a,'=Sum,,tool
+      b,''=Sum,,"'99, retro"
+      c,''90s,,sci\tfi
+      """,
+  )
+  tab.click(role(:tab, "List"))
+  expect tab.texts(css("tbody :is(.app-name, td:nth-child(3))"))
+    == ["'=Sum", "Unsorted", "'90s", "Stories", "=Sum", "Unsorted"]
+  download = downloads(tab)[0]
+  expect csv.rows(download, ',')[1..] == [
+    ["a", "'=Sum", "", "tool", "Unsorted", "no"],
+    ["b", "''=Sum", "", "#'99, #retro", "Unsorted", "no"],
+    ["c", "''90s", "", "sci fi", "Stories", "no"],
+  ]
+  review(tab, download)
+  expect tab.is_visible("All 3 apps are unchanged, so there's nothing to accept.")
+}

@@ -1,6 +1,7 @@
 import test_tabs { css }
 import ../testing/catalogs/for_updates { last_week, this_week }
-import ../testing/page_helpers { counts, headlines, pins }
+import ../testing/catalogs/one_app_per_shelf { bees_apps, bees_outline }
+import ../testing/page_helpers { counts, headlines, open_catalog, pins }
 import ../testing/review_helpers {
   accept, appearing, groups, hand_pin, keep, listed, open_last_week, recounts, review, show_group,
 }
@@ -62,4 +63,18 @@ test "a pin is handed to the app whose exact name was typed, however many begin 
   review(tab, "{this_week}\n{numbered.join("\n")}\nx,Chess,,")
   hand_pin(tab, "Elm", "chess")
   expect listed(tab, "Gone")[0] == "Elm (e) | Pinned to Games | Handed to Chess Take back"
+}
+
+test "a pin's field looks at ids too, and puts an exact one first, but the search only has names" {
+  tab = open_catalog(bees_apps, bees_outline([:pin("d", 3)]))
+  new_apps = "x,Elm Pro,,tool\ny,Elm,,tool\nelm,Oak,,tool"
+  review(tab, bees_apps.replace("d,Dogwood,Take notes,tool", new_apps))
+  show_group(tab, "Gone")
+  tab.type("Hand the pin of Dogwood to", "elm")
+  expect tab.texts(css(".review [role=option]")) == ["Oak (elm)", "Elm (y)", "Elm Pro (x)"]
+  tab.press("enter")
+  accept(tab)
+  expect pins(tab) == "elm 3"
+  tab.type("Find an app", "elm")
+  expect tab.texts(css(".match")) == ["Elm Unsorted", "Elm Pro Unsorted"]
 }

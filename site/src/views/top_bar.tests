@@ -1,5 +1,6 @@
 import test_tabs { BrowserTab, css }
 import ../testing/catalogs/for_pages { shop_outline }
+import ../testing/outlines { outline_of }
 import ../testing/page_helpers { open_catalog, open_shop }
 
 with test_tabs
@@ -35,4 +36,16 @@ test "an app is found by its exact name, and a search says how many matches it l
   tab.type("Find an app", "chess 1")
   expect matches(tab) == ["Chess 1", "Chess 10", "Chess 11", "Chess 12"]
   expect tab.count(css(".more-matches")) == 0
+}
+
+test "counts of over a thousand apps have a comma, in a search and after a change" {
+  rows = List.filled_by(1200, at => "Chess {at + 1},")
+  tab = open_catalog("name,tags\n{rows.join("\n")}", outline_of([]))
+  tab.type("Find an app", "chess")
+  expect tab.texts(css(".more-matches")) == ["The first 12 matches. There are 1,188 more."]
+  tab.press("escape")
+  tab.click("New category")
+  tab.type("Name", "All")
+  tab.click("Save")
+  expect tab.is_visible("1,200 apps moved.")
 }

@@ -1,11 +1,13 @@
-// A category may be called Unsorted, as the root's shelf is.
+// What the page calls a shelf, when a category has the root's name or one that can't be seen.
+import json
 import test_tabs { BrowserTab, css, role, wait }
 import ./rules/conditions { Condition }
-import ./rules/outline { Change, Outline }
+import ./rules/outline { Outline }
+import ./rules/tree { Tree }
 import ./rules/tree { Tree }
 import ./testing/catalogs/one_app_per_shelf { bees_apps, bees_outline }
 import ./testing/outlines { outline_of }
-import ./testing/page_helpers { downloads, open_app, open_catalog, pins, planks, row }
+import ./testing/page_helpers { choose_file, downloads, open_app, open_catalog, pins, planks, row }
 import ./testing/review_helpers { accept, keep, listed, review }
 
 with test_tabs
@@ -96,4 +98,37 @@ test "a shelf can be split on the tag unsorted" {
   expect planks(tab) == ["Unsorted (no category) 2", "Unsorted 2"]
   tab.reload()
   expect planks(tab) == ["Unsorted (no category) 2", "Unsorted 2"]
+}
+
+test "the preview of moving a category called Unsorted to the top tells it from the root" {
+  set_time_limit(120s)
+  tab = open_catalog(bees_apps, bees_outline([
+    :set_shelf_limit(1),
+    :add(1, "Unsorted", Condition {}),
+  ]))
+  tab.click(row(4))
+  tab.click("Move")
+  tab.click("Out")
+  expect tab.texts(css(".consequences li"))
+    == ["Knitting would be starved.", "Unsorted would be crowded."]
+  expect tab.texts(css(".flow-card .ends")) == [
+    "Bees › Unsorted → Bees 1 app",
+    "Knitting → Unsorted 1 app",
+    "Unsorted (no category) → Unsorted 1 app",
+  ]
+  tab.click("Move it")
+  expect planks(tab)
+    == ["Unsorted (no category) 0", "Bees 1", "Honey 1 in Bees", "Unsorted 2", "Knitting 0"]
+  tab.click("Undo")
+  expect planks(tab)[0] == "Unsorted 1"
+}
+
+test "a category whose name is a space is shown as Unnamed, and keeps its name" {
+  tab = open_catalog(bees_apps, Outline(Tree()))
+  blank = bees_outline([:redefine(1, " ", Condition.tagged("bees"))])
+  tab.click("Files")
+  choose_file(tab, "json", json.encode(blank))
+  expect planks(tab) == ["Unsorted 1", "Unnamed 1", "Honey 1 in Unnamed", "Knitting 1"]
+  expect shelves_in_download(tab) == ["Unnamed", "Unnamed › Honey", "Knitting", "Unsorted"]
+  expect json.try_decode<Outline>(downloads(tab)[1]) == blank
 }
