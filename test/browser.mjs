@@ -1,5 +1,6 @@
 // Drives the built site in Chromium, for the scripts beside this file. A page test can't kill the
 // browser, look at the page while it loads, or time it.
+import assert from "node:assert/strict"
 import { spawn } from "node:child_process"
 import { once } from "node:events"
 import fs from "node:fs"
@@ -7,6 +8,7 @@ import http from "node:http"
 import os from "node:os"
 import path from "node:path"
 import { setTimeout as sleep } from "node:timers/promises"
+import { faults, installFaults } from "./faults.mjs"
 
 const folder = fs.mkdtempSync(path.join(os.tmpdir(), "categories-"))
 const running = new Set()
@@ -30,6 +32,14 @@ const server = http.createServer((request, response) => {
 })
 
 await once(server.listen(0, "127.0.0.1"), "listening")
+
+const callOf = (code, ...values) => `(${code})(...${JSON.stringify(values)})`
+
+// A misspelled fault would spoil nothing, and its script might still pass.
+function known(fault) {
+  assert(fault === null || faults.includes(fault), `there's no fault called ${fault}`)
+  return fault
+}
 
 // Each Browser has the same profile, so it finds what the last one left on disk.
 export class Browser {
@@ -60,13 +70,15 @@ export class Browser {
       error ? reject(new Error(`${method}: ${error.message}`)) : resolve(result)))
   }
 
-  // `setUp` runs in the page before its own script does.
-  async openTab(setUp = () => {}) {
+  // `setUp` runs in the page before its own script does, and the tab has its `fault` from the start.
+  async openTab({ setUp = () => {}, fault = null } = {}) {
     const { targetId } = await this.send("Target.createTarget", { url: "about:blank", newWindow: true })
     const { sessionId } = await this.send("Target.attachToTarget", { targetId, flatten: true })
     const tab = new Tab((method, params) => this.send(method, params, sessionId))
     await tab.send("Page.enable")
-    await tab.send("Page.addScriptToEvaluateOnNewDocument", { source: `(${setUp})()` })
+    for (const source of [callOf(installFaults, known(fault)), callOf(setUp)]) {
+      await tab.send("Page.addScriptToEvaluateOnNewDocument", { source })
+    }
     await tab.send("Page.navigate", { url: `http://127.0.0.1:${server.address().port}/` })
     await tab.until(() => !!document.querySelector(".plank"))
     return tab
@@ -84,7 +96,7 @@ class Tab {
 
   async run(code, ...values) {
     const { result, exceptionDetails } = await this.send("Runtime.evaluate", {
-      expression: `(${code})(...${JSON.stringify(values)})`,
+      expression: callOf(code, ...values),
       awaitPromise: true,
       returnByValue: true,
     })
@@ -110,7 +122,28 @@ class Tab {
     }, label)
   }
 
+  texts(selector) {
+    return this.run(selector => [...document.querySelectorAll(selector)].map(it => it.textContent), selector)
+  }
+
+  // Waits for this text to be anywhere on the page.
   shows(text) { return this.until(text => document.body.innerText.includes(text), text) }
+
+  // Waits for the elements that match to have just these texts, which `wanted` joins with commas.
+  untilTexts(selector, wanted) {
+    return this.until((selector, wanted) =>
+      [...document.querySelectorAll(selector)].map(it => it.textContent).join(", ") === wanted, selector, wanted)
+  }
+
+  // The same for the outline's rows, each of which has a name and a count.
+  untilRows(wanted) { return this.untilTexts(".outline-row :is(.name, .count)", wanted) }
+
+  closeToasts() { return this.run(() => document.querySelectorAll(".toast button").forEach(it => it.click())) }
+
+  // It's one of those in faults.mjs, or null for none.
+  setFault(fault) { return this.run(fault => { window.fault = fault }, known(fault)) }
+
+  untilStalled() { return this.until(() => window.isStalled) }
 
   // Opens a file, and accepts its review if it has one.
   async openFile(extension, text) {

@@ -24,7 +24,7 @@ assert(await tab.run(() => document.body.innerText.includes("Sorted 3,000 apps."
 await browser.crash()
 
 browser = new Browser()
-tab = await browser.openTab(watchPage)
+tab = await browser.openTab({ setUp: watchPage })
 assert.deepEqual(await tab.run(() => [...states]), [
   "Loading the apps…, without controls",
   "3,000 apps, with controls",
@@ -63,7 +63,8 @@ function missOwnKeys() {
   addEventListener("storage", event => written.has(event.key) && event.stopImmediatePropagation(), true)
 }
 
-const [first, second] = [await browser.openTab(missOwnKeys), await browser.openTab(missOwnKeys)]
+const first = await browser.openTab({ setUp: missOwnKeys })
+const second = await browser.openTab({ setUp: missOwnKeys })
 const keys = () => first.run(() => Object.keys(localStorage).sort())
 const keysBefore = await keys()
 for (const [writer, reader, count] of [[first, second, 40], [second, first, 41], [first, second, 42]]) {

@@ -12,41 +12,17 @@ const [before, after] = ["0 0 0 3", "0 2 0 2"]
 const oldApps = "name,tags\nCedar,audio\nDogwood,audio\nElm,tool"
 const newApps = "name,tags\nCedar,game\nDogwood,game\nFir,game\nGum,game"
 
-// Notes each set of counts that the page shows, however briefly, and lets its writes be spoiled.
-function setUp() {
+// Notes each set of counts that the page shows, however briefly.
+function watchCounts() {
   window.counts = () => [...document.querySelectorAll(".plank .count")].map(it => it.textContent).join(" ")
   window.seen = new Set()
   new MutationObserver(() => counts() && seen.add(counts()))
     .observe(document, { subtree: true, childList: true, characterData: true })
-
-  const refuse = () => { throw new DOMException("It's full.", "QuotaExceededError") }
-  const { setItem } = Storage.prototype
-  Storage.prototype.setItem = function (key, text) {
-    if (window.fault === "outline" && key.includes("outline")) refuse()
-    setItem.call(this, key, text)
-  }
-
-  const { transaction } = IDBDatabase.prototype
-  IDBDatabase.prototype.transaction = function (...values) {
-    return window.fault === "database" ? refuse() : transaction.apply(this, values)
-  }
-
-  // A stalled write stays open, and so isn't on disk, until the fault is cleared.
-  const { put } = IDBObjectStore.prototype
-  IDBObjectStore.prototype.put = function (record) {
-    if (record.key !== "apps.json") return put.call(this, record)
-    if (window.fault === "apps") refuse()
-    const stall = () => {
-      window.isStalled = window.fault === "stall"
-      if (isStalled) this.count().onsuccess = stall
-    }
-    stall()
-    return put.call(this, record)
-  }
 }
 
 let browser = new Browser()
-let [tab, other] = [await browser.openTab(setUp), await browser.openTab(setUp)]
+const openTab = () => browser.openTab({ setUp: watchCounts })
+let [tab, other] = [await openTab(), await openTab()]
 
 async function startOver() {
   await tab.openFile("csv", oldApps)
@@ -57,8 +33,6 @@ async function startOver() {
   }
 }
 
-const setFault = fault => tab.run(fault => { window.fault = fault }, fault)
-
 async function choose(inTab) {
   await inTab.chooseFile("csv", newApps)
   for (const label of ["Gone", "Drop the pin of Elm", "Moved", "Keep all"]) await inTab.click(label)
@@ -66,7 +40,7 @@ async function choose(inTab) {
 
 // A new tab shows what's saved.
 async function expectEverywhere(wanted) {
-  const fresh = await browser.openTab(setUp)
+  const fresh = await openTab()
   for (const each of [tab, other, fresh]) {
     await each.until(wanted => counts() === wanted, wanted)
     assert.deepEqual((await each.run(() => [...seen])).filter(it => it !== before && it !== after), [])
@@ -77,37 +51,37 @@ async function expectEverywhere(wanted) {
 async function crash() {
   await browser.crash()
   browser = new Browser()
-  tab = await browser.openTab(setUp)
-  other = await browser.openTab(setUp)
+  tab = await openTab()
+  other = await openTab()
 }
 
-const faults = ["apps", "outline", "database"]
+const refusals = ["full apps", "full outline", "full transaction"]
 await startOver()
 await choose(tab)
-for (const fault of faults) {
-  await setFault(fault)
+for (const fault of refusals) {
+  await tab.setFault(fault)
   await assert.rejects(tab.accept(), /couldn't keep the update/)
   await tab.shows("2 kept by a pin")
   assert.equal(await tab.run(() => document.querySelectorAll("[role=alert]").length), 1)
   await expectEverywhere(before)
 }
 
-await setFault(null)
+await tab.setFault(null)
 await tab.accept()
 await expectEverywhere(after)
 
-for (const fault of faults) {
-  await setFault(fault)
+for (const fault of refusals) {
+  await tab.setFault(fault)
   await tab.click("Undo")
   await tab.shows("the update wasn't undone")
-  await tab.run(() => document.querySelectorAll(".toast button").forEach(it => it.click()))
+  await tab.closeToasts()
   await expectEverywhere(after)
 }
 
 // Killed in the middle of Undo.
-await setFault("stall")
+await tab.setFault("stalled write")
 await tab.click("Undo")
-await tab.until(() => window.isStalled)
+await tab.untilStalled()
 await crash()
 await expectEverywhere(after)
 
@@ -132,25 +106,25 @@ const setLimit = (inTab, limit) => inTab.run(limit => {
 
 await choose(tab)
 await tab.accept()
-await setFault("stall")
+await tab.setFault("stalled write")
 await tab.click("Undo")
-await tab.until(() => window.isStalled)
+await tab.untilStalled()
 await setLimit(tab, 8)
 await tab.shows("The apps are still being saved.")
 await setLimit(other, 7)
 await sleep(200)
-await setFault(null)
+await tab.setFault(null)
 await expectEverywhere(before)
 for (const each of [tab, other]) await each.shows("Limit of 7")
 
 // Of two updates at once, the second is worked out again, and not taken.
 await choose(tab)
 await other.chooseFile("csv", appsFile(5, 100))
-await setFault("stall")
+await tab.setFault("stalled write")
 await tab.click("Accept")
-await tab.until(() => window.isStalled)
+await tab.untilStalled()
 await other.click("Accept")
-await setFault(null)
+await tab.setFault(null)
 await other.shows("this review has been worked out again")
 await crash()
 await expectEverywhere(after)
