@@ -4,6 +4,7 @@ import json
 import test_tabs { BrowserTab, css, open_tab, wait }
 import ../rules/conditions { Condition }
 import ../rules/outline { Change, PinChanges }
+import ../rules/saved_apps { Entry }
 import ../rules/saved_outline { Pending, SavedOutline }
 import ../testing/catalogs/for_pages { shop_outline, two_apps }
 import ../testing/catalogs/for_splits { games_outline, ten_apps }
@@ -14,7 +15,6 @@ import ../testing/page_helpers {
   pins, planks, saved_form, set_limit, store_older_apps, store_outline, stored_outline,
 }
 import ../testing/review_helpers { accept, keep, open_last_week, review }
-import ./catalog { Entry }
 
 with test_tabs
 

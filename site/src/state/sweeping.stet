@@ -10,7 +10,7 @@ pub live lists = Sweep(catalog.outline, catalog.answers)
 
 pub fn begin() {
   // Whatever kept the saved apps from being read may have passed.
-  if catalog.shows_stand_ins { catalog.load_entries() }
+  if catalog.shows_stand_ins { catalog.load_apps() }
   @is_open = true
 }
 

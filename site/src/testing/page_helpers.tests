@@ -3,7 +3,7 @@ import json
 import test_tabs { BrowserTab, css, open_blank_tab, open_tab, wait }
 import ../rules/catalog_files { read_apps }
 import ../rules/outline { Change, Outline }
-import ../state/catalog { entries_of }
+import ../rules/saved_apps { entries_of }
 import ./catalogs/for_pages { shop_apps, shop_outline }
 
 // Opening the page

@@ -29,7 +29,7 @@ pub view CatalogPane(displays: [Display]) {
       </tabs.Tabs>
       <span class="muted source">
         {apps_text(catalog.apps.size)}
-        if catalog.is_sample { ", all made up" }
+        if catalog.shows_sample_apps { ", all made up" }
       </span>
     </header>
     <tabs.Panel id="display" class="display">

@@ -61,7 +61,7 @@ pub view FilesDialog(on.close) {
         "Open a CSV file with the columns name, description and tags, and perhaps id. "
         "Commas or semicolons separate an app's tags, and so does a # after a space. "
         "The file takes the place of the {apps_text(catalog.apps.size)} here now"
-        if not catalog.is_sample { ", once you've reviewed what would change" }
+        if not catalog.shows_sample_apps { ", once you've reviewed what would change" }
         ". The download adds each app's category."
       </p>
       <div class="row">
@@ -75,7 +75,7 @@ pub view FilesDialog(on.close) {
         <button on.click={download(write_apps(catalog.outline, catalog.apps), "apps.csv")}>
           <Icon name={icons.download}/>"Download apps"
         </button>
-        if not catalog.is_sample {
+        if not catalog.shows_sample_apps {
           <button on.click={await use_sample_apps()}>"Use the sample apps"</button>
         }
       </div>
@@ -108,7 +108,7 @@ fn open_apps(text: Str) -> Bool {
   }
 
   found = read_apps(text)
-  if not catalog.is_sample {
+  if not catalog.shows_sample_apps {
     update.begin(found)
     return true
   }

@@ -9,7 +9,7 @@ import ./marks { Panel, ProblemIcon, apps_text }
 
 pub view FindingsPanel() {
   <Panel title="Findings">
-    if catalog.is_unreadable {
+    if catalog.sample_stands_in {
       <p class="alert warning" role="alert">
         "Some of what was saved in this browser can't be read, so the sample is shown in its place."
       </p>
