@@ -228,7 +228,7 @@ Findings and empty categories:
   rest keep their names, conditions and order (`sweep_is_kept`). Both rules are about the apps that the
   page shows.
 - **Apps that only stand in for yours never pass the check that comes before deleting,** or before an
-  update, and nothing passes it while the browser's database fails (`obstacle_to_saving`). That a
+  update, and nothing passes it while the browser's database fails (`catch_up_from`). That a
   damaged file makes the apps shown count as stand-ins, and that a failed check stops the deletion, are
   only tested.
 

@@ -8,6 +8,9 @@ import ./rules/sweep { Sweep }
 import ./state/catalog
 import ./state/changes
 import ./state/drafts
+import ./state/edits
+import ./state/history
+import ./state/saving
 import ./state/selection
 import ./state/sweeping
 import ./state/update
@@ -20,11 +23,14 @@ import ./views/sweep_dialog { SweepDialog }
 import ./views/top_bar { TopBar }
 
 // Only the Files dialog may put a whole outline in place of this one, pins and all. Any other
-// control has to go through `Outline.after`, whose claims say what its change may do.
-claim never uses catalog.replace_outline except [catalog.apply, files_dialog.start_over_with]
+// control has to go through `Outline.after`, whose claims say what its change may do, or else Undo
+// and Redo.
+claim never uses edits.replace_outline except [files_dialog.start_over_with]
+claim never uses saving.save_outline except [edits.apply, edits.replace_outline, history.take_step]
 
 // Only a review changes the apps and the pins together, and only Undo and Redo take that back.
-claim never uses catalog.accept_update except [update.accept]
+claim never uses edits.accept_update except [update.accept]
+claim never uses saving.save_update except [edits.accept_update, history.take_step]
 
 // Empty categories are only deleted by `confirm`, which has to read the saved apps first.
 claim never uses Sweep.change except [sweeping.confirm]
@@ -68,7 +74,7 @@ task follow_width {
 }
 
 task guard_unsaved_work {
-  run while drafts.has_changes or catalog.is_unsaved
+  run while drafts.has_changes or saving.is_outline_unsaved
 
   await router.ask_before_leaving("Leave without saving?")
 }

@@ -4,7 +4,7 @@ import json
 import page
 import storage
 import ../rules/saved_apps { Entry, SavedApps }
-import ./catalog
+import ./saving
 
 // The entries are one file, so they're replaced whole or not at all.
 const file_key = "apps.json"
@@ -13,14 +13,10 @@ const file_key = "apps.json"
 // there's no file, since a crash can bring them back after they've been cleared.
 const older_key = "apps"
 
-live other_tabs = storage.watch(file_key, on.outside_change: catalog.load_apps())
+live other_tabs = storage.watch(file_key, on.outside_change: saving.load_apps())
 
-live older_entries = storage.slot(
-  older_key,
-  List<Entry>(),
-  shows_notice: false,
-  on.outside_change: catalog.load_apps(),
-)
+live older_entries =
+  storage.slot(older_key, List<Entry>(), shows_notice: false, on.outside_change: saving.load_apps())
 
 pub fn read() -> SavedApps {
   // Another tab clears these once it has stored a file, so they're read before looking for one.

@@ -7,6 +7,8 @@ import ../rules/previews { Preview }
 import ../rules/tree { Place }
 import ./catalog
 import ./drafts
+import ./edits
+import ./history
 
 // A move or a removal that's waiting for a yes or a no.
 pub var proposal: Change? = none
@@ -99,7 +101,7 @@ pub fn drop() {
 // Makes a change, and says how many apps it moved. Returns false if it was refused.
 pub fn carry_out(change: Change) -> Bool {
   moved = (preview_of(change) else return false).movers.size
-  if not catalog.apply(change) { return false }
+  if not edits.apply(change) { return false }
   dismiss()
   if moved > 0 {
     toasts.show("{moved.with_noun("app", "apps")} moved.", duration: 3s)
@@ -110,10 +112,10 @@ pub fn carry_out(change: Change) -> Bool {
 
 pub fn undo() {
   dismiss()
-  catalog.take_step(:back)
+  history.take_step(:back)
 }
 
 pub fn redo() {
   dismiss()
-  catalog.take_step(:forward)
+  history.take_step(:forward)
 }

@@ -29,8 +29,8 @@ fn long_description(number: Int) -> Text {
 
 test "3,000 apps with long descriptions are whole after a reload, in another tab and in the download" {
   set_time_limit(240s)
-  outline = games_outline([:add(0, "Zugzwang", Condition { all_of: [:word("zugzwang")] })])
-  tab = open_catalog(ten_apps, outline, is_still: false)
+  by_word = games_outline([:add(0, "Zugzwang", Condition { all_of: [:word("zugzwang")] })])
+  tab = open_catalog(ten_apps, by_word, is_still: false)
   lines = List.filled_by(3000, at => "{at + 1},App {at + 1},{long_description(at + 1)}")
   tab.click("Files")
   choose_file(tab, "csv", "id,name,description\n{lines.join("\n")}")

@@ -2,6 +2,8 @@
 import widgets/toasts
 import ../rules/sweep { Sweep, empty_categories }
 import ./catalog
+import ./edits
+import ./saving
 
 pub var is_open = false
 
@@ -10,7 +12,7 @@ pub live lists = Sweep(catalog.outline, catalog.answers)
 
 pub fn begin() {
   // Whatever kept the saved apps from being read may have passed.
-  if catalog.shows_stand_ins { catalog.load_apps() }
+  if catalog.shows_stand_ins { saving.load_apps() }
   @is_open = true
 }
 
@@ -23,25 +25,25 @@ pub fn cancel() {
 pub action confirm(listed: Sweep) {
   skip if running
 
-  claim never uses catalog.replace_outline except [catalog.apply_to_shown_apps]
+  claim never uses saving.save_outline except [edits.apply_to_shown_apps]
 
-  outcome = if listed == @lists {
-    await catalog.apply_to_shown_apps(listed.change())
+  obstacle = if listed == @lists {
+    await edits.apply_to_shown_apps(listed.change())
   } else {
-    catalog.Outcome.outdated
+    some(saving.Obstacle.outdated)
   }
 
-  match outcome {
-    :taken => {
+  match obstacle {
+    none => {
       @is_open = false
       deleted = listed.going.size.with_noun("empty category", "empty categories")
       toasts.show("Deleted {deleted}.", kind: :success)
     }
-    :refused => toasts.show(
+    some(:read_failed) => toasts.show(
       "This browser couldn't read the saved apps, so nothing was deleted.",
       kind: :error,
     )
-    :outdated => toasts.show(
+    some(:outdated) => toasts.show(
       "The outline or the apps have changed, so nothing was deleted. Have a look, and try again.",
       kind: :warning,
     )

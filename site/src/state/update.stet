@@ -6,6 +6,7 @@ import ../rules/comparison { compare }
 import ../rules/forecast { Forecast }
 import ../rules/review { Choice, Review }
 import ./catalog
+import ./edits
 
 // It's empty unless a review is open, since a file with no apps is refused.
 var opened = List<App>()
@@ -67,13 +68,13 @@ pub action accept() {
   skip if running
 
   @is_refused = false
-  match await catalog.accept_update(copy @opened, copy @next_outline) {
+  match await edits.accept_update(copy @opened, copy @next_outline) {
     :taken => {
       toasts.show("Updated the apps.", kind: :success)
       @opened = []
     }
-    :refused => @is_refused = true
-    :outdated =>
+    :stopped(:read_failed) | :write_failed => @is_refused = true
+    :stopped(:outdated) =>
       toasts.show("Another tab has made a change. Have a look, and accept again.", kind: :warning)
   }
 }

@@ -5,6 +5,7 @@ import ../rules/categories { Id, root }
 import ../rules/explanations { Level, Verdict, explain }
 import ../rules/names { full_name, reading_order, shelf_name }
 import ../state/catalog
+import ../state/edits
 import ../state/selection
 import ./description { Description }
 import ./marks { CloseButton, Panel, ShelfLink, Swatch }
@@ -47,7 +48,7 @@ view PinControls(app: App, home: Id, is_pinned: Bool) {
   live target = if @choice is some(id) and catalog.tree.has(id) { id } else { home }
 
   fn pin() {
-    _ = catalog.apply(:pin(app.id, @target))
+    _ = edits.apply(:pin(app.id, @target))
     @choice = none
   }
 
@@ -58,7 +59,7 @@ view PinControls(app: App, home: Id, is_pinned: Bool) {
       }
     </select>
     if is_pinned and @target == home {
-      <button on.click={_ = catalog.apply(:unpin(app.id))}>
+      <button on.click={_ = edits.apply(:unpin(app.id))}>
         <Icon name={icons.pin_off}/>"Unpin"
       </button>
     } else {

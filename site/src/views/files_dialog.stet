@@ -10,6 +10,8 @@ import ../rules/tree { Tree }
 import ../sample/sample_outline { sample_outline }
 import ../state/catalog
 import ../state/drafts
+import ../state/edits
+import ../state/saving
 import ../state/selection
 import ../state/update
 import ./marks { CloseButton, apps_text }
@@ -43,7 +45,7 @@ pub view FilesDialog(on.close) {
       accept: "Use the sample",
       is_destructive: true,
     ) {
-      @problem = if await catalog.use_sample_apps() {
+      @problem = if await saving.use_sample_apps() {
         ""
       } else {
         "This browser wouldn't remove your apps."
@@ -113,7 +115,7 @@ fn open_apps(text: Str) -> Bool {
     return true
   }
 
-  if not await catalog.replace_apps(found) {
+  if not await saving.replace_apps(found) {
     fail BadFile { reason: "This browser has no room for it." }
   }
 
@@ -139,7 +141,7 @@ fn may_start_over() -> Bool {
 // so nothing that was chosen is kept.
 fn start_over_with(outline: Outline) -> Bool {
   if not await may_start_over() { return false }
-  if catalog.replace_outline(outline) { selection.clear() }
+  if edits.replace_outline(outline) { selection.clear() }
   true
 }
 

@@ -3,6 +3,7 @@ import icons { Icon }
 import ../rules/findings { Finding }
 import ../rules/names { shelf_name }
 import ../state/catalog
+import ../state/edits
 import ../state/selection
 import ../state/sweeping
 import ./marks { Panel, ProblemIcon, apps_text }
@@ -48,11 +49,7 @@ view LimitField() {
 
   <label class="limit-field">
     <span>"Most apps on one shelf"</span>
-    <input
-      inputmode="numeric"
-      value={@limit}
-      on.change={_ = catalog.apply(:set_shelf_limit(value))}
-    />
+    <input inputmode="numeric" value={@limit} on.change={_ = edits.apply(:set_shelf_limit(value))}/>
   </label>
 }
 

@@ -4,6 +4,7 @@ import ../rules/categories { Id }
 import ../rules/names { shelf_name }
 import ../state/catalog
 import ../state/changes
+import ../state/edits
 import ./effects { Effects }
 import ./marks { Panel }
 
@@ -49,7 +50,7 @@ view PinnedApp(app_id: Str) {
 
   <li>
     <span>{name}</span>
-    <button class="small" aria-label="Unpin {name}" on.click={_ = catalog.apply(:unpin(app_id))}>
+    <button class="small" aria-label="Unpin {name}" on.click={_ = edits.apply(:unpin(app_id))}>
       <Icon name={icons.pin_off}/>"Unpin"
     </button>
   </li>

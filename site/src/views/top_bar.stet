@@ -6,6 +6,8 @@ import ../rules/categories { root }
 import ../rules/names { shelf_name }
 import ../state/catalog
 import ../state/changes
+import ../state/history
+import ../state/saving
 import ../state/selection
 import ./files_dialog { FilesDialog }
 
@@ -19,7 +21,7 @@ pub view TopBar() {
       class="icon ghost"
       aria-label="Undo"
       data-tip="Undo"
-      disabled={not catalog.can_undo}
+      disabled={not history.can_undo}
       on.click={changes.undo()}
     >
       <Icon name={icons.undo_2}/>
@@ -28,7 +30,7 @@ pub view TopBar() {
       class="icon ghost"
       aria-label="Redo"
       data-tip="Redo"
-      disabled={not catalog.can_redo}
+      disabled={not history.can_redo}
       on.click={changes.redo()}
     >
       <Icon name={icons.redo_2}/>
@@ -36,7 +38,7 @@ pub view TopBar() {
     <button
       class="ghost"
       aria-label="Files"
-      disabled={catalog.is_loading or catalog.is_updating}
+      disabled={catalog.is_loading or saving.is_updating}
       on.click={@shows_files = true}
     >
       <Icon name={icons.folder_open}/><span class="wide-only">"Files"</span>
