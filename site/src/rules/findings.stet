@@ -156,7 +156,16 @@ fn crowded_shelves(outline: Outline, shelving: Shelving) -> List<Id> {
     .sorted_by(shelf => -shelving.count(shelf))
 }
 
-// The starved categories, then the crowded shelves from the fullest down, then the unmatched.
+// Where an outline puts the apps, and what's wrong with it. This is the usual way to get findings.
+pub data Survey { shelving: Shelving, findings: List<Finding> }
+
+pub fn Survey.new(outline: Outline, answers: Answers) -> Survey {
+  shelving = Shelving(outline, answers)
+  Survey { shelving, findings: findings(outline, shelving, intakes(outline, answers)) }
+}
+
+// The starved categories, then the crowded shelves from the fullest down, then the unmatched. It's
+// for a caller that has the shelving already, since that's slow to work out again.
 pub fn findings(outline: Outline, shelving: Shelving, intakes: Map<Id, Intake>) -> List<Finding> {
   claim every shelf: Id {
     result.has(Finding { shelf, problem: :starved }) == any it in outline.tree.categories {
@@ -183,6 +192,21 @@ pub fn findings(outline: Outline, shelving: Shelving, intakes: Map<Id, Intake>) 
   starved.map(category => Finding { shelf: category.id, problem: :starved })
     + crowded.map(shelf => Finding { shelf, problem: :crowded })
     + unmatched.map(category => Finding { shelf: category.id, problem: :unmatched })
+}
+
+// How the findings would differ after an edit or an update. Each list keeps the findings' order.
+pub data FindingChanges { appearing: List<Finding>, clearing: List<Finding> }
+
+pub fn FindingChanges.between(now: [Finding], later: [Finding]) -> FindingChanges {
+  claim every it: Finding {
+    result.appearing.has(it) == (later.has(it) and not now.has(it))
+      and result.clearing.has(it) == (now.has(it) and not later.has(it))
+  }
+
+  FindingChanges {
+    appearing: later.filter(finding => not now.has(finding)),
+    clearing: now.filter(finding => not later.has(finding)),
+  }
 }
 
 // The move that gives a category first pick over one of its thieves.
@@ -246,11 +270,9 @@ pub proof fn starving_is_found(category: Category, outline: Outline, answers: An
   spec apps = answers.apps
 
   require outline.tree.categories.has(category)
-  require intakes(outline, answers) returns _
-  require findings(outline, Shelving(outline, answers), intakes(outline, answers)) returns _
+  require Survey(outline, answers) returns _
 
-  claim findings(outline, Shelving(outline, answers), intakes(outline, answers))
-      .has(Finding { shelf: category.id, problem: :starved })
+  claim Survey(outline, answers).findings.has(Finding { shelf: category.id, problem: :starved })
     == starves(category, outline, apps)
 
   intake = intakes(outline, answers).get(category.id) else return
@@ -262,10 +284,8 @@ pub proof fn unmatched_is_unused(category: Category, outline: Outline, answers: 
   spec apps = answers.apps
 
   require outline.tree.categories.has(category)
-  require intakes(outline, answers) returns _
-  require findings(outline, Shelving(outline, answers), intakes(outline, answers)) returns _
-  require findings(outline, Shelving(outline, answers), intakes(outline, answers))
-    .has(Finding { shelf: category.id, problem: :unmatched })
+  require Survey(outline, answers) returns _
+  require Survey(outline, answers).findings.has(Finding { shelf: category.id, problem: :unmatched })
 
   claim every app in apps { not wants(outline, category, app) }
   claim every app in apps {

@@ -9,8 +9,7 @@ const shop =
   Outline(tree_of([(0, "audio"), (0, "news"), (0, "podcast"), (3, "video"), (1, "radio")]))
 
 fn problems(outline: Outline, apps: [App]) -> List<(Id, Problem)> {
-  findings(outline, Shelving(outline, Answers(apps)), intakes(outline, Answers(apps)))
-    .map(it => (it.shelf, it.problem))
+  Survey(outline, Answers(apps)).findings.map(it => (it.shelf, it.problem))
 }
 
 test "a theft is put down to the sibling that takes the app" {

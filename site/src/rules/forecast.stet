@@ -1,9 +1,9 @@
 // What an update would do to the shelves' counts and to the findings.
 import ./answers { Answers }
 import ./categories { Id, root }
-import ./findings { Finding, findings, intakes }
+import ./findings { Finding, FindingChanges, Survey }
 import ./outline { Outline }
-import ./shelving { Shelving, count_on }
+import ./shelving { count_on }
 
 pub data Recount { key shelf: Id, before: Int, after: Int }
 
@@ -11,7 +11,7 @@ pub data Recount { key shelf: Id, before: Int, after: Int }
 pub data Forecast { recounts: List<Recount>, appearing: List<Finding>, clearing: List<Finding> }
 
 spec fn is_found(finding: Finding, outline: Outline, answers: Answers) -> Bool {
-  findings(outline, Shelving(outline, answers), intakes(outline, answers)).has(finding)
+  Survey(outline, answers).findings.has(finding)
 }
 
 // `next` has the same categories as `now`, and may have other pins.
@@ -34,18 +34,14 @@ pub fn Forecast.new(now: Outline, current: Answers, next: Outline, opened: Answe
       and result.clearing.has(it) == (is_found(it, now, current) and not is_found(it, next, opened))
   }
 
-  (before, after) = (Shelving(now, current), Shelving(next, opened))
-  found = findings(now, before, intakes(now, current))
-  later = findings(next, after, intakes(next, opened))
+  (found, later) = (Survey(now, current), Survey(next, opened))
+  (before, after) = (found.shelving, later.shelving)
   shelves = [root] + now.tree.categories.map(category => category.id)
   changed = shelves.filter(shelf => before.count(shelf) != after.count(shelf))
   recounts =
     changed.map(shelf => Recount { shelf, before: before.count(shelf), after: after.count(shelf) })
   prove every shelf: Id { shelves.has(shelf) == now.tree.has(shelf) }
   prove every at, shelf in changed { recounts[at].shelf == shelf }
-  Forecast {
-    recounts,
-    appearing: later.filter(finding => not found.has(finding)),
-    clearing: found.filter(finding => not later.has(finding)),
-  }
+  FindingChanges { appearing, clearing } = FindingChanges.between(found.findings, later.findings)
+  Forecast { recounts, appearing, clearing }
 }

@@ -1,6 +1,7 @@
 // What a change to the outline would do to the apps.
 import ./answers { Answers }
 import ./categories { Id }
+import ./findings { Finding, FindingChanges, findings, intakes }
 import ./outline { Outline }
 import ./shelving { Shelving }
 
@@ -35,6 +36,13 @@ pub fn Preview.new(now: Outline, next: Outline, answers: Answers) -> Preview {
   }
 
   Preview { outline: next, before, after, movers }
+}
+
+// `now` has the findings before the change. Those of a deleted category go with it, and aren't said
+// to clear.
+pub fn Preview.finding_changes(self, now: [Finding], answers: Answers) -> FindingChanges {
+  later = findings(@outline, @after, intakes(@outline, answers))
+  FindingChanges.between(now.filter(it => @outline.tree.has(it.shelf)), later)
 }
 
 // The largest flow comes first.

@@ -7,7 +7,7 @@ import ./findings { starves }
 import ./outline { Outline }
 import ./proofs/list_facts { counts_agree, filter_twice }
 import ./splits { Split, only_residents_count }
-import ./starving { goes_to, starving_is_foreseen, would_get, would_starve, would_want }
+import ./starved_splits { goes_to, starving_is_foreseen, would_get, would_starve, would_want }
 
 part proofs/suggestions
 

@@ -2,9 +2,8 @@ import ../testing/outlines { changed, outline_of }
 import ../testing/sketches { AppSketch, CategorySketch, Letter, apps_from, outline_from }
 import ./answers { Answers }
 import ./categories { root }
-import ./findings { Finding, findings, intakes }
+import ./findings { Finding, Survey }
 import ./outline { Change }
-import ./shelving { Shelving }
 
 // Each row is a number of apps, and the tags that they all have.
 fn catalog_of(rows: [(Int, Str)]) -> List<App> {
@@ -123,8 +122,7 @@ test "the tag that halves a shelf is found among many that don't" (sizes: [u8; 1
 }
 
 fn starved_in(outline: Outline, apps: [App]) -> List<Finding> {
-  found = findings(outline, Shelving(outline, Answers(apps)), intakes(outline, Answers(apps)))
-  found.filter(it => it.problem == :starved)
+  Survey(outline, Answers(apps)).findings.filter(it => it.problem == :starved)
 }
 
 fn is_harmless(outline: Outline, apps: [App], shelf: Id, tags: [Text]) -> Bool {

@@ -2,7 +2,7 @@
 import ./answers { Answers }
 import ./apps { App }
 import ./categories { Category, Id }
-import ./findings { Finding, findings, intakes, starves, starving_is_found }
+import ./findings { Finding, Survey, starves, starving_is_found }
 import ./names { reading_order }
 import ./outline { Change, Outline }
 import ./shelving { Shelving }
@@ -99,7 +99,7 @@ pub fn empty_categories(tree: Tree, shelving: Shelving) -> List<Id> {
 fn starved_categories(outline: Outline, answers: Answers) -> List<Id> {
   claim every id: Id { result.has(id) == is_starving(id, outline, answers.apps) }
 
-  found = findings(outline, Shelving(outline, answers), intakes(outline, answers))
+  found = Survey(outline, answers).findings
   prove every it in outline.tree.categories {
     found.has(Finding { shelf: it.id, problem: :starved }) == starves(it, outline, answers.apps)
   } by {

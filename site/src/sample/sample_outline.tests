@@ -1,6 +1,5 @@
 import ../rules/answers { Answers }
-import ../rules/findings { Problem, findings, intakes }
-import ../rules/shelving { Shelving }
+import ../rules/findings { Problem, Survey }
 import ../rules/suggestions { suggest }
 import ./sample_apps { sample_apps }
 
@@ -10,7 +9,7 @@ test "no two sample apps share an id, so a pin holds only one" {
 
 test "the sample shows each kind of problem, and each crowded shelf can be split to fit" {
   (outline, apps) = (sample_outline(), sample_apps())
-  found = findings(outline, Shelving(outline, Answers(apps)), intakes(outline, Answers(apps)))
+  found = Survey(outline, Answers(apps)).findings
   expect found.map(it => "{outline.tree.get(it.shelf)?.name else "root"} {it.problem.name}") == [
     "Chess starved",
     "Podcasts starved",
@@ -28,7 +27,7 @@ test "the sample shows each kind of problem, and each crowded shelf can be split
 
 fn shelves_with(problem: Problem, outline: Outline) -> List<Id> {
   apps = sample_apps()
-  found = findings(outline, Shelving(outline, Answers(apps)), intakes(outline, Answers(apps)))
+  found = Survey(outline, Answers(apps)).findings
   found.filter(it => it.problem == problem).map(it => it.shelf)
 }
 

@@ -2,7 +2,7 @@
 // go.
 import icons { Icon }
 import ../rules/categories { Id, root }
-import ../rules/findings { Finding, findings, intakes }
+import ../rules/findings { Finding }
 import ../rules/names { full_name, root_name, shelf_name, takes_root_name }
 import ../rules/previews { Flow, Preview }
 import ../rules/tree { Tree }
@@ -26,17 +26,14 @@ pub view Effects(preview: Preview, shelves: Set<Id>) {
 }
 
 view Consequences(preview: Preview) {
-  live later = findings(preview.outline, preview.after, intakes(preview.outline, catalog.answers))
-  live mended =
-    catalog.problems.filter(it => not @later.has(it) and preview.outline.tree.has(it.shelf))
-  live caused = @later.filter(it => not catalog.problems.has(it))
+  live foreseen = preview.finding_changes(catalog.problems, catalog.answers)
 
-  if @mended.is_empty() and @caused.is_empty() { return }
+  if @foreseen.clearing.is_empty() and @foreseen.appearing.is_empty() { return }
   <ul class="consequences">
-    for at, finding in @mended key at {
+    for at, finding in @foreseen.clearing key at {
       <li><Icon name={icons.check} class="gain"/>{outcome(preview, finding, "would no longer")}</li>
     }
-    for at, finding in @caused key at {
+    for at, finding in @foreseen.appearing key at {
       <li><ProblemIcon problem={finding.problem}/>{outcome(preview, finding, "would")}</li>
     }
   </ul>

@@ -1,4 +1,5 @@
-// Which of a split's categories would be starved, worked out before the split is made.
+// Which of a split's categories would be starved, worked out before the split is made. What it
+// means to be starved is `starves`, in findings.stet.
 import ./apps { App }
 import ./categories { Id }
 import ./findings { starves, taken_by, wants }
