@@ -1,6 +1,5 @@
 import ../testing/sketches { AppSketch, CategorySketch, apps_from, tree_from }
 import ./answers { Answers }
-import ./names { reading_order }
 import ./outline { Outline }
 
 type Width = Int where 200 <= it <= 2000
@@ -19,7 +18,7 @@ test "each app has a dot of its own, over the shelf that it would be on" (
   grown = tree_from(before + added)
   (now, next) =
     (Shelving(Outline(tree_from(before)), Answers(apps)), Shelving(Outline(grown), Answers(apps)))
-  built = Bookcase(reading_order(grown), now, next, F64(width))
+  built = Bookcase(grown.reading_order(), now, next, F64(width))
   for position, spot in built.spots {
     expect built.app_at(spot) == position
     expect built.shelf_under(spot) == next.homes[position]

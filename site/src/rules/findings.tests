@@ -3,7 +3,6 @@ import ../testing/sketches {
   AppSketch, CategorySketch, apps_from, every_sketch, outline_from, slow_route, tagged, tree_from,
   tree_of,
 }
-import ./names { lineage }
 
 const shop =
   Outline(tree_of([(0, "audio"), (0, "news"), (0, "podcast"), (3, "video"), (1, "radio")]))
@@ -101,7 +100,7 @@ fn slow_problems(outline: Outline, apps: [App]) -> List<(Id, Problem)> {
       starved.push((category.id, :starved))
     }
 
-    is_in_use = homes.any(home => lineage(tree, home).has(category.id))
+    is_in_use = homes.any(home => tree.lineage(home).has(category.id))
     if wanted.is_empty() and is_in_use { hand_picked.push(category.id) }
     if wanted.is_empty()
         and not is_in_use
@@ -143,8 +142,8 @@ test "every empty category has a finding, or is inside one that's starved or mat
 ) {
   (outline, apps) = (outline_from(categories, pins), apps_from(sketches + every_sketch))
   blamed = problems(outline, apps).filter(it => it.1 != :crowded).map(it => it.0)
-  in_use = apps.flat_map(app => lineage(outline.tree, outline.home_of(app)))
+  in_use = apps.flat_map(app => outline.tree.lineage(outline.home_of(app)))
   for category in outline.tree.categories {
-    expect in_use.has(category.id) or lineage(outline.tree, category.id).any(id => blamed.has(id))
+    expect in_use.has(category.id) or outline.tree.lineage(category.id).any(id => blamed.has(id))
   }
 }

@@ -9,8 +9,13 @@ test "a shelf is named by the categories above it" {
   expect full_name(shop, 5) == "game › puzzle › word" and full_name(shop, root) == "Unsorted"
 }
 
-test "a branch is read to its end before the next begins" {
-  expect reading_order(shop) == [0, 1, 3, 5, 4, 2]
+test "in a preview, the root is renamed if a top category has its name before or after" {
+  taken = tree_of([(0, "Unsorted")])
+  expect label_in_preview(shop, root, shop) == Label { name: "Unsorted", tip: "Unsorted" }
+  renamed = Label { name: "Unsorted (no category)", tip: "Unsorted (no category)" }
+  expect label_in_preview(shop, root, taken) == renamed
+  expect label_in_preview(taken, root, shop) == renamed
+  expect label_in_preview(shop, 3, taken) == Label { name: "puzzle", tip: "game › puzzle" }
 }
 
 test "a branch has one hue" {

@@ -3,7 +3,6 @@ import ./answers { Answers }
 import ./apps { App }
 import ./categories { Category, Id }
 import ./findings { Finding, Survey, starves, starving_is_found }
-import ./names { reading_order }
 import ./outline { Change, Outline }
 import ./shelving { Shelving }
 import ./tree { Tree, branch_is_least, reached_is_above, removal_keeps_descent }
@@ -54,7 +53,7 @@ pub fn Sweep.new(outline: Outline, answers: Answers) -> Sweep {
 
   shelving = Shelving(outline, answers)
   starved = starved_categories(outline, answers)
-  order = Set.of(reading_order(outline.tree))
+  order = Set.of(outline.tree.reading_order())
   empty = empty_categories(outline.tree, shelving)
     .sorted_by(id => order.position(id) else panic("every category is read"))
 

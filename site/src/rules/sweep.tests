@@ -8,7 +8,6 @@ import ./apps { App }
 import ./catalog_files { read_apps }
 import ./categories { Category, root }
 import ./conditions { Condition }
-import ./names { lineage }
 
 fn sweep(changes: List<Change> = [], file: Str = sweep_apps) -> Sweep {
   Sweep(sweep_outline(changes), Answers(read_apps(file)))
@@ -73,10 +72,10 @@ fn slow_sweep(outline: Outline, apps: [App], parent: Id = root, starved: Id? = n
   for child in outline.tree.children(parent) {
     id = child.id
     nearest = if is_slowly_starved(child, outline, apps) { some(id) } else { starved }
-    if not apps.any(app => lineage(outline.tree, slow_home(outline, app)).has(id)) {
+    if not apps.any(app => outline.tree.lineage(slow_home(outline, app)).has(id)) {
       if nearest is some(top) {
         found.staying.push(Spared { id, reason: if top == id { :starved } else { :under(top) } })
-      } else if outline.pins.any((_, shelf) => lineage(outline.tree, shelf).has(id)) {
+      } else if outline.pins.any((_, shelf) => outline.tree.lineage(shelf).has(id)) {
         found.staying.push(Spared { id, reason: :pinned })
       } else {
         found.going.push(id)

@@ -29,6 +29,28 @@ pub fn Tree.children(self, parent: Id) -> List<Category> {
   @categories.filter(category => category.parent == parent)
 }
 
+// The categories from the top of the outline down to this one. It's empty for the root.
+pub fn Tree.lineage(self, shelf: Id) -> List<Id> {
+  var ids = List<Id>(), here = shelf
+  while @get(here) is some(category) {
+    ids.push(here)
+    here = category.parent
+  }
+
+  ids.reversed()
+}
+
+// Every shelf in the order that an outline is read, with each category's children right after it.
+pub fn Tree.reading_order(self) -> List<Id> {
+  var ordered = List<Id>(), waiting: List<Id> = [root]
+  while waiting.pop() is some(id) {
+    ordered.push(id)
+    waiting.append(@children(id).map(child => child.id).reversed())
+  }
+
+  ordered
+}
+
 // One step of a descent: the first child of `parent` that accepts the app.
 pub spec fn first_match(categories: [Category], parent: Id, app: App) -> Id? {
   categories.first_where(child => takes(child, parent, app))?.id

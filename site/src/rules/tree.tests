@@ -31,6 +31,10 @@ test "a tree with a cycle, an orphan or a repeated id can't be read" {
   expect json.try_decode<Tree>(saved.replace(`"id":2`, `"id":1`)) is none
 }
 
+test "a branch is read to its end before the next begins" {
+  expect shop.reading_order() == [0, 1, 3, 5, 4, 2]
+}
+
 fn child_ids(within: Tree, parent: Id) -> List<Id> {
   within.children(parent).map(child => child.id)
 }

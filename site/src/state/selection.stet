@@ -1,7 +1,6 @@
 // What the person is looking at: a shelf, an app that's shown in front of it, or neither.
 import ../rules/apps { App }
 import ../rules/categories { Id }
-import ../rules/names { lineage }
 import ./catalog
 import ./changes
 import ./drafts
@@ -16,7 +15,7 @@ pub live app: App? = @app_position.map(position => catalog.apps[position])
 
 // The categories from the top down to the chosen app's home.
 pub live app_lineage = if @app is some(it) {
-  lineage(catalog.tree, catalog.outline.home_of(it))
+  catalog.tree.lineage(catalog.outline.home_of(it))
 } else {
   []
 }

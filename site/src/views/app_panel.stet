@@ -3,7 +3,7 @@ import icons { Icon }
 import ../rules/apps { App }
 import ../rules/categories { Id, root }
 import ../rules/explanations { Level, Verdict, explain }
-import ../rules/names { full_name, reading_order, shelf_name }
+import ../rules/names { full_name, shelf_name }
 import ../state/catalog
 import ../state/edits
 import ../state/selection
@@ -54,7 +54,7 @@ view PinControls(app: App, home: Id, is_pinned: Bool) {
 
   <div class="pin-controls">
     <select aria-label="Shelf to pin it to" value={@target} on.change={@choice = value}>
-      for shelf in reading_order(catalog.tree) {
+      for shelf in catalog.tree.reading_order() {
         <option value={shelf}>{full_name(catalog.tree, shelf)}</option>
       }
     </select>

@@ -1,11 +1,10 @@
 // What a previewed change would do: the apps that would move, and the findings that would come or
 // go.
 import icons { Icon }
-import ../rules/categories { Id, root }
+import ../rules/categories { Id }
 import ../rules/findings { Finding }
-import ../rules/names { full_name, root_name, shelf_name, takes_root_name }
+import ../rules/names { label_in_preview }
 import ../rules/previews { Flow, Preview }
-import ../rules/tree { Tree }
 import ../state/catalog
 import ./marks { ProblemIcon, Swatch, apps_text }
 
@@ -46,17 +45,8 @@ fn outcome(preview: Preview, finding: Finding, would: Str) -> Text {
     :unmatched => "match nothing"
   }
 
-  "{name_in(preview.outline.tree, finding.shelf, preview)} {would} {state}."
-}
-
-// The root has to be told from a top category that has its name, before the change or after it.
-fn name_in(tree: Tree, shelf: Id, preview: Preview) -> Text {
-  if shelf != root { return shelf_name(tree, shelf) }
-  root_name(if takes_root_name(catalog.tree) { catalog.tree } else { preview.outline.tree })
-}
-
-fn tip_in(tree: Tree, shelf: Id, preview: Preview) -> Text {
-  if shelf == root { name_in(tree, root, preview) } else { full_name(tree, shelf) }
+  label = label_in_preview(preview.outline.tree, finding.shelf, catalog.tree)
+  "{label.name} {would} {state}."
 }
 
 view FlowCard(flow: Flow, preview: Preview) {
@@ -65,15 +55,14 @@ view FlowCard(flow: Flow, preview: Preview) {
   live names = flow.positions.map(position => catalog.apps[position].name)
   live folded = if @shows_all { 0 } else { max(@names.size - named_at_first, 0) }
 
+  from = label_in_preview(catalog.tree, flow.from, preview.outline.tree)
+  to = label_in_preview(preview.outline.tree, flow.to, catalog.tree)
+
   <div class="flow-card">
     <p class="ends">
-      <span data-tip={tip_in(catalog.tree, flow.from, preview)}>
-        <Swatch shelf={flow.from}/>{name_in(catalog.tree, flow.from, preview)}
-      </span>
+      <span data-tip={from.tip}><Swatch shelf={flow.from}/>{from.name}</span>
       " → "
-      <span data-tip={tip_in(preview.outline.tree, flow.to, preview)}>
-        <Swatch shelf={flow.to}/>{name_in(preview.outline.tree, flow.to, preview)}
-      </span>
+      <span data-tip={to.tip}><Swatch shelf={flow.to}/>{to.name}</span>
       " "
       <strong>{apps_text(@names.size)}</strong>
     </p>

@@ -3,7 +3,7 @@ import icons { Icon }
 import widgets/dialog
 import widgets/tabs
 import ../rules/findings { Finding }
-import ../rules/names { full_name, reading_order }
+import ../rules/names { full_name }
 import ../rules/review { Group }
 import ../state/catalog
 import ../state/update
@@ -83,7 +83,7 @@ view ChangedFindings() {
 }
 
 view ChangedShelves() {
-  live order = reading_order(catalog.tree)
+  live order = catalog.tree.reading_order()
 
   recounts = update.forecast.recounts
 

@@ -5,7 +5,7 @@ import extra/data_table
 import ../rules/categories { Id }
 import ../rules/comparison { Edits, Turn }
 import ../rules/conditions { Term }
-import ../rules/names { full_name, reading_order, shelf_name }
+import ../rules/names { full_name, shelf_name }
 import ../rules/review { Group }
 import ../state/catalog
 import ../state/update
@@ -70,7 +70,7 @@ fn columns_for(group: Group) -> List<data_table.Column> {
 }
 
 pub view ReviewTable(group: Group) {
-  live names = Map.of(reading_order(catalog.tree), shelf => (shelf, full_name(catalog.tree, shelf)))
+  live names = Map.of(catalog.tree.reading_order(), shelf => (shelf, full_name(catalog.tree, shelf)))
   live lines = update.review.members(group).map(id => line_for(id, @names))
   live columns = columns_for(group)
   live table = data_table.table(@lines, line => line.id, @columns, is_paged: false)

@@ -3,7 +3,7 @@ import icons { Icon }
 import ../rules/categories { Category, Id, root }
 import ../rules/conditions { Term }
 import ../rules/findings { Finding }
-import ../rules/names { branch_name, full_name, root_name }
+import ../rules/names { branch_name, full_name, short_name }
 import ../state/catalog
 import ../state/changes
 import ../state/drafts
@@ -105,7 +105,7 @@ view Counts(shelf: Id) {
     <div>
       <dd>{@own.with_commas()}</dd>
       <dt>
-        if shelf == root { {root_name(catalog.tree).lower_ascii()} } else { "on this shelf" }
+        if shelf == root { {short_name(catalog.tree, root).lower_ascii()} } else { "on this shelf" }
       </dt>
     </div>
     if @branch.size > 1 {

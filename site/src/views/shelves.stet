@@ -2,7 +2,7 @@
 import browser
 import ../rules/bookcase { Bookcase, Plank, Point }
 import ../rules/categories { Id }
-import ../rules/names { full_name, lineage, reading_order, short_name }
+import ../rules/names { full_name, short_name }
 import ../state/catalog
 import ../state/changes
 import ../state/selection
@@ -27,7 +27,7 @@ view Picture(width: F64) {
   var pointer: Point? = none
 
   live layout = Bookcase(
-    reading_order(changes.tree_with_additions),
+    changes.tree_with_additions.reading_order(),
     catalog.shelving,
     changes.next_shelving,
     width,
@@ -96,7 +96,7 @@ view Callout(position: Size, layout: Bookcase, width: F64) {
 // A dot has the color of its branch, and a pinned app's is square. In a preview, those that
 // wouldn't move fade, unless none would.
 fn flocks() -> List<Flock> {
-  hues = Map.of(reading_order(changes.tree_with_additions), shelf => (shelf, changes.hue(shelf)))
+  hues = Map.of(changes.tree_with_additions.reading_order(), shelf => (shelf, changes.hue(shelf)))
   has_movers = changes.preview is some(preview) and not preview.movers.is_empty()
   var members = Map<Look, List<Size>>()
   for position, home in changes.next_shelving.homes {
@@ -139,7 +139,7 @@ view Label(plank: Plank, pitch: F64) {
   live delta = changes.next_shelving.count(@shelf) - @count
   live hue = changes.hue(@shelf)
   live limit = catalog.outline.shelf_limit
-  live top = lineage(changes.tree_with_additions, @shelf).first() else @shelf
+  live top = changes.tree_with_additions.lineage(@shelf).first() else @shelf
 
   if @count > @limit {
     <div
