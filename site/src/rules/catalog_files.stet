@@ -2,8 +2,8 @@
 import csv
 import json
 import unicode
-import ./apps { App, tags_in }
-import ./guards { guarded, unguarded }
+import ./apps { App }
+import ./guards { read_tags, unguarded, write_tags }
 import ./names { full_name }
 import ./outline { Outline }
 
@@ -82,17 +82,6 @@ fn app_in(reader: csv.Reader) -> App {
 
 fn cell(reader: csv.Reader, column: Str) -> Text {
   unicode.trim(unguarded(reader.get(column) else ""))
-}
-
-// Only a cell's first tag needs a guard, but each is read alike, so that their order doesn't count.
-fn read_tags(text: Str) -> List<Text> { tags_in(text).map(tag => unguarded(tag)) }
-
-// If a tag's own apostrophe would be misread, each is guarded by itself. The # in front then leaves
-// the writer nothing to add.
-fn write_tags(tags: [Text]) -> Text {
-  plain = tags.join(", ")
-  if read_tags(guarded(plain)) == tags { return plain }
-  tags.map(tag => "#{guarded(tag)}").join(", ")
 }
 
 // Every app with its home. `read_apps` can read this too, and ignores the last two columns.

@@ -1,7 +1,7 @@
 import unicode
 import ../testing/sketches { CategorySketch, tree_from, tree_of }
-import ./apps { words_of }
 import ./conditions { Condition }
+import ./tags_and_words { words_of }
 import ./vocabulary { completions, vocabulary }
 
 fn reason_for(text: Str) -> Text {

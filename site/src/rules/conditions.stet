@@ -1,6 +1,7 @@
 // What a category asks of an app.
 import json { Json }
-import ./apps { App, tags_in, words_of }
+import ./apps { App }
+import ./tags_and_words { tags_in, words_of }
 
 pub type Term = tag(Text) | word(Text)
 pub Term is Json

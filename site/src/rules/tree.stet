@@ -1,9 +1,10 @@
 // The tree of categories, and how an app descends through them.
 import json { Json }
-import ./apps { App, name_for_tag }
+import ./apps { App }
 import ./categories { Category, Id, has_every_parent, is_in_order, join, keep, lists, root }
 import ./conditions { Condition }
 import ./proofs/list_facts { filter_twice }
+import ./tags_and_words { name_for_tag }
 
 part proofs/tree
 

@@ -1,7 +1,8 @@
 // The tags and words to offer to someone who's writing a condition.
 import unicode
-import ./apps { App, tags_in, words_of }
+import ./apps { App }
 import ./conditions { Term }
+import ./tags_and_words { tags_in, words_of }
 
 pub data Usage { term: Term, app_count: Int }
 

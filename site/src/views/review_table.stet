@@ -70,7 +70,8 @@ fn columns_for(group: Group) -> List<data_table.Column> {
 }
 
 pub view ReviewTable(group: Group) {
-  live names = Map.of(catalog.tree.reading_order(), shelf => (shelf, full_name(catalog.tree, shelf)))
+  live names =
+    Map.of(catalog.tree.reading_order(), shelf => (shelf, full_name(catalog.tree, shelf)))
   live lines = update.review.members(group).map(id => line_for(id, @names))
   live columns = columns_for(group)
   live table = data_table.table(@lines, line => line.id, @columns, is_paged: false)

@@ -1,9 +1,9 @@
 // The bar along the top, with the search for an app.
 import icons { Icon }
 import widgets/combobox
-import ../rules/apps { search }
 import ../rules/categories { root }
 import ../rules/names { shelf_name }
+import ../rules/search { search }
 import ../state/catalog
 import ../state/changes
 import ../state/history
